@@ -1,0 +1,167 @@
+// The table of rows, each of which names the row that feeds it. A Network is always a valid tree.
+import unicode
+import ./parts { Leg, Part, outputs }
+
+pub type Name = Text where is_name(it), "can't be blank, hold a colon, or begin or end with a space"
+
+// A colon is kept for naming a leg, as in "Market:tap".
+fn is_name(text: Str) -> Bool {
+  not text.is_empty()
+    and unicode.trim(text) == text
+    and text.chars.all(char => char != ':' and not char.is_unsafe_to_print())
+}
+
+// These ranges are far beyond any real cable. They keep the sums of losses from overflowing.
+pub type Meters = Int where 0 <= it <= 1_000_000
+pub type JointCount = Int where 0 <= it <= 10_000
+
+pub data Cable { meters: Meters = 0, splices: JointCount = 0, connectors: JointCount = 0 }
+
+// A cable that starts at an output of the row `fed_by`, and the part at its far end.
+pub data Row {
+  name: Name,
+  fed_by: Name? = none,
+  leg: Leg = :main,
+  cable: Cable = Cable {},
+  part: Part,
+}
+
+// The outputs on one leg of the row at a position.
+pub data Outlet { row: Size, leg: Leg }
+
+pub type Refusal =
+  | name_taken(name: Text)
+  | unknown_feeder(name: Text, feeder: Text)
+  | needs_feeder(name: Text)
+  | olt_is_fed(name: Text)
+  | no_output(name: Text, feeder: Text, leg: Leg, outputs: Size)
+  | in_a_loop(name: Text)
+
+pub fn Refusal.message(self) -> Text {
+  match self {
+    :name_taken(name) => "Two rows can't both be called {name}."
+    :unknown_feeder(name, feeder) => "There's no row called {feeder} to feed {name}."
+    :needs_feeder(name) => "{name} needs a row to feed it. Only an OLT has none."
+    :olt_is_fed(name) => "{name} can't be an OLT and be fed by another row."
+    :no_output(name, feeder, :tap, 0) => "{feeder} would have no tap leg to feed {name}."
+    :no_output(name, feeder, :tap, _) => "The tap leg of {feeder} can't feed {name} as well."
+    :no_output(name, feeder, :main, _) => "{feeder} would have no output left for {name}."
+    :in_a_loop(name) => "{name} would be fed by a loop, and not from an OLT."
+  }
+}
+
+// `feeds` has the outlet that each row names.
+pub type Network {
+  pub readonly rows: List<Row> = [],
+  pub readonly feeds: List<Outlet?> = [],
+  positions: Map<Text, Size> = Map(),
+  branch_counts: Map<Outlet, Int> = Map(),
+}
+  claim @feeds.size == @rows.size
+  // No two rows have the same name.
+  claim every at, row in @rows { @positions.get(row.name) == at }
+  claim every name, at in @positions { at < @rows.size and @rows[at].name == name }
+  // Each row is an OLT, or is fed by the row that it names, which comes before it.
+  claim every at in 0..@rows.size { is_linked(@rows, at, @feeds[at]) }
+  // No part feeds more branches than it has outputs.
+  claim every at, row in @rows {
+    every leg: Leg {
+      branches(@feeds, Outlet { row: at, leg }) <= outputs(row.part, leg)
+    }
+  }
+  claim every outlet: Outlet {
+    (@branch_counts.get(outlet) else 0) == branches(@feeds, outlet)
+  }
+
+spec fn is_linked(rows: [Row], at: Int, feed: Outlet?) -> Bool {
+  row = rows.get(at) else return false
+  outlet = feed else return row.part is :olt and row.fed_by is none
+  outlet.row < at
+    and row.part is not :olt
+    and row.fed_by == rows[outlet.row].name
+    and row.leg == outlet.leg
+}
+
+spec fn branches(feeds: [Outlet?], outlet: Outlet) -> Int { feeds.count(feed => feed == outlet) }
+
+pub fn Network.empty() -> Network { Network {} }
+
+pub fn Network.find(self, name: Str) -> Size? { @positions.get(name) }
+
+pub fn Network.free_outputs(self, outlet: Outlet) -> Size {
+  require outlet.row < @rows.size
+  claim result == outputs(@rows[outlet.row].part, outlet.leg) - branches(@feeds, outlet)
+
+  outputs(@rows[outlet.row].part, outlet.leg) - (@branch_counts.get(outlet) else 0)
+}
+
+// Returns the outlet that would feed a new row, or none if it's an OLT.
+fn Network.feed_for(self, row: Row) -> Outlet? {
+  feeder = row.fed_by else {
+    if row.part is not :olt { fail Refusal.needs_feeder(row.name) }
+    return none
+  }
+
+  if row.part is :olt { fail Refusal.olt_is_fed(row.name) }
+  at = @find(feeder) else fail Refusal.unknown_feeder(row.name, feeder)
+  outlet = Outlet { row: at, leg: row.leg }
+  if @free_outputs(outlet) == 0 {
+    fail Refusal.no_output(row.name, feeder, row.leg, outputs(@rows[at].part, row.leg))
+  }
+
+  outlet
+}
+
+// Adds a row after all the others.
+pub fn Network.push(edit self, take row: Row) {
+  claim if succeeds { @rows == old @rows + [old row] } else { @rows == old @rows }
+
+  if @positions.has(row.name) { fail Refusal.name_taken(row.name) }
+  feed = @feed_for(row)
+  if feed is some(outlet) { @branch_counts.get_or_insert(outlet, 0) += 1 }
+  @positions[row.name] = @rows.size
+  @feeds.push(feed)
+  @rows.push(row)
+}
+
+// Takes rows in any order, and lists them as one would walk the road: each row is followed by all
+// that its tap leg feeds, and then by the rest. Rows on the same leg keep their order.
+pub fn Network.of(rows: [Row]) -> Network {
+  var fed_from = Map<(Text, Leg), List<Size>>(), waiting = List<Size>()
+  for at, row in reverse rows {
+    if row.fed_by is some(feeder) {
+      fed_from.get_or_insert((feeder, row.leg), []).push(at)
+    } else {
+      waiting.push(at)
+    }
+  }
+
+  var network = Network.empty()
+  while waiting.pop() is some(at) {
+    network.push(rows[at])
+    for leg in [Leg.main, Leg.tap] {
+      if fed_from.get((rows[at].name, leg)) is some(fed) { waiting.extend(fed) }
+    }
+  }
+
+  if network.rows.size != rows.size { fail why_cut_off(rows, network) }
+  network
+}
+
+// Says why some of the rows can't be reached from an OLT.
+fn why_cut_off(rows: [Row], reached: Network) -> Refusal {
+  var names = Set<Text>()
+  for row in rows {
+    if names.has(row.name) { return :name_taken(row.name) }
+    names.add(row.name)
+  }
+
+  for row in rows {
+    if row.fed_by is some(feeder) and not names.has(feeder) {
+      return :unknown_feeder(row.name, feeder)
+    }
+  }
+
+  lost = rows.first_where(row => reached.find(row.name) is none) else panic("a row is missing")
+  :in_a_loop(lost.name)
+}
