@@ -1,6 +1,6 @@
 // Short ways to build networks in tests.
 import ./network { Cable, Meters, Name, Network, Row }
-import ./parts { Part }
+import ./parts { Part, outputs }
 
 // `feed` is "" for an OLT, a row's name, or a name and ":tap".
 pub fn row(name: Name, feed: Str, part: Str, meters: Meters = 0) -> Row {
@@ -29,4 +29,36 @@ pub fn road() -> Network {
     row("B1", "B", "home", 100),
     row("End", "T2", "joint", 500),
   ])
+}
+
+// One row of a generated network. `place` picks among the outputs that are still free.
+pub data Growth { place: u8, part: SmallPart, hundreds_of_meters: u8 }
+
+pub table SmallPart | text: Str {
+  home              | "home"
+  joint             | "joint"
+  two_way           | "1:2"
+  eight_way         | "1:8"
+  small_tap         | "10/90"
+  large_tap         | "70/30"
+}
+
+// Grows a network from one OLT. If `fills_homes` is set, each leg that's left empty gets a home.
+pub fn grow(steps: [Growth], fills_homes: Bool = false) -> Network {
+  var rows: List<Row> = [row("R0", "", "olt")], free: List<Text> = ["R0"]
+  for step in steps {
+    if free.is_empty() { break }
+    name = "R{rows.size}"
+    feed = free.remove(step.place % free.size)
+    added = row(name, feed, step.part.text, Int(step.hundreds_of_meters) * 100)
+    free.grow_by(outputs(added.part, :main), name)
+    free.grow_by(outputs(added.part, :tap), "{name}:tap")
+    rows.push(added)
+  }
+
+  if fills_homes {
+    for feed in Set.of(free) { rows.push(row("R{rows.size}", feed, "home", 100)) }
+  }
+
+  Network.of(rows)
 }

@@ -1,0 +1,20 @@
+// Amounts of light. People type them to a thousandth of a dB, and sums are kept in millionths, so
+// that a meter of fiber loses a whole number and nothing is rounded until it's shown.
+
+pub type Db = Decimal(3)
+type Rounded = Decimal(2)
+
+// These ranges are far beyond any real equipment. They keep the sums from overflowing.
+pub type Loss = Db where 0 <= it <= 100
+pub type Dbm = Db where -100 <= it <= 100
+
+pub type MicroDb = Int
+
+pub const hundredth: MicroDb = 10_000
+
+pub fn micro(amount: Dbm) -> MicroDb { amount.units * 1000 }
+
+// Shows two places. It rounds down, so that a shortfall never looks like zero.
+pub fn text(amount: MicroDb) -> Text { Rounded.units(amount.floor_div(hundredth)).text() }
+
+expect text(micro(-24.5)) == "-24.50" and text(9_999) == "0.00" and text(-1) == "-0.01"

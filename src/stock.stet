@@ -1,0 +1,70 @@
+// The splitters that a plan may use, and what each one loses.
+import ./decibels { Db, Loss, MicroDb, micro }
+import ./parts { Leg, Part, Percent, Splitter, Ways }
+
+// An uneven splitter is listed with its smaller share first. An even one has no use for `tap_loss`.
+pub data Item {
+  splitter: Splitter,
+  // How many the plan may use, including those in the table. None means any number.
+  count: Size? = none,
+  main_loss: Loss,
+  tap_loss: Loss = 0,
+} where splitter == listed_as(splitter), "must list the smaller share first, as in 10/90"
+
+pub data Stock { items: List<Item> }
+  where items.all(item => items.count(other => other.splitter == item.splitter) == 1),
+    "lists a splitter twice"
+
+// A 90/10 is a 10/90 with its legs swapped, so they're the same item.
+pub fn listed_as(splitter: Splitter) -> Splitter {
+  if splitter is :uneven(percent) and percent > 50 { :uneven(100 - percent) } else { splitter }
+}
+
+// A splitter typically loses all but its share of the light, and a little more. These lists start
+// at 1:2 and at 1%.
+const even_losses: List<Loss> = List.filled_by(1023, at => even_loss(F64(at + 2)))
+
+const uneven_losses: List<Loss> =
+  List.filled_by(99, at => loss_of(F64(at + 1) / 100.0, excess: 0.2))
+
+pub fn Item.typical(splitter: Splitter) -> Item {
+  listed = listed_as(splitter)
+  match listed {
+    :even(ways) => Item { splitter: listed, main_loss: even_losses[ways - 2] }
+    :uneven(percent) => Item {
+      splitter: listed,
+      main_loss: uneven_losses[99 - percent],
+      tap_loss: uneven_losses[percent - 1],
+    }
+  }
+}
+
+fn even_loss(ways: F64) -> Loss { loss_of(1.0 / ways, excess: 0.1 + 0.4 * ways.log2()) }
+
+fn loss_of(share: F64, excess: F64) -> Loss {
+  hundredths = ((excess - 10.0 * share.log10()) * 100.0).round().to_int(0, 10_000)
+    else panic("no splitter loses 100 dB")
+  Db.units(hundredths * 10)
+}
+
+const common_taps: List<Percent> = [1, 2, 3, 5, 10, 15, 20, 25, 30, 40, 50]
+const common_ways: List<Ways> = [2, 4, 8, 16, 32, 64]
+
+pub fn Stock.common() -> Stock {
+  taps = common_taps.map(percent => Item.typical(:uneven(percent)))
+  Stock { items: taps + common_ways.map(ways => Item.typical(:even(ways))) }
+}
+
+pub fn Stock.find(self, splitter: Splitter) -> Size? {
+  listed = listed_as(splitter)
+  @items.find_where(item => item.splitter == listed)
+}
+
+// What a part loses between its input and an output on this leg. A splitter that isn't listed has
+// its typical loss.
+pub fn Stock.loss(self, part: Part, leg: Leg) -> MicroDb {
+  :splitter(splitter) = part else return 0
+  item = if @find(splitter) is some(at) { @items[at] } else { Item.typical(splitter) }
+  is_swapped = item.splitter != splitter
+  micro(if (leg is :tap) != is_swapped { item.tap_loss } else { item.main_loss })
+}

@@ -1,0 +1,25 @@
+fn losses(stock: Stock, splitter: Splitter) -> (MicroDb, MicroDb) {
+  (stock.loss(:splitter(splitter), :tap), stock.loss(:splitter(splitter), :main))
+}
+
+test "the common splitters have typical losses" {
+  expect losses(Stock.common(), :uneven(10)) == (micro(10.2), micro(0.66))
+  expect losses(Stock.common(), :uneven(50)) == (micro(3.21), micro(3.21))
+  expect losses(Stock.common(), :even(8)).1 == micro(10.33)
+  expect Stock.common().loss(each(Part.olt, Part.joint), :main) == 0
+}
+
+test "a datasheet's losses are used, whichever way round the splitter is fitted" {
+  stock = Stock { items: [Item { splitter: :uneven(10), main_loss: 0.6, tap_loss: 11 }] }
+  expect losses(stock, :uneven(10)) == (micro(11), micro(0.6))
+  expect losses(stock, :uneven(90)) == (micro(0.6), micro(11))
+}
+
+test "a splitter that isn't listed never gives out more light than it gets" (splitter: Splitter) {
+  (tap, main) = losses(Stock { items: [] }, splitter)
+  share = (10.0).pow(F64(-main) / 1e7)
+  expect match splitter {
+    :even(ways) => share * F64(ways) < 1.0
+    :uneven(_) => share + (10.0).pow(F64(-tap) / 1e7) < 1.0
+  }
+}
