@@ -62,3 +62,7 @@ pub fn grow(steps: [Growth], fills_homes: Bool = false) -> Network {
 
   Network.of(rows)
 }
+
+pub fn position(network: Network, name: Str) -> Size {
+  network.find(name) else panic("there's no row called {name}")
+}

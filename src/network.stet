@@ -127,6 +127,7 @@ pub fn Network.push(edit self, take row: Row) {
 // Takes rows in any order, and lists them as one would walk the road: each row is followed by all
 // that its tap leg feeds, and then by the rest. Rows on the same leg keep their order.
 pub fn Network.of(rows: [Row]) -> Network {
+  check_names(rows)
   var fed_from = Map<(Text, Leg), List<Size>>(), waiting = List<Size>()
   for at, row in reverse rows {
     if row.fed_by is some(feeder) {
@@ -144,24 +145,24 @@ pub fn Network.of(rows: [Row]) -> Network {
     }
   }
 
-  if network.rows.size != rows.size { fail why_cut_off(rows, network) }
+  if rows.first_where(row => network.find(row.name) is none) is some(lost) {
+    fail Refusal.in_a_loop(lost.name)
+  }
+
   network
 }
 
-// Says why some of the rows can't be reached from an OLT.
-fn why_cut_off(rows: [Row], reached: Network) -> Refusal {
+// The walk would refuse these rows too, but for a reason that hides the real mistake.
+fn check_names(rows: [Row]) {
   var names = Set<Text>()
   for row in rows {
-    if names.has(row.name) { return :name_taken(row.name) }
+    if names.has(row.name) { fail Refusal.name_taken(row.name) }
     names.add(row.name)
   }
 
   for row in rows {
     if row.fed_by is some(feeder) and not names.has(feeder) {
-      return :unknown_feeder(row.name, feeder)
+      fail Refusal.unknown_feeder(row.name, feeder)
     }
   }
-
-  lost = rows.first_where(row => reached.find(row.name) is none) else panic("a row is missing")
-  :in_a_loop(lost.name)
 }
