@@ -1,0 +1,31 @@
+// All that a planner enters, and its file.
+import json { Json }
+import ./budget { Budget }
+import ./light { Survey }
+import ./network { Network, Row }
+import ./stock { Stock }
+
+pub data Plan { network: Network, budget: Budget = Budget {}, stock: Stock = Stock.common() }
+
+pub fn Plan.new() -> Plan {
+  network = Network.of([Row { name: "OLT", part: :olt }]) catch _ { panic("an OLT is a network") }
+  Plan { network }
+}
+
+pub fn Plan.survey(self) -> Survey { light.survey(@network, @budget, @stock) }
+
+// A file may have been edited by hand, so its rows are checked again as they're read.
+data Saved { rows: List<Row>, budget: Budget = Budget {}, stock: Stock = Stock.common() }
+Saved is Json { is_saved = true }
+
+pub fn Plan.to_json(self) -> Text {
+  json.pretty(json.encode(Saved { rows: @network.rows, budget: @budget, stock: @stock })) + "\n"
+}
+
+pub data Unreadable { reason: Text }
+
+pub fn Plan.from_json(contents: [u8]) -> Plan {
+  saved = json.decode_strict<Saved>(contents) catch e { fail Unreadable { reason: "{e}" } }
+  network = Network.of(saved.rows) catch refusal { fail Unreadable { reason: refusal.message() } }
+  Plan { network, budget: saved.budget, stock: saved.stock }
+}
