@@ -1,9 +1,7 @@
 // The state of the interface, and what the planner can do to it. There are no ports here.
-import ./network { Network, Row }
+import ./document { Document }
+import ./plan { Plan }
 
-pub data App { network: Network, row: Size = 0 }
+pub data App { document: Document, row: Size = 0 }
 
-pub fn App.new() -> App {
-  network = Network.of([Row { name: "OLT", part: :olt }]) catch _ { panic("an OLT is a network") }
-  App { network }
-}
+pub fn App.new(take plan: Plan) -> App { App { document: Document.new(plan) } }

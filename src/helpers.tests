@@ -1,6 +1,7 @@
 // Short ways to build networks in tests.
 import ./network { Cable, Meters, Name, Network, Row }
 import ./parts { Part, outputs }
+import ./plan { Plan }
 
 // `feed` is "" for an OLT, a row's name, or a name and ":tap".
 pub fn row(name: Name, feed: Str, part: Str, meters: Meters = 0) -> Row {
@@ -66,3 +67,7 @@ pub fn grow(steps: [Growth], fills_homes: Bool = false) -> Network {
 pub fn position(network: Network, name: Str) -> Size {
   network.find(name) else panic("there's no row called {name}")
 }
+
+const example_file: [u8] = embed "../example.json"
+
+pub fn example() -> Plan { Plan.from_json(example_file) }

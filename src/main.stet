@@ -1,4 +1,4 @@
-// light
+// light FILE
 //
 // Plans a fiber network in a full-screen table.
 import cli
@@ -7,10 +7,13 @@ import screen_io { ScreenIo }
 import terminal
 import extra/term_ui as ui
 import ./app { App }
+import ./plan { Plan }
 import ./view
 
 // Follows light through a fiber network to every home.
-data Options is cli.Cli {}
+data Options { file: cli.File }
+
+Options is cli.Cli { file as "FILE" }
 
 // How long the program has to finish after a signal such as SIGTERM.
 const time_to_stop = 5s
@@ -28,9 +31,19 @@ fn run_on_screen(edit app: App) -> ui.Ending {
   ending
 }
 
+// A missing file gives a new plan.
+fn load(path: Path) -> Plan {
+  contents = io.read(path) catch io.Error { reason: :missing, .. } { return Plan.new() }
+  Plan.from_json(contents)
+}
+
 fn main() -> u8 {
-  _ = cli.read<Options>("light") catch e { return cli.report(e) }
-  var app = App.new()
+  options = cli.read<Options>("light") catch e { return cli.report(e) }
+  plan = load(options.file.path()) catch e {
+    return io.report(1, "light: can't open the plan: {e}")
+  }
+
+  var app = App.new(plan)
   ending = run_on_screen(edit app) catch e {
     return io.report(1, "light: can't use the terminal: {e}")
   }

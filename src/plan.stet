@@ -1,5 +1,6 @@
 // All that a planner enters, and its file.
 import json { Json }
+import system
 import ./budget { Budget }
 import ./light { Survey }
 import ./network { Network, Row }
@@ -23,6 +24,10 @@ pub fn Plan.to_json(self) -> Text {
 }
 
 pub data Unreadable { reason: Text }
+
+pub Unreadable is Shown {
+  fn text(self) -> LogLine { system.unquoted_line(@reason) }
+}
 
 pub fn Plan.from_json(contents: [u8]) -> Plan {
   saved = json.decode_strict<Saved>(contents) catch e { fail Unreadable { reason: "{e}" } }

@@ -1,0 +1,138 @@
+// The table of rows, and the details of the one that's selected.
+part of view
+
+const network_columns = [
+  ui.TableColumn { title: Field.row_name.heading, width: :weighted(6) },
+  ui.TableColumn { title: Field.fed_by.heading, width: :weighted(5) },
+  ui.TableColumn { title: Field.part.heading, width: :fixed(5) },
+  ui.TableColumn { title: Field.meters.heading, width: :fit, align: :right },
+  ui.TableColumn { title: Field.splices.heading, width: :fit, align: :right },
+  ui.TableColumn { title: Field.connectors.heading, width: :fit, align: :right },
+  ui.TableColumn { title: "Light", width: :fit, align: :right },
+  ui.TableColumn { title: "Spare/Room", width: :fit, align: :right },
+]
+
+table verdict_word(verdict: Verdict) -> Str {
+  :passes     => "ok"
+  :too_dim    => "LOW"
+  :too_bright => "HIGH"
+}
+
+fn network_page(edit app: App) {
+  count = app.document.plan.network.rows.size
+  app.row = ui.table_list("rows", network_columns, count, app.row, (at, column) => {
+    match Field.all.get(column) {
+      some(field) => field_cell(app, at, field)
+      none if column == Field.all.size =>
+        ui.label(decibels.text(app.document.survey.levels[at]), align: :right)
+      none => outcome_cell(app.document, at)
+    }
+  })
+
+  ui.separator()
+  ui.column(height: :fixed(3), () => if app.row < count { row_details(app.document, app.row) })
+}
+
+fn field_cell(app: App, at: Size, field: Field) {
+  network = app.document.plan.network
+  text = row_cells.text(network.rows[at], field)
+  match field {
+    :row_name => ui.label(" ".repeat(indent(network, at)) + text)
+    :fed_by | :part => ui.label(text)
+    :meters | :splices | :connectors => ui.label(text, align: :right)
+  }
+}
+
+// Any deeper, and the names would be pushed out of sight.
+const max_indent = 6
+
+// A road stays at one depth, and what branches off it goes a step in.
+fn indent(network: Network, row: Size) -> Size {
+  var depth = 0, at = row
+  while depth < max_indent and network.feeds[at] is some(feed) {
+    if feed.leg is :tap or network.rows[feed.row].part is :splitter(:even(_)) { depth += 1 }
+    at = feed.row
+  }
+
+  depth
+}
+
+// A home shows its verdict, and any other row shows the room beyond it.
+fn outcome_cell(document: Document, at: Size) {
+  if document.plan.network.rows[at].part is not :home {
+    return ui.label("room {document.survey.room[at]}", style: muted, align: :right)
+  }
+
+  (budget, level) = (document.plan.budget, document.survey.levels[at])
+  verdict = budget.verdict(level)
+  text = "{decibels.text(budget.spare(level))} {verdict_word(verdict)}"
+  ui.label(text, style: if verdict is :passes { good } else { bad }, align: :right)
+}
+
+fn row_details(document: Document, at: Size) {
+  plan = document.plan
+  (row, level) = (plan.network.rows[at], document.survey.levels[at])
+  lost = decibels.text(plan.budget.cable_loss(row.cable))
+  ui.label("{row.name} gets {decibels.text(level)} dBm. Its own cable loses {lost} dB.")
+  if row.part is :home { return home_details(plan.budget, level) }
+
+  for leg in [Leg.tap, Leg.main] {
+    if parts.outputs(row.part, leg) > 0 { ui.label(outlet_text(document, Outlet { row: at, leg })) }
+  }
+}
+
+fn outlet_text(document: Document, outlet: Outlet) -> Text {
+  plan = document.plan
+  total = parts.outputs(plan.network.rows[outlet.row].part, outlet.leg)
+  free = plan.network.free_outputs(outlet)
+  level = light.leaving(plan.network, plan.stock, document.survey.levels, outlet)
+  label = if outlet.leg is :tap { "Tap leg" } else if total == 1 { "Output" } else { "Outputs" }
+  text = "{label}: {decibels.text(level)} dBm, {free} of {total} free."
+  if free == 0 { return text }
+
+  text + match plan.budget.verdict(level - plan.budget.cable_loss(plan.budget.drop)) {
+    :passes => " A new home would pass."
+    :too_dim => " Too dim for a new home."
+    :too_bright => " Too bright for a home without a splitter."
+  }
+}
+
+fn home_details(budget: Budget, level: MicroDb) {
+  window = "{decibels.text(budget.floor())} to {decibels.text(budget.ceiling())} dBm"
+  margin = margin_text(budget.spare(level))
+  ui.label(match budget.verdict(level) {
+    :passes => "It passes, with {margin}. It needs {window}."
+    :too_dim => "It's too dim, {margin}. It needs {window}."
+    :too_bright => "It's too bright, {margin}. It needs {window}."
+  })
+
+  gauge(budget, level)
+}
+
+const gauge_width = 48
+
+// Draws the receiver's range, with the margins shaded, and marks this light on it.
+fn gauge(budget: Budget, level: MicroDb) {
+  low = decibels.micro(budget.lower_limit)
+  span = decibels.micro(budget.upper_limit) - low
+  if span <= 0 { return }
+
+  marked = ((level - low) * gauge_width).floor_div(span).clamp(0, gauge_width - 1)
+  mark = if level < low { "◀" } else if level > low + span { "▶" } else { "●" }
+  var runs: List<Run> = [Run { text: "{decibels.text(low)} " }]
+  for cell in 0..gauge_width {
+    middle = low + span * (2 * cell + 1) / (2 * gauge_width)
+    runs.push(
+      if cell == marked {
+        Run { text: mark, style: if budget.verdict(level) is :passes { plain } else { bad } }
+      } else if budget.verdict(middle) is :passes {
+        Run { text: "━", style: good }
+      } else {
+        Run { text: "╌", style: Style { color: :yellow } }
+      }
+    )
+  }
+
+  runs.push(Run { text: " {decibels.text(low + span)}" })
+  ui.styled_text(runs, wraps: false)
+}
