@@ -1,10 +1,17 @@
-// A plan together with all that's worked out from it.
+// A plan together with all that's worked out from it, and its earlier versions.
 import ./light
 import ./light { Survey }
 import ./plan { Plan }
 
 // The interface copies its state at every key, so the large parts are frozen.
-pub type Document { pub readonly plan: Frozen<Plan>, pub readonly survey: Frozen<Survey> }
+pub type Document {
+  pub readonly plan: Frozen<Plan>,
+  pub readonly survey: Frozen<Survey>,
+  // This goes up whenever the plan changes, even by an undo.
+  pub readonly revision: Int = 0,
+  past: List<Frozen<Plan>> = [],
+  undone: List<Frozen<Plan>> = [],
+}
   // The light that's shown is never out of date.
   claim @survey.levels.size == @plan.network.rows.size
   claim every at, level in @survey.levels {
@@ -13,4 +20,31 @@ pub type Document { pub readonly plan: Frozen<Plan>, pub readonly survey: Frozen
 
 pub fn Document.new(take plan: Plan) -> Document {
   Document { survey: Frozen.of(plan.survey()), plan: Frozen.of(plan) }
+}
+
+// Returns the plan that this one replaces.
+fn Document.switch_to(edit self, take plan: Frozen<Plan>) -> Frozen<Plan> {
+  @survey = Frozen.of(plan.survey())
+  @revision += 1
+  replace(edit @plan, plan)
+}
+
+pub fn Document.change(edit self, take plan: Plan) {
+  if plan == @plan.value { return }
+  earlier = @switch_to(Frozen.of(plan))
+  @past.push(earlier)
+  @undone.clear()
+}
+
+// Returns false if there's nothing to undo.
+pub fn Document.undo(edit self) -> Bool {
+  later = @switch_to(@past.pop() else return false)
+  @undone.push(later)
+  true
+}
+
+pub fn Document.redo(edit self) -> Bool {
+  earlier = @switch_to(@undone.pop() else return false)
+  @past.push(earlier)
+  true
 }

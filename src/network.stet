@@ -12,8 +12,11 @@ fn is_name(text: Str) -> Bool {
 }
 
 // These ranges are far beyond any real cable. They keep the sums of losses from overflowing.
-pub type Meters = Int where 0 <= it <= 1_000_000
-pub type JointCount = Int where 0 <= it <= 10_000
+pub const max_meters = 1_000_000
+pub const max_joints = 10_000
+
+pub type Meters = Int where 0 <= it <= max_meters
+pub type JointCount = Int where 0 <= it <= max_joints
 
 pub data Cable { meters: Meters = 0, splices: JointCount = 0, connectors: JointCount = 0 }
 

@@ -20,26 +20,37 @@ table verdict_word(verdict: Verdict) -> Str {
 
 fn network_page(edit app: App) {
   count = app.document.plan.network.rows.size
-  app.row = ui.table_list("rows", network_columns, count, app.row, (at, column) => {
-    match Field.all.get(column) {
-      some(field) => field_cell(app, at, field)
-      none if column == Field.all.size =>
-        ui.label(decibels.text(app.document.survey.levels[at]), align: :right)
-      none => outcome_cell(app.document, at)
-    }
-  })
+  selected = ui.table_list(
+    "rows",
+    network_columns,
+    count,
+    app.row,
+    takes_focus: false,
+    (at, column) => {
+      match Field.all.get(column) {
+        some(field) => field_cell(app, at, field)
+        none if column == Field.all.size =>
+          ui.label(decibels.text(app.document.survey.levels[at]), align: :right)
+        none => outcome_cell(app.document, at)
+      }
+    },
+  )
 
   ui.separator()
   ui.column(height: :fixed(3), () => if app.row < count { row_details(app.document, app.row) })
+  if app.entry is not none { return }
+
+  app.row = selected
 }
 
 fn field_cell(app: App, at: Size, field: Field) {
   network = app.document.plan.network
   text = row_cells.text(network.rows[at], field)
+  is_current = at == app.row and Int(field) == app.column
   match field {
-    :row_name => ui.label(" ".repeat(indent(network, at)) + text)
-    :fed_by | :part => ui.label(text)
-    :meters | :splices | :connectors => ui.label(text, align: :right)
+    :row_name => cell(" ".repeat(indent(network, at)) + text, is_current, :left)
+    :fed_by | :part => cell(text, is_current, :left)
+    :meters | :splices | :connectors => cell(text, is_current, :right)
   }
 }
 
@@ -120,10 +131,10 @@ fn gauge(budget: Budget, level: MicroDb) {
   marked = ((level - low) * gauge_width).floor_div(span).clamp(0, gauge_width - 1)
   mark = if level < low { "◀" } else if level > low + span { "▶" } else { "●" }
   var runs: List<Run> = [Run { text: "{decibels.text(low)} " }]
-  for cell in 0..gauge_width {
-    middle = low + span * (2 * cell + 1) / (2 * gauge_width)
+  for step in 0..gauge_width {
+    middle = low + span * (2 * step + 1) / (2 * gauge_width)
     runs.push(
-      if cell == marked {
+      if step == marked {
         Run { text: mark, style: if budget.verdict(level) is :passes { plain } else { bad } }
       } else if budget.verdict(middle) is :passes {
         Run { text: "━", style: good }

@@ -1,13 +1,15 @@
 // The cells of a row that a planner fills in, as text.
-import ./network { Row }
+import ./network { Name, Row }
+import ./parts { Part }
+import ./typed
 
-pub table Field | heading: Str {
-  row_name      | "Name"
-  fed_by        | "Fed by"
-  part          | "Part"
-  meters        | "Meters"
-  splices       | "Spl"
-  connectors    | "Con"
+pub table Field | heading: Str | label: Str   | hint: Str {
+  row_name      | "Name"       | "Name"       | "Rows that it feeds follow the new name."
+  fed_by        | "Fed by"     | "Feeder"     | "A row's name, or NAME:tap for the tap leg of an uneven splitter."
+  part          | "Part"       | "Part"       | "home, joint, an even splitter like 1:8, or an uneven one like 10/90."
+  meters        | "Meters"     | "Length"     | "Meters of cable from the feeder to here."
+  splices       | "Spl"        | "Splices"    | "Splices between the feeder and here."
+  connectors    | "Con"        | "Connectors" | "Pairs of connectors between the feeder and here."
 }
 
 pub fn text(row: Row, field: Field) -> Text {
@@ -18,5 +20,28 @@ pub fn text(row: Row, field: Field) -> Text {
     :meters => "{row.cable.meters}"
     :splices => "{row.cable.splices}"
     :connectors => "{row.cable.connectors}"
+  }
+}
+
+pub fn with_text(take row: Row, field: Field, entry: Str) -> Row {
+  match field {
+    :row_name => row.name = read_name(entry)
+    :fed_by => {
+      feeder = entry.strip_suffix(":tap") else entry
+      row.fed_by = if entry.is_empty() { none } else { read_name(feeder) }
+      row.leg = if feeder == entry { :main } else { :tap }
+    }
+    :part => row.part = Part.read(entry) else fail typed.Invalid { message: "Enter {field.hint}" }
+    :meters => row.cable.meters = typed.meters(entry)
+    :splices => row.cable.splices = typed.joint_count(entry)
+    :connectors => row.cable.connectors = typed.joint_count(entry)
+  }
+
+  row
+}
+
+fn read_name(entry: Str) -> Name {
+  Name.of(entry) else fail typed.Invalid {
+    message: "A name can't be blank, or hold a colon or a control character.",
   }
 }

@@ -3,7 +3,7 @@ part network_page
 
 import extra/term_ui as ui
 import extra/tui { Run, Style }
-import ./app { App }
+import ./app { App, Notice }
 import ./budget { Budget, Verdict }
 import ./decibels { MicroDb }
 import ./document { Document }
@@ -17,11 +17,67 @@ const muted = Style { dim: true }
 const good = Style { color: :green }
 const bad = Style { color: :red, bold: true }
 
+// The selected row is bold, which leaves reverse video for the one cell that Enter would edit.
+pub const theme = ui.Theme {
+  selection: Style { bold: true },
+  inactive_selection: Style { bold: true },
+}
+
 pub fn show(edit app: App) {
+  // A notice stays until the next key.
+  ui.intercept_keys(_ => {
+    app.notice = none
+    false
+  })
+
   summary_line(app.document)
   network_page(edit app)
-  if ui.is_pressed(:char('q'), help: "quit") { ui.quit() }
-  ui.key_help()
+  if app.entry is not none { return entry_lines(edit app) }
+
+  cell_keys(edit app)
+  if ui.is_pressed(:char('u')) { app.undo() }
+  if ui.is_pressed(:char('r')) { app.redo() }
+  if ui.is_pressed(:char('q')) { ui.quit() }
+  notice_line(app.notice, otherwise: "")
+  ui.label("Enter edit  u undo  q quit", style: muted)
+}
+
+fn cell(text: Str, is_current: Bool, align: ui.Align) {
+  style = Style { reverse: is_current }
+  ui.row(style: style, () => ui.label(text, align: align, width: :fill))
+}
+
+fn cell_keys(edit app: App) {
+  if ui.is_pressed(:left) and app.column > 0 { app.column -= 1 }
+  if ui.is_pressed(:right) and app.column + 1 < app.column_count() { app.column += 1 }
+  if ui.is_pressed(:enter) { app.begin_entry(none) }
+  if ui.is_pressed(:backspace) { app.begin_entry("") }
+
+  // As in a spreadsheet, a number replaces what's in the cell.
+  for char in "-0123456789".chars {
+    if ui.is_pressed(:char(char)) { app.begin_entry("{char}") }
+  }
+}
+
+fn entry_lines(edit app: App) {
+  current = app.current_cell() else return
+  var is_submitted = false
+  ui.row(() => {
+    ui.label("{current.label}: ", style: Style { color: :cyan, bold: true })
+    if edit app.entry is some(entry) { is_submitted = ui.text_input("entry", edit entry) }
+  })
+
+  notice_line(app.notice, otherwise: current.hint)
+  if is_submitted { app.submit_entry() }
+  if ui.is_pressed(:escape) { app.entry = none }
+}
+
+fn notice_line(notice: Notice?, otherwise: Str) {
+  match notice {
+    :news(text) => ui.label(text)
+    :problem(text) => ui.label(text, style: bad)
+    none => ui.label(otherwise, style: muted)
+  }
 }
 
 fn summary_line(document: Document) {

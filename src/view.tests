@@ -3,17 +3,21 @@ import ./helpers { example, road }
 import ./plan { Plan }
 
 const down = "\x1b[B"
+const right = "\x1b[C"
+const left = "\x1b[D"
+const escape = "\x1b"
+const backspace = "\x7f"
 
 type Screen { app: App, session: ui.Session, text: Text = "" }
 
 fn Screen.new(plan: Plan, size: (Int, Int) = (80, 24)) -> Screen {
-  var screen = Screen { app: App.new(plan), session: ui.Session.new(size) }
+  var screen = Screen { app: App.new(plan), session: ui.Session.new(size, theme) }
   screen.press("")
   screen
 }
 
 fn Screen.press(edit self, keys: Str) {
-  @session.send_keys(keys)
+  @session.send_keys(keys, uses_alt: false)
   edit app = @app
   @text = @session.render((edit provider) => with ui.View = edit provider { show(edit app) }).text()
 }
@@ -60,4 +64,45 @@ test "a screen of any size can be drawn" (columns: u8, rows: u8, downs: u8) {
   var screen = Screen.new(example(), (Int(columns), Int(rows)))
   screen.press(down.repeat(downs % 30))
   expect screen.text.lines().size <= rows
+}
+
+test "an edit updates the light at every home beyond it, and can be undone and redone" {
+  var screen = road_screen()
+  screen.press(down + right.repeat(3) + "30000\r")
+  expect screen.line("A1").ends_with("-25.06 -1.06 LOW")
+  expect screen.line("1 of").starts_with("1 of 3 homes pass · room for 3 more")
+  screen.press("u")
+  expect screen.line("A1").ends_with("-18.06 5.94 ok")
+  screen.press("u")
+  expect screen.text.contains("There's nothing to undo.")
+  screen.press("r")
+  expect screen.line("A1").ends_with("-25.06 -1.06 LOW")
+}
+
+test "an entry that's refused stays open with the reason, and Esc leaves the plan alone" {
+  var screen = road_screen()
+  screen.press(down + down + right + right + backspace + "joint\r")
+  expect screen.line("Part of") == "Part of A: joint"
+  expect screen.text.contains("A would have no output left for A2.")
+  screen.press(escape)
+  expect screen.app.entry is none and screen.app.document.revision == 0
+}
+
+test "a number that's out of range or isn't one is refused" {
+  var screen = road_screen()
+  screen.press(right.repeat(3) + each("-1", "1.5", "1000001", "99999999999999999999", "1q") + "\r")
+  expect screen.text.contains("Enter a whole number of meters from 0 to 1,000,000.")
+  expect screen.app.document.revision == 0 and not screen.session.has_quit()
+}
+
+test "the arrows can't move an entry to another row" {
+  var screen = road_screen()
+  screen.press(down + right.repeat(3) + "7" + down + "\r")
+  expect screen.line("T1").starts_with("T1 OLT 10/90 7 ")
+}
+
+test "the selection follows a row that moves" {
+  var screen = road_screen()
+  screen.press(down + down + right + backspace + "End\r")
+  expect screen.line("A gets") == "A gets 0.29 dBm. Its own cable loses 0.00 dB."
 }
