@@ -1,8 +1,8 @@
 // The state of the interface, and what the planner can do to it. There are no ports here.
 import unicode
 import ./document { Document }
-import ./edits
-import ./network { Network, Refusal }
+import ./edits { Obstacle }
+import ./network { Cable, Network, Refusal }
 import ./plan { Plan }
 import ./row_cells { Field }
 import ./typed
@@ -57,6 +57,51 @@ fn App.set_row_cell(edit self, entry: Str) {
   changed = row_cells.with_text(network.rows[@row], Field.all[@column], entry)
   @set_network(edits.replace_row(network, @row, changed))
   @select(changed.name)
+}
+
+pub type Reshape = add_home | add_joint | add_olt | insert | delete | delete_with_branches
+
+pub fn App.reshape(edit self, how: Reshape) {
+  @try_reshape(how) catch e {
+    @notice = :problem(match e {
+      Obstacle(obstacle) => obstacle.message()
+      Refusal(refusal) => refusal.message()
+    })
+  }
+}
+
+fn App.try_reshape(edit self, how: Reshape) {
+  plan = @document.plan
+  network = plan.network
+  if network.rows.is_empty() and how is not :add_olt {
+    @notice = :problem("The table is empty. Press o to add an OLT.")
+    return
+  }
+
+  name = edits.fresh_name(network, name_stem(how))
+  reshaped = match how {
+    :add_home => edits.add_branch(network, @row, name, :home, plan.budget.drop)
+    :add_joint => edits.add_branch(network, @row, name, :joint, Cable {})
+    :add_olt => edits.add_olt(network, name)
+    :insert => edits.insert_joint(network, @row, name)
+    :delete => edits.remove_row(network, @row)
+    :delete_with_branches => edits.remove_with_branches(network, @row)
+  }
+
+  deleted = network.rows.size - reshaped.rows.size
+  @set_network(reshaped)
+  if deleted > 0 {
+    @notice = :news("Deleted {deleted.with_noun("row", "rows")}. Press u to undo.")
+  } else {
+    @select(name)
+  }
+}
+
+// What a new row is called until it's renamed.
+table name_stem(how: Reshape) -> Str {
+  :add_home => "Home"
+  :add_olt  => "OLT"
+  else      => "Pole"
 }
 
 fn App.set_network(edit self, take network: Network) {

@@ -41,6 +41,12 @@ fn network_page(edit app: App) {
   if app.entry is not none { return }
 
   app.row = selected
+  if ui.is_pressed(:char('a')) { app.reshape(:add_joint) }
+  if ui.is_pressed(:char('h')) { app.reshape(:add_home) }
+  if ui.is_pressed(:char('i')) { app.reshape(:insert) }
+  if ui.is_pressed(:char('o')) { app.reshape(:add_olt) }
+  if ui.is_pressed(:char('d')) { app.reshape(:delete) }
+  if ui.is_pressed(:char('D')) { app.reshape(:delete_with_branches) }
 }
 
 fn field_cell(app: App, at: Size, field: Field) {

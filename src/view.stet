@@ -39,7 +39,7 @@ pub fn show(edit app: App) {
   if ui.is_pressed(:char('r')) { app.redo() }
   if ui.is_pressed(:char('q')) { ui.quit() }
   notice_line(app.notice, otherwise: "")
-  ui.label("Enter edit  u undo  q quit", style: muted)
+  ui.label("Enter edit  a add  h home  i insert  d delete  u undo  q quit", style: muted)
 }
 
 fn cell(text: Str, is_current: Bool, align: ui.Align) {

@@ -106,3 +106,49 @@ test "the selection follows a row that moves" {
   screen.press(down + down + right + backspace + "End\r")
   expect screen.line("A gets") == "A gets 0.29 dBm. Its own cable loses 0.00 dB."
 }
+
+test "a road is entered from nothing" {
+  var screen = Screen.new(Plan.new())
+  screen.press("a" + right.repeat(2) + "10/90\r" + right + "2000\r" + left + "a1:8\rhh")
+  expect screen.line("Pole 1") == "Pole 1 OLT 10/90 2000 0 0 2.50 room 6"
+  expect screen.line("Pole 2") == "Pole 2 Pole 1:tap 1:8 0 0 0 -7.70 room 6"
+  expect screen.line("Home 2") == "Home 2 Pole 2 home 100 1 2 -18.76 5.24 ok"
+}
+
+test "a splitter that's full takes no more homes" {
+  var screen = road_screen()
+  screen.press(down.repeat(6) + "hhhh")
+  expect screen.text.contains("B has no free output.")
+  expect screen.app.document.survey.summary.homes == 6
+}
+
+test "a row is inserted in the middle of the road, and deleted again" {
+  var screen = road_screen()
+  screen.press(down.repeat(5) + "i")
+  expect screen.line("T2").starts_with("T2 Pole 1 20/80")
+  screen.press("d")
+  expect screen.app.document.plan.network.rows == road().rows
+}
+
+test "an empty table says how to begin again" {
+  var screen = road_screen()
+  screen.press("D")
+  expect screen.text.contains("Deleted 9 rows. Press u to undo.")
+  screen.press("\r1h")
+  expect screen.text.contains("The table is empty. Press o to add an OLT.")
+  screen.press("o")
+  expect screen.line("OLT 1") == "OLT 1 OLT 0 0 0 3.00 room 0"
+}
+
+test "whatever keys are pressed, undo leads back to the first plan" (choices: List<u8>) {
+  var screen = road_screen()
+  for choice in choices {
+    events = screen.session.active_events()
+    screen.session.send_event(events[choice % events.size])
+    screen.press("")
+    expect screen.app.document.survey.value == screen.app.document.plan.survey()
+  }
+
+  while screen.app.document.undo() {}
+  expect screen.app.document.plan.value == Plan { network: road() }
+}
