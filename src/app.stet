@@ -16,6 +16,8 @@ pub data App {
   // What's being typed into the current cell.
   entry: Text? = none,
   notice: Notice? = none,
+  // Why the last save failed, until one succeeds.
+  save_failure: Text? = none,
 }
 
 pub fn App.new(take plan: Plan) -> App { App { document: Document.new(plan) } }

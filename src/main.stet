@@ -1,16 +1,16 @@
 // light FILE
 //
-// Plans a fiber network in a full-screen table.
+// Plans a fiber network in a full-screen table. The plan is saved in FILE as it changes.
 import cli
 import io
 import screen_io { ScreenIo }
 import terminal
 import extra/term_ui as ui
 import ./app { App }
-import ./plan { Plan }
+import ./storage { PlanFile }
 import ./view
 
-// Follows light through a fiber network to every home.
+// Follows light through a fiber network to every home. The plan is kept in FILE.
 data Options { file: cli.File }
 
 Options is cli.Cli { file as "FILE" }
@@ -18,14 +18,35 @@ Options is cli.Cli { file as "FILE" }
 // How long the program has to finish after a signal such as SIGTERM.
 const time_to_stop = 5s
 
+const save_delay = 200ms
+const retry_delay = 2s
+
+data State { app: App, file: PlanFile, saved_revision: Int = 0 }
+
+fn State.has_changes(self) -> Bool { @app.document.revision != @saved_revision }
+
+fn State.save(edit self, path: Path) {
+  @file.save(path, @app.document.plan.value)
+  @saved_revision = @app.document.revision
+  @app.save_failure = none
+}
+
+// Work goes on after a failure, and the save is tried again.
+fn autosave(edit state: State, path: Path) {
+  delay = if state.app.save_failure is none { save_delay } else { retry_delay }
+  if state.has_changes() and ui.every("save", delay) {
+    state.save(path) catch e { state.app.save_failure = "{e}" }
+  }
+}
+
 // Takes over the terminal, runs the view until it ends, and then puts the terminal back.
-fn run_on_screen(edit app: App) -> ui.Ending {
+fn run_on_screen(edit state: State, path: Path) -> ui.Ending {
+  options = ui.Options { theme: view.theme, uses_alt: false }
   (ending, received) = terminal.full_screen(time_to_stop, screen => with ScreenIo = screen.io() {
-    ui.run(
-      edit app,
-      ui.Options { theme: view.theme, uses_alt: false },
-      (edit draft, edit provider) => with ui.View = edit provider { view.show(edit draft) },
-    )
+    ui.run(edit state, options, (edit draft, edit provider) => with ui.View = edit provider {
+      view.show(edit draft.app)
+      autosave(edit draft, path)
+    })
   })
 
   // If a signal stopped the program, it exits by that signal once main has returned.
@@ -33,26 +54,27 @@ fn run_on_screen(edit app: App) -> ui.Ending {
   ending
 }
 
-// A missing file gives a new plan.
-fn load(path: Path) -> Plan {
-  contents = io.read(path) catch io.Error { reason: :missing, .. } { return Plan.new() }
-  Plan.from_json(contents)
-}
-
 fn main() -> u8 {
   options = cli.read<Options>("light") catch e { return cli.report(e) }
-  plan = load(options.file.path()) catch e {
+  path = options.file.path()
+  (file, plan) = storage.open(path) catch e {
     return io.report(1, "light: can't open the plan: {e}")
   }
 
-  var app = App.new(plan)
-  ending = run_on_screen(edit app) catch e {
-    return io.report(1, "light: can't use the terminal: {e}")
+  var state = State { app: App.new(plan), file }
+  exit_code = match run_on_screen(edit state, path) {
+    :quit => u8(0)
+    :interrupted => 130  // as a shell reports Ctrl-C
+  } catch e {
+    io.report(1, "light: can't use the terminal: {e}")
   }
 
-  // Save the user's work however it ended, but act on what they chose only after a quit.
-  match ending {
-    :quit => 0
-    :interrupted => 130  // as a shell reports Ctrl-C
+  if state.has_changes() {
+    state.save(path) catch e {
+      Console.print(state.app.document.plan.to_json().trim_end())
+      return io.report(1, "light: can't save the plan, so it's printed above: {e}")
+    }
   }
+
+  exit_code
 }

@@ -1,38 +1,112 @@
-// These tests run the real main on a fake terminal. Time is simulated, so waiting takes no time.
-import sockets { FakeSignals }
-import system { FakeDisk, FakeEnv, FakeLog, FakeStdin, FakeStdout }
-import unix { FakeTerminal }
+// These tests run the real main on a simulated machine, with a terminal and a disk.
+import extra/tui
+import server/scenarios {
+  HostProcess, becomes_true, power_loss, read_file, run_command, set_disk_fault, start_command,
+  wait, write_file,
+}
+import ./helpers { names }
+import ./plan { Plan }
 
-with Env = FakeEnv { vars: Map(), arguments: ["road.json"] },
-  Fs, Disk = FakeDisk.new(),
-  Log = FakeLog.new(),
-  Signals = FakeSignals.new(),
-  Stdin = FakeStdin { input: [], stays_open: true },
-  Stdout, Console = FakeStdout.new(),
-  Terminal = FakeTerminal.new()
-
-test "q quits, and the terminal is put back" {
-  // If the q were lost, the program would rightly keep running.
-  run_as_written()
-  Stdin.after(2s, "q")
-  expect main() == 0 and Terminal.mode is :normal
-  expect Stdout.out.contains("Fed by")
+fn screen(app: HostProcess) -> Text {
+  var pane = tui.Pane.new(80, 24, 0)
+  _ = pane.push(app.terminal_output().bytes)
+  pane.frame(0).text()
 }
 
-test "Ctrl-C isn't a success" {
-  run_as_written()
-  Stdin.after(1s, "\x03")
-  expect main() == 130
+// Types the keys, and waits for the screen to show the text.
+fn press(app: HostProcess, keys: Str, expected: Str) {
+  app.type_text(keys)
+  expect becomes_true(5s, () => screen(app).contains(expected))
 }
 
-test "the terminal is put back after SIGTERM" {
-  run_as_written()  // If the signal were lost, the program would rightly keep running.
-  Signals.after(1s, :term)
-  _ = main()
-  expect Terminal.mode is :normal and Signals.exit_signal == :term
+fn start() -> HostProcess {
+  app = start_command("road.json", has_terminal: true)
+  press(app, "", "Fed by")
+  app
 }
 
-test "it says so if there's no terminal" {
-  Terminal.attached = false
-  expect main() == 1 and Log.lines.any(line => line.contains("can't use the terminal"))
+fn saved_names() -> Text {
+  names(Plan.from_json(read_file("road.json") else return "").network)
+}
+
+test "the plan is saved however the program ends, and opens again" with scenarios {
+  scenarios.run(main, autostart: false, () => {
+    first = start()
+    first.type_text("aq")
+    expect first.wait_for_exit(1s) == 0 and saved_names() == "OLT Pole 1"
+
+    second = start()
+    second.type_text("o\x03")
+    expect second.wait_for_exit(1s) == 130 and saved_names() == "OLT Pole 1 OLT 1"
+
+    third = start()
+    press(third, "o", "OLT 2")
+    third.signal(:term)
+    _ = third.wait_for_exit(1s)
+    expect saved_names() == "OLT Pole 1 OLT 1 OLT 2"
+  })
+}
+
+test "a power cut at any time leaves a whole plan, with all but the last moment's work"
+    with scenarios {
+  scenarios.run(main, autostart: false, () => {
+    app = start()
+    press(app, "a", "Pole 1")
+    wait(1s)
+    app.type_text("h")
+    delay = each(0ms, 199ms, 200ms, 201ms, 1s)
+    wait(delay)
+    power_loss()
+    expect saved_names() == "OLT Pole 1 Home 1" or (delay < 1s and saved_names() == "OLT Pole 1")
+  })
+}
+
+test "two copies that edit at once don't overwrite each other, and neither edit is lost"
+    with scenarios {
+  scenarios.run(main, autostart: false, () => {
+    (first, second) = (start(), start())
+    first.type_text("a")
+    second.type_text("h")
+    wait(1s)
+    (winner, loser, unsaved) = if saved_names() == "OLT Pole 1" {
+      (first, second, "Home 1")
+    } else {
+      (second, first, "Pole 1")
+    }
+
+    kept = saved_names()
+    expect screen(loser).contains("Not saved: another program has changed the file")
+    winner.type_text("q")
+    loser.type_text("q")
+    expect winner.wait_for_exit(1s) == 0 and loser.wait_for_exit(1s) == 1
+    expect saved_names() == kept and loser.terminal_output().contains("\"name\": \"{unsaved}\"")
+  })
+}
+
+test "a full disk is reported, and the save is tried again" with scenarios {
+  scenarios.run(main, autostart: false, () => {
+    app = start()
+    set_disk_fault(:full)
+    press(app, "a", "Not saved")
+    set_disk_fault(:ok)
+    expect becomes_true(5s, () => not screen(app).contains("Not saved"))
+    expect saved_names() == "OLT Pole 1"
+  })
+}
+
+test "a file that isn't a plan is left alone" with scenarios {
+  scenarios.run(main, autostart: false, () => {
+    write_file("road.json", "shopping list")
+    result = run_command("road.json")
+    expect result.exit_code == 1 and result.stderr.starts_with("light: can't open the plan: ")
+    expect read_file("road.json") == "shopping list"
+  })
+}
+
+test "it says so if there's no terminal" with scenarios {
+  scenarios.run(main, autostart: false, () => {
+    result = run_command("road.json")
+    expect result.exit_code == 1 and result.stderr.contains("can't use the terminal")
+    expect read_file("road.json") is none
+  })
 }

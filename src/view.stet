@@ -30,6 +30,10 @@ pub fn show(edit app: App) {
     false
   })
 
+  if app.save_failure is some(reason) {
+    ui.text("Not saved: {reason}", style: Style { ..bad, reverse: true })
+  }
+
   summary_line(app.document)
   network_page(edit app)
   if app.entry is not none { return entry_lines(edit app) }

@@ -1,0 +1,41 @@
+// Keeps a plan in its file, without ever overwriting what someone else has put there.
+import io
+import sha256
+import ./plan { Plan }
+
+// `versions` has the digest of what this run last read or saved, and of each save that has failed
+// since, because one that fails may still have reached the disk.
+pub type PlanFile { versions: List<[u8; 32]> = [] }
+
+pub data ChangedElsewhere {}
+
+pub ChangedElsewhere is Shown {
+  fn text(self) -> LogLine { "another program has changed the file" }
+}
+
+// A missing file gives a new plan, and is created by the first save.
+pub fn open(path: Path) -> (PlanFile, Plan) {
+  contents = io.read(path) catch io.Error { reason: :missing, .. } {
+    return (PlanFile {}, Plan.new())
+  }
+
+  (PlanFile { versions: [sha256.sha256(contents)] }, Plan.from_json(contents))
+}
+
+// How long to wait while another run saves the same file.
+const patience = 2s
+
+pub fn PlanFile.save(edit self, path: Path, plan: Plan) {
+  contents = plan.to_json().into_bytes()
+  digest = sha256.sha256(contents)
+  @versions.push_unique(digest)
+  io.update(path, wait: patience, found => {
+    if found is some(current) and not @versions.has(sha256.sha256(current)) {
+      fail ChangedElsewhere {}
+    }
+
+    contents
+  })
+
+  @versions = [digest]
+}
