@@ -1,5 +1,6 @@
 // The state of the interface, and what the planner can do to it. There are no ports here.
 import unicode
+import ./budget_cells { Figure }
 import ./document { Document }
 import ./edits { Obstacle }
 import ./network { Cable, Network, Refusal }
@@ -9,10 +10,18 @@ import ./typed
 
 pub type Notice = news(Text) | problem(Text)
 
+pub table Page | title: Str {
+  network      | "Network"
+  budget       | "Budget"
+}
+
 pub data App {
   document: Document,
+  page: Page = :network,
   row: Size = 0,
   column: Size = 0,
+  // The row and column at which each page was left.
+  cursors: Map<Page, (Size, Size)> = Map(),
   // What's being typed into the current cell.
   entry: Text? = none,
   notice: Notice? = none,
@@ -22,15 +31,47 @@ pub data App {
 
 pub fn App.new(take plan: Plan) -> App { App { document: Document.new(plan) } }
 
+// The cursor stays where it is while something's being typed.
+pub fn App.move_to(edit self, row: Size) {
+  if @entry is none { @row = row }
+}
+
+pub fn App.turn_pages(edit self, count: Int) {
+  @open_page(Page.all[(Int(@page) + count).floor_mod(Page.all.size)])
+}
+
+fn App.open_page(edit self, page: Page) {
+  @cursors[@page] = (@row, @column)
+  (@row, @column) = @cursors.get(page) else (0, 0)
+  @page = page
+}
+
 pub data Cell { label: Text, hint: Text, text: Text }
 
-pub fn App.column_count(self) -> Size { Field.all.size }
+pub fn App.column_count(self) -> Size {
+  match @page {
+    :network => Field.all.size
+    :budget => 1
+  }
+}
 
-// Returns none if the table is empty.
+// Returns none if there's nothing here to edit.
 pub fn App.current_cell(self) -> Cell? {
-  row = try @document.plan.network.rows.get(@row)
-  field = Field.all[@column]
-  Cell { label: "{field.label} of {row.name}", hint: field.hint, text: row_cells.text(row, field) }
+  plan = @document.plan
+  match @page {
+    :network => {
+      (row, field) = (try plan.network.rows.get(@row), Field.all[@column])
+      Cell {
+        label: "{field.label} of {row.name}",
+        hint: field.hint,
+        text: row_cells.text(row, field),
+      }
+    }
+    :budget => {
+      figure = Figure.all[@row]
+      Cell { label: figure.label, hint: figure.hint, text: budget_cells.text(plan.budget, figure) }
+    }
+  }
 }
 
 // Starts with this text, or else with what the cell holds.
@@ -42,7 +83,7 @@ pub fn App.begin_entry(edit self, start: Str?) {
 // An entry that's refused stays open, to be corrected.
 pub fn App.submit_entry(edit self) {
   entry: Text = unicode.trim(@entry else return)
-  @set_row_cell(entry) catch e {
+  @set_cell(entry) catch e {
     @notice = :problem(match e {
       typed.Invalid(invalid) => invalid.message
       Refusal(refusal) => refusal.message()
@@ -52,6 +93,17 @@ pub fn App.submit_entry(edit self) {
   }
 
   @entry = none
+}
+
+fn App.set_cell(edit self, entry: Str) {
+  plan = @document.plan
+  match @page {
+    :network => @set_row_cell(entry)
+    :budget => {
+      budget = budget_cells.with_text(plan.budget, Figure.all[@row], entry)
+      @document.change(Plan { ..plan.value, budget })
+    }
+  }
 }
 
 fn App.set_row_cell(edit self, entry: Str) {

@@ -18,3 +18,6 @@ pub fn micro(amount: Dbm) -> MicroDb { amount.units * 1000 }
 pub fn text(amount: MicroDb) -> Text { Rounded.units(amount.floor_div(hundredth)).text() }
 
 expect text(micro(-24.5)) == "-24.50" and text(9_999) == "0.00" and text(-1) == "-0.01"
+
+// Shows a number as a person would type it.
+pub fn typed_text(amount: Dbm) -> Text { amount.text().without_trailing_zeros() }

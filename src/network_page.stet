@@ -38,9 +38,9 @@ fn network_page(edit app: App) {
 
   ui.separator()
   ui.column(height: :fixed(3), () => if app.row < count { row_details(app.document, app.row) })
+  app.move_to(selected)
   if app.entry is not none { return }
 
-  app.row = selected
   if ui.is_pressed(:char('a')) { app.reshape(:add_joint) }
   if ui.is_pressed(:char('h')) { app.reshape(:add_home) }
   if ui.is_pressed(:char('i')) { app.reshape(:insert) }
@@ -115,7 +115,7 @@ fn outlet_text(document: Document, outlet: Outlet) -> Text {
 }
 
 fn home_details(budget: Budget, level: MicroDb) {
-  window = "{decibels.text(budget.floor())} to {decibels.text(budget.ceiling())} dBm"
+  window = window_text(budget)
   margin = margin_text(budget.spare(level))
   ui.label(match budget.verdict(level) {
     :passes => "It passes, with {margin}. It needs {window}."

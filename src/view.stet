@@ -1,10 +1,11 @@
 // What the screen shows, and what each key does. Each page is in a part of its own.
-part network_page
+part budget_page, network_page
 
 import extra/term_ui as ui
 import extra/tui { Run, Style }
-import ./app { App, Notice }
+import ./app { App, Notice, Page }
 import ./budget { Budget, Verdict }
+import ./budget_cells { Figure }
 import ./decibels { MicroDb }
 import ./document { Document }
 import ./light
@@ -34,16 +35,41 @@ pub fn show(edit app: App) {
     ui.text("Not saved: {reason}", style: Style { ..bad, reverse: true })
   }
 
+  page_titles(app.page)
   summary_line(app.document)
-  network_page(edit app)
+  match app.page {
+    :network => network_page(edit app)
+    :budget => budget_page(edit app)
+  }
+
   if app.entry is not none { return entry_lines(edit app) }
 
   cell_keys(edit app)
+  if ui.is_pressed(:tab) { app.turn_pages(1) }
+  if ui.is_pressed(:tab, mods: :shift) { app.turn_pages(-1) }
   if ui.is_pressed(:char('u')) { app.undo() }
   if ui.is_pressed(:char('r')) { app.redo() }
   if ui.is_pressed(:char('q')) { ui.quit() }
   notice_line(app.notice, otherwise: "")
-  ui.label("Enter edit  a add  h home  i insert  d delete  u undo  q quit", style: muted)
+  ui.label("{page_keys(app.page)}  u undo  q quit", style: muted)
+}
+
+table page_keys(page: Page) -> Str {
+  :network => "Enter edit  a add  h home  i insert  d delete"
+  :budget  => "Enter edit"
+}
+
+fn page_titles(current: Page) {
+  ui.row(() => {
+    for page in Page.all {
+      ui.label(
+        " {page.title} ",
+        style: if page == current { Style { color: :cyan, reverse: true } } else { plain },
+      )
+    }
+
+    ui.label("Tab turns the page", style: muted, align: :right, width: :fill)
+  })
 }
 
 fn cell(text: Str, is_current: Bool, align: ui.Align) {
