@@ -6,12 +6,15 @@ import ./edits { Obstacle }
 import ./network { Cable, Network, Refusal }
 import ./plan { Plan }
 import ./row_cells { Field }
+import ./stock { Stock }
+import ./stock_cells { StockField }
 import ./typed
 
 pub type Notice = news(Text) | problem(Text)
 
 pub table Page | title: Str {
   network      | "Network"
+  stock        | "Stock"
   budget       | "Budget"
 }
 
@@ -51,6 +54,7 @@ pub data Cell { label: Text, hint: Text, text: Text }
 pub fn App.column_count(self) -> Size {
   match @page {
     :network => Field.all.size
+    :stock => StockField.all.size
     :budget => 1
   }
 }
@@ -65,6 +69,17 @@ pub fn App.current_cell(self) -> Cell? {
         label: "{field.label} of {row.name}",
         hint: field.hint,
         text: row_cells.text(row, field),
+      }
+    }
+    :stock => {
+      item = plan.stock.items.get(@row)
+        else return Cell { label: "New splitter", hint: stock_cells.new_item_hint, text: "" }
+
+      field = StockField.all[@column]
+      Cell {
+        label: "{item.splitter}, {field.heading}",
+        hint: field.hint,
+        text: stock_cells.text(item, field),
       }
     }
     :budget => {
@@ -99,6 +114,15 @@ fn App.set_cell(edit self, entry: Str) {
   plan = @document.plan
   match @page {
     :network => @set_row_cell(entry)
+    :stock => {
+      stock = if @row < plan.stock.items.size {
+        stock_cells.with_text(plan.stock, @row, StockField.all[@column], entry)
+      } else {
+        stock_cells.with_new_item(plan.stock, entry)
+      }
+
+      @document.change(Plan { ..plan.value, stock })
+    }
     :budget => {
       budget = budget_cells.with_text(plan.budget, Figure.all[@row], entry)
       @document.change(Plan { ..plan.value, budget })
@@ -165,6 +189,14 @@ fn App.set_network(edit self, take network: Network) {
 
 fn App.select(edit self, name: Str) {
   @row = @document.plan.network.find(name) else panic("the row was just put there")
+}
+
+pub fn App.delete_item(edit self) {
+  plan = @document.plan
+  deleted = plan.stock.items.get(@row) else return
+  stock = Stock { items: plan.stock.items.filter(item => item.splitter != deleted.splitter) }
+  @notice = :news("Deleted {deleted.splitter} from the stock. Press u to undo.")
+  @document.change(Plan { ..plan.value, stock })
 }
 
 pub fn App.undo(edit self) {

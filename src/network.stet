@@ -89,6 +89,8 @@ spec fn branches(feeds: [Outlet?], outlet: Outlet) -> Int { feeds.count(feed => 
 
 pub fn Network.empty() -> Network { Network {} }
 
+pub fn Network.parts(self) -> List<Part> { @rows.map(row => row.part) }
+
 pub fn Network.find(self, name: Str) -> Size? { @positions.get(name) }
 
 pub fn Network.free_outputs(self, outlet: Outlet) -> Size {

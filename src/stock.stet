@@ -68,3 +68,13 @@ pub fn Stock.loss(self, part: Part, leg: Leg) -> MicroDb {
   is_swapped = item.splitter != splitter
   micro(if (leg is :tap) != is_swapped { item.tap_loss } else { item.main_loss })
 }
+
+// Counts the splitters among these parts, as the stock lists them.
+pub fn tally(parts: [Part]) -> Map<Splitter, Int> {
+  var counts = Map<Splitter, Int>()
+  for part in parts {
+    if part is :splitter(splitter) { counts.increment(listed_as(splitter)) }
+  }
+
+  counts
+}

@@ -1,5 +1,5 @@
 // What the screen shows, and what each key does. Each page is in a part of its own.
-part budget_page, network_page
+part budget_page, network_page, stock_page
 
 import extra/term_ui as ui
 import extra/tui { Run, Style }
@@ -12,6 +12,8 @@ import ./light
 import ./network { Network, Outlet }
 import ./parts { Leg }
 import ./row_cells { Field }
+import ./stock
+import ./stock_cells { StockField }
 
 const plain = Style {}
 const muted = Style { dim: true }
@@ -39,6 +41,7 @@ pub fn show(edit app: App) {
   summary_line(app.document)
   match app.page {
     :network => network_page(edit app)
+    :stock => stock_page(edit app)
     :budget => budget_page(edit app)
   }
 
@@ -56,6 +59,7 @@ pub fn show(edit app: App) {
 
 table page_keys(page: Page) -> Str {
   :network => "Enter edit  a add  h home  i insert  d delete"
+  :stock   => "Enter edit  d delete"
   :budget  => "Enter edit"
 }
 

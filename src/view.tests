@@ -6,6 +6,7 @@ const down = "\x1b[B"
 const right = "\x1b[C"
 const left = "\x1b[D"
 const back_tab = "\x1b[Z"
+const end = "\x1b[F"
 const escape = "\x1b"
 const backspace = "\x7f"
 
@@ -169,4 +170,36 @@ test "a loss can't be negative, or finer than the sums" {
   var screen = road_screen()
   screen.press(back_tab + down.repeat(4) + each("-0.1", "0.2505", "101", "0,25") + "\r")
   expect screen.text.contains("Enter a number of dB from 0 to 100")
+}
+
+fn stock_screen() -> Screen {
+  var screen = road_screen()
+  screen.press(back_tab + back_tab)
+  screen
+}
+
+test "the stock shows what the table needs, and what's short" {
+  var screen = stock_screen()
+  expect screen.line("10/90") == "10/90 any 0.66 10.2 1"
+  screen.press(down.repeat(4) + "0\r")
+  expect screen.line("10/90") == "10/90 0 0.66 10.2 1 short of 1"
+  screen.press(backspace + "\r")
+  expect screen.line("10/90") == "10/90 any 0.66 10.2 1"
+}
+
+test "a datasheet's loss changes the light, until the item is deleted" {
+  var screen = stock_screen()
+  screen.press(down.repeat(4) + right + right + "15\r")
+  expect screen.line("3 of").ends_with("tightest: A2, 1.12 dB to spare")
+  screen.press("d")
+  expect screen.line("3 of").ends_with("tightest: B1, 1.54 dB to spare")
+  expect screen.line("In the table but").ends_with("typical losses: 10/90")
+}
+
+test "a new splitter is listed once, with its smaller share first" {
+  var screen = stock_screen()
+  screen.press(end + "65/35\r")
+  expect screen.line("35/65") == "35/65 any 2.07 4.76"
+  screen.press(end + "35/65\r")
+  expect screen.text.contains("35/65 is already listed.")
 }
