@@ -11,6 +11,7 @@ pub table Figure  | label: Str               | unit: Str | hint: Str {
   loss_per_km     | "Fiber loss"             | "dB/km"   | "About 0.25 at 1490 nm, and 0.35 at 1310 nm."
   splice_loss     | "Splice loss"            | "dB"      | "For each splice."
   connector_loss  | "Connector loss"         | "dB"      | "For each pair of connectors."
+  tolerance       | "Reading tolerance"      | "dB"      | "A reading that's any lower is weak."
   drop_meters     | "New home's cable"       | "m"       | "Room is counted for homes on such a cable."
   drop_splices    | "New home's splices"     | ""        | "Splices on that cable."
   drop_connectors | "New home's connectors"  | ""        | "Pairs of connectors on that cable."
@@ -25,6 +26,7 @@ pub fn text(budget: Budget, figure: Figure) -> Text {
     :loss_per_km => typed_text(budget.loss_per_km)
     :splice_loss => typed_text(budget.splice_loss)
     :connector_loss => typed_text(budget.connector_loss)
+    :tolerance => typed_text(budget.tolerance)
     :drop_meters => "{budget.drop.meters}"
     :drop_splices => "{budget.drop.splices}"
     :drop_connectors => "{budget.drop.connectors}"
@@ -40,6 +42,7 @@ pub fn with_text(take budget: Budget, figure: Figure, entry: Str) -> Budget {
     :loss_per_km => budget.loss_per_km = typed.loss(entry)
     :splice_loss => budget.splice_loss = typed.loss(entry)
     :connector_loss => budget.connector_loss = typed.loss(entry)
+    :tolerance => budget.tolerance = typed.loss(entry)
     :drop_meters => budget.drop.meters = typed.meters(entry)
     :drop_splices => budget.drop.splices = typed.joint_count(entry)
     :drop_connectors => budget.drop.connectors = typed.joint_count(entry)

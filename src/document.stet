@@ -1,7 +1,9 @@
 // A plan together with all that's worked out from it, and its earlier versions.
+import ./decibels { MicroDb }
 import ./light
 import ./light { Survey }
 import ./plan { Plan }
+import ./readings
 
 // The interface copies its state at every key, so the large parts are frozen.
 pub type Document {
@@ -20,6 +22,10 @@ pub type Document {
 
 pub fn Document.new(take plan: Plan) -> Document {
   Document { survey: Frozen.of(plan.survey()), plan: Frozen.of(plan) }
+}
+
+pub fn Document.shortfall(self, row: Size) -> MicroDb? {
+  readings.shortfall(@plan.budget, @plan.network.rows[row].reading, @survey.levels[row])
 }
 
 // Returns the plan that this one replaces.

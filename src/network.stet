@@ -1,5 +1,6 @@
 // The table of rows, each of which names the row that feeds it. A Network is always a valid tree.
 import unicode
+import ./decibels { Dbm }
 import ./parts { Leg, Part, outputs }
 
 pub type Name = Text where is_name(it), "can't be blank, hold a colon, or begin or end with a space"
@@ -20,6 +21,9 @@ pub type JointCount = Int where 0 <= it <= max_joints
 
 pub data Cable { meters: Meters = 0, splices: JointCount = 0, connectors: JointCount = 0 }
 
+// What a power meter showed at the far end of a row's cable.
+pub type Reading = dbm(Dbm) | dark
+
 // A cable that starts at an output of the row `fed_by`, and the part at its far end.
 pub data Row {
   name: Name,
@@ -27,6 +31,7 @@ pub data Row {
   leg: Leg = :main,
   cable: Cable = Cable {},
   part: Part,
+  reading: Reading? = none,
 }
 
 // The outputs on one leg of the row at a position.

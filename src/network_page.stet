@@ -8,6 +8,7 @@ const network_columns = [
   ui.TableColumn { title: Field.meters.heading, width: :fit, align: :right },
   ui.TableColumn { title: Field.splices.heading, width: :fit, align: :right },
   ui.TableColumn { title: Field.connectors.heading, width: :fit, align: :right },
+  ui.TableColumn { title: Field.reading.heading, width: :fit, align: :right },
   ui.TableColumn { title: "Light", width: :fit, align: :right },
   ui.TableColumn { title: "Spare/Room", width: :fit, align: :right },
 ]
@@ -57,6 +58,12 @@ fn field_cell(app: App, at: Size, field: Field) {
     :row_name => cell(" ".repeat(indent(network, at)) + text, is_current, :left)
     :fed_by | :part => cell(text, is_current, :left)
     :meters | :splices | :connectors => cell(text, is_current, :right)
+    :reading => match app.document.shortfall(at)
+        .map(found => readings.compare(app.document.plan.budget, found)) {
+      :weak => ui.row(style: bad, () => cell("▼{text}", is_current, :right))
+      :strong => ui.row(style: warning, () => cell("▲{text}", is_current, :right))
+      :normal | none => cell(text, is_current, :right)
+    }
   }
 }
 
@@ -145,7 +152,7 @@ fn gauge(budget: Budget, level: MicroDb) {
       } else if budget.verdict(middle) is :passes {
         Run { text: "━", style: good }
       } else {
-        Run { text: "╌", style: Style { color: :yellow } }
+        Run { text: "╌", style: warning }
       }
     )
   }

@@ -1,5 +1,6 @@
 // The cells of a row that a planner fills in, as text.
-import ./network { Name, Row }
+import ./decibels
+import ./network { Name, Reading, Row }
 import ./parts { Part }
 import ./typed
 
@@ -10,6 +11,7 @@ pub table Field | heading: Str | label: Str   | hint: Str {
   meters        | "Meters"     | "Length"     | "Meters of cable from the feeder to here."
   splices       | "Spl"        | "Splices"    | "Splices between the feeder and here."
   connectors    | "Con"        | "Connectors" | "Pairs of connectors between the feeder and here."
+  reading       | "Reading"    | "Reading"    | "dBm measured where the cable ends, dark for no light, or blank for none."
 }
 
 pub fn text(row: Row, field: Field) -> Text {
@@ -20,6 +22,11 @@ pub fn text(row: Row, field: Field) -> Text {
     :meters => "{row.cable.meters}"
     :splices => "{row.cable.splices}"
     :connectors => "{row.cable.connectors}"
+    :reading => match row.reading {
+      :dbm(measured) => decibels.typed_text(measured)
+      :dark => "dark"
+      none => ""
+    }
   }
 }
 
@@ -35,6 +42,7 @@ pub fn with_text(take row: Row, field: Field, entry: Str) -> Row {
     :meters => row.cable.meters = typed.meters(entry)
     :splices => row.cable.splices = typed.joint_count(entry)
     :connectors => row.cable.connectors = typed.joint_count(entry)
+    :reading => row.reading = read_reading(entry)
   }
 
   row
@@ -43,5 +51,14 @@ pub fn with_text(take row: Row, field: Field, entry: Str) -> Row {
 fn read_name(entry: Str) -> Name {
   Name.of(entry) else fail typed.Invalid {
     message: "A name can't be blank, or hold a colon or a control character.",
+  }
+}
+
+// LOS, for loss of signal, is what a home's receiver shows.
+fn read_reading(entry: Str) -> Reading? {
+  match entry.lower_ascii() {
+    "" => none
+    "dark" | "los" => :dark
+    else => :dbm(typed.dbm(entry))
   }
 }

@@ -11,6 +11,7 @@ import ./document { Document }
 import ./light
 import ./network { Network, Outlet }
 import ./parts { Leg }
+import ./readings
 import ./row_cells { Field }
 import ./stock
 import ./stock_cells { StockField }
@@ -18,6 +19,7 @@ import ./stock_cells { StockField }
 const plain = Style {}
 const muted = Style { dim: true }
 const good = Style { color: :green }
+const warning = Style { color: :yellow }
 const bad = Style { color: :red, bold: true }
 
 // The selected row is bold, which leaves reverse video for the one cell that Enter would edit.

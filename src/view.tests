@@ -203,3 +203,14 @@ test "a new splitter is listed once, with its smaller share first" {
   screen.press(end + "35/65\r")
   expect screen.text.contains("35/65 is already listed.")
 }
+
+test "a reading is marked if it's weak or strong, and is saved with the plan" {
+  var screen = road_screen()
+  screen.press(right.repeat(6) + "2.5\r" + down + "-1\r" + down + "-5\r" + down + "\rLOS\r")
+  expect screen.line("OLT") == "OLT OLT 0 0 0 2.5 3.00 room 9"
+  expect screen.line("T1") == "T1 OLT 10/90 2000 0 0 ▼-1 2.50 room 9"
+  expect screen.line("A ") == "A T1:tap 1:8 0 0 0 ▲-5 -7.70 room 6"
+  expect screen.line("A1") == "A1 A home 100 0 0 ▼dark -18.06 5.94 ok"
+  plan = screen.app.document.plan.value
+  expect Plan.from_json(plan.to_json()) == plan
+}
