@@ -14,6 +14,7 @@ pub type Notice = news(Text) | problem(Text)
 
 pub table Page | title: Str {
   network      | "Network"
+  suspects     | "Suspects"
   stock        | "Stock"
   budget       | "Budget"
 }
@@ -49,13 +50,18 @@ fn App.open_page(edit self, page: Page) {
   @page = page
 }
 
+pub fn App.go_to_row(edit self, row: Size) {
+  @open_page(:network)
+  @row = row
+}
+
 pub data Cell { label: Text, hint: Text, text: Text }
 
 pub fn App.column_count(self) -> Size {
   match @page {
     :network => Field.all.size
     :stock => StockField.all.size
-    :budget => 1
+    :suspects | :budget => 1
   }
 }
 
@@ -71,6 +77,7 @@ pub fn App.current_cell(self) -> Cell? {
         text: row_cells.text(row, field),
       }
     }
+    :suspects => none
     :stock => {
       item = plan.stock.items.get(@row)
         else return Cell { label: "New splitter", hint: stock_cells.new_item_hint, text: "" }
@@ -114,6 +121,7 @@ fn App.set_cell(edit self, entry: Str) {
   plan = @document.plan
   match @page {
     :network => @set_row_cell(entry)
+    :suspects => panic("the suspects have no cells to edit")
     :stock => {
       stock = if @row < plan.stock.items.size {
         stock_cells.with_text(plan.stock, @row, StockField.all[@column], entry)
@@ -189,6 +197,11 @@ fn App.set_network(edit self, take network: Network) {
 
 fn App.select(edit self, name: Str) {
   @row = @document.plan.network.find(name) else panic("the row was just put there")
+}
+
+pub fn App.clear_readings(edit self) {
+  @set_network(edits.without_readings(@document.plan.network))
+  @notice = :news("Cleared all readings. Press u to undo.")
 }
 
 pub fn App.delete_item(edit self) {

@@ -1,5 +1,7 @@
 // A plan together with all that's worked out from it, and its earlier versions.
 import ./decibels { MicroDb }
+import ./findings { Finding }
+import ./findings
 import ./light
 import ./light { Survey }
 import ./plan { Plan }
@@ -9,6 +11,7 @@ import ./readings
 pub type Document {
   pub readonly plan: Frozen<Plan>,
   pub readonly survey: Frozen<Survey>,
+  pub readonly findings: Frozen<List<Finding>>,
   // This goes up whenever the plan changes, even by an undo.
   pub readonly revision: Int = 0,
   past: List<Frozen<Plan>> = [],
@@ -19,9 +22,13 @@ pub type Document {
   claim every at, level in @survey.levels {
     level == light.reaching(@plan.network, @plan.budget, @plan.stock, at)
   }
+  // Each suspect that's shown is upstream of the readings that it explains.
+  claim every finding in @findings.value { findings.is_sound(@plan.value, finding) }
 
 pub fn Document.new(take plan: Plan) -> Document {
-  Document { survey: Frozen.of(plan.survey()), plan: Frozen.of(plan) }
+  survey = plan.survey()
+  found = findings.gather(plan, survey.levels)
+  Document { plan: Frozen.of(plan), survey: Frozen.of(survey), findings: Frozen.of(found) }
 }
 
 pub fn Document.shortfall(self, row: Size) -> MicroDb? {
@@ -31,6 +38,7 @@ pub fn Document.shortfall(self, row: Size) -> MicroDb? {
 // Returns the plan that this one replaces.
 fn Document.switch_to(edit self, take plan: Frozen<Plan>) -> Frozen<Plan> {
   @survey = Frozen.of(plan.survey())
+  @findings = Frozen.of(findings.gather(plan.value, @survey.levels))
   @revision += 1
   replace(edit @plan, plan)
 }

@@ -99,6 +99,12 @@ fn joined(first: Cable, second: Cable) -> Cable? {
   }
 }
 
+pub fn without_readings(network: Network) -> Network {
+  Network.of(network.rows.map(row => Row { ..row, reading: none })) catch _ {
+    panic("readings don't affect a network's shape")
+  }
+}
+
 // Removes a row and everything downstream of it.
 pub fn remove_with_branches(network: Network, removed: Size) -> Network {
   var is_gone = List<Bool>(), kept = List<Row>()

@@ -11,6 +11,12 @@ import ./readings
 // Light passes through a row's cable, is measured, and then passes through the row's part.
 pub type Spot = cable(row: Size) | part(row: Size)
 
+pub fn Spot.row_of(self) -> Size {
+  match self {
+    :cable(row) | :part(row) => row
+  }
+}
+
 // The light that's measured at this row has come through that spot.
 pub spec fn is_upstream(network: Network, spot: Spot, row: Size) -> Bool {
   decreases row

@@ -1,5 +1,5 @@
 // What the screen shows, and what each key does. Each page is in a part of its own.
-part budget_page, network_page, stock_page
+part budget_page, network_page, stock_page, suspects_page
 
 import extra/term_ui as ui
 import extra/tui { Run, Style }
@@ -8,6 +8,8 @@ import ./budget { Budget, Verdict }
 import ./budget_cells { Figure }
 import ./decibels { MicroDb }
 import ./document { Document }
+import ./faults { Spot, Suspect }
+import ./findings { Finding }
 import ./light
 import ./network { Network, Outlet }
 import ./parts { Leg }
@@ -39,10 +41,11 @@ pub fn show(edit app: App) {
     ui.text("Not saved: {reason}", style: Style { ..bad, reverse: true })
   }
 
-  page_titles(app.page)
+  page_titles(app.page, app.document.findings.size)
   summary_line(app.document)
   match app.page {
     :network => network_page(edit app)
+    :suspects => suspects_page(edit app)
     :stock => stock_page(edit app)
     :budget => budget_page(edit app)
   }
@@ -60,16 +63,18 @@ pub fn show(edit app: App) {
 }
 
 table page_keys(page: Page) -> Str {
-  :network => "Enter edit  a add  h home  i insert  d delete"
-  :stock   => "Enter edit  d delete"
-  :budget  => "Enter edit"
+  :network  => "Enter edit  a add  h home  i insert  d delete"
+  :suspects => "Enter go to the row  c clear all readings"
+  :stock    => "Enter edit  d delete"
+  :budget   => "Enter edit"
 }
 
-fn page_titles(current: Page) {
+fn page_titles(current: Page, finding_count: Size) {
   ui.row(() => {
     for page in Page.all {
+      badge = if page is :suspects and finding_count > 0 { " ({finding_count})" } else { "" }
       ui.label(
-        " {page.title} ",
+        " {page.title}{badge} ",
         style: if page == current { Style { color: :cyan, reverse: true } } else { plain },
       )
     }

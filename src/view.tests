@@ -209,8 +209,38 @@ test "a reading is marked if it's weak or strong, and is saved with the plan" {
   screen.press(right.repeat(6) + "2.5\r" + down + "-1\r" + down + "-5\r" + down + "\rLOS\r")
   expect screen.line("OLT") == "OLT OLT 0 0 0 2.5 3.00 room 9"
   expect screen.line("T1") == "T1 OLT 10/90 2000 0 0 ▼-1 2.50 room 9"
-  expect screen.line("A ") == "A T1:tap 1:8 0 0 0 ▲-5 -7.70 room 6"
-  expect screen.line("A1") == "A1 A home 100 0 0 ▼dark -18.06 5.94 ok"
+  expect screen.line("A ") == "A ? T1:tap 1:8 0 0 0 ▲-5 -7.70 room 6"
+  expect screen.line("A1") == "A1 ? A home 100 0 0 ▼dark -18.06 5.94 ok"
   plan = screen.app.document.plan.value
   expect Plan.from_json(plan.to_json()) == plan
+}
+
+// Types a reading for each row in turn, where "" is none.
+fn road_with_readings(typed: [Str]) -> Screen {
+  var screen = road_screen()
+  screen.press(right.repeat(6))
+  for reading in typed { screen.press(backspace + reading + "\r" + down) }
+  screen
+}
+
+test "weak readings point to a stretch, which is marked in the table" {
+  var screen = road_with_readings(["", "", "", "-18.1", "", "", "", "-16.6", "-3.8"])
+  expect screen.text.contains("Suspects (1)") and screen.line("T2").starts_with("T2 ? T1")
+  expect screen.line("T1").starts_with("T1 OLT")
+  screen.press("\t")
+  expect screen.line("4.05") == "4.05 dB lost between T1 and T2 (2 weak readings)"
+  expect screen.line("Check") == "Check the 1,000 m of cable to T2; the 20/80 at T2."
+  expect screen.line("It explains") == "It explains the weak readings at B1, End."
+  screen.press("\r")
+  expect screen.text.contains("T2 gets 1.59 dBm.")
+}
+
+test "readings that no fault explains are listed too, until they're cleared" {
+  var screen = road_with_readings(["", "", "-12", "-18", "dark", "", "", "-9"])
+  screen.press("\t")
+  expect screen.text.contains("All light lost between A and A2 (1 weak reading)")
+  expect screen.text.contains("Measure A again")
+  expect screen.text.contains("B1 reads stronger than predicted")
+  screen.press("c")
+  expect screen.text.contains("There are no readings yet.")
 }

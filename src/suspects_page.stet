@@ -1,0 +1,85 @@
+// The stretches that the field readings point to.
+part of view
+
+fn suspects_page(edit app: App) {
+  (network, findings) = (app.document.plan.network, app.document.findings)
+  if findings.is_empty() {
+    ui.text(
+      if network.rows.any(row => row.reading is not none) {
+        "No reading is weaker or stronger than it should be."
+      } else {
+        "There are no readings yet. Enter them in the Reading column of the Network page."
+      }
+    )
+    ui.spacer()
+  } else {
+    selected = ui.list("findings", findings.size, app.row, takes_focus: false, at => {
+      cell(headline(network, findings[at]), at == app.row, :left)
+    })
+
+    ui.separator()
+    ui.column(height: :percent(40), () => ui.text(explanation(network, findings[selected])))
+    app.move_to(selected)
+    if ui.is_pressed(:enter) { app.go_to_row(findings[selected].first_row()) }
+  }
+
+  if ui.is_pressed(:char('c')) { app.clear_readings() }
+}
+
+fn headline(network: Network, finding: Finding) -> Text {
+  match finding {
+    :suspect(suspect) => {
+      loss = if suspect.loss is some(amount) {
+        "{decibels.text(amount)} dB lost"
+      } else {
+        "All light lost"
+      }
+
+      count = suspect.explains.size.with_noun("weak reading", "weak readings")
+      "{loss} {whereabouts(network, suspect)} ({count})"
+    }
+    :contradicted(row) => "Measure {network.rows[row].name} again"
+    :too_strong(row) => "{network.rows[row].name} reads stronger than predicted"
+  }
+}
+
+fn whereabouts(network: Network, suspect: Suspect) -> Text {
+  (first, last) = (suspect.stretch[0], suspect.stretch[suspect.stretch.size - 1])
+  start = if first is :cable(row) and network.feeds[row] is some(feed) {
+    feed.row
+  } else {
+    first.row_of()
+  }
+
+  (from, to) = (network.rows[start].name, network.rows[last.row_of()].name)
+  if from == to { "at {to}" } else { "between {from} and {to}" }
+}
+
+fn explanation(network: Network, finding: Finding) -> Text {
+  match finding {
+    :suspect(suspect) => {
+      places = suspect.stretch.map(spot => spot_text(network, spot)).join("; ")
+      rows = suspect.explains.map(row => "{network.rows[row].name}").join(", ")
+      "Check {places}.\nIt explains the weak readings at {rows}."
+    }
+    :contradicted(_) => "This reading is weak, but one beyond it isn't, and a fault would dim both. One of them is wrong or out of date."
+    :too_strong(_) => "No fault adds light. Check the meter, the launch power, and the splitters that the table lists on the way here."
+  }
+}
+
+fn spot_text(network: Network, spot: Spot) -> Text {
+  row = network.rows[spot.row_of()]
+  match spot {
+    :cable(_) if row.part is :olt => "the launch power and patch cord of {row.name}"
+    :cable(_) => "the {row.cable.meters.with_commas()} m of cable to {row.name}"
+    :part(_) if row.part is :olt => "the output of {row.name}"
+    :part(_) => "the {row.part} at {row.name}"
+  }
+}
+
+// Whether a suspect stretch passes through this row's cable or its part.
+fn is_suspected(document: Document, row: Size) -> Bool {
+  document.findings.any(finding => {
+    finding is :suspect(suspect) and suspect.stretch.any(spot => spot.row_of() == row)
+  })
+}
