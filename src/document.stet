@@ -22,6 +22,8 @@ pub type Document {
   claim every at, level in @survey.levels {
     level == light.reaching(@plan.network, @plan.budget, @plan.stock, at)
   }
+  claim @survey.summary.passing
+    == light.passing_among(@plan.network, @plan.budget, @survey.levels, @survey.levels.size)
   // Each suspect that's shown is upstream of the readings that it explains.
   claim every finding in @findings.value { findings.is_sound(@plan.value, finding) }
 

@@ -1,6 +1,7 @@
 // Follows the light from each OLT to every row.
 import ./budget { Budget }
 import ./decibels { MicroDb, micro }
+import ./homes
 import ./network { Network, Outlet }
 import ./parts { Leg }
 import ./stock { Stock }
@@ -60,30 +61,45 @@ pub fn room(network: Network, budget: Budget, stock: Stock, levels: [MicroDb]) -
   counts
 }
 
-// How a whole network is doing. `tightest` is the row of the home that has the least to spare, and
-// that amount.
 pub data Summary {
   homes: Size = 0,
-  failing: Size = 0,
+  passing: Size = 0,
+  // The homes whose predicted light is out of bounds. Others may fail by their readings.
+  failing_on_paper: Size = 0,
   room: Size = 0,
+  // The row of the home that has the least to spare on paper, and that amount.
   tightest: (Size, MicroDb)? = none,
 }
 
 pub data Survey { levels: List<MicroDb>, room: List<Size>, summary: Summary }
 
+// How many of the first `count` rows are homes that pass.
+pub spec fn passing_among(network: Network, budget: Budget, levels: [MicroDb], count: Int) -> Int {
+  decreases count
+
+  row = network.rows.get(count - 1) else return 0
+  level = levels.get(count - 1) else return 0
+  passes = row.part is :home and homes.should_pass(budget, level, row.reading)
+  passing_among(network, budget, levels, count - 1) + (if passes { 1 } else { 0 })
+}
+
 pub fn survey(network: Network, budget: Budget, stock: Stock) -> Survey {
   claim result.levels.size == network.rows.size
   claim every at, level in result.levels { level == reaching(network, budget, stock, at) }
+  claim result.summary.passing == passing_among(network, budget, result.levels, network.rows.size)
 
   levels = trace_levels(network, budget, stock)
   room_by_row = room(network, budget, stock, levels)
   var summary = Summary {}
   for at, row in network.rows {
+    invariant summary.passing == passing_among(network, budget, levels, at)
+
     if row.part is :olt { summary.room += room_by_row[at] }
     if row.part is not :home { continue }
     spare = budget.spare(levels[at])
     summary.homes += 1
-    if spare < 0 { summary.failing += 1 }
+    if homes.standing(budget, levels[at], row.reading) is :passes { summary.passing += 1 }
+    if spare < 0 { summary.failing_on_paper += 1 }
     if not (summary.tightest is some((_, least)) and least <= spare) {
       summary.tightest = (at, spare)
     }

@@ -18,10 +18,11 @@ test "an output has room only if it's free and a home there would pass" {
 }
 
 test "the summary counts the homes that fail either way, and names the tightest" {
-  expect usual_survey(road()).summary == Summary { homes: 3, room: 9, tightest: (7, 1_545_000) }
-  expect survey(road(), Budget { launch: 5 }, Stock.common()).summary.failing == 1
+  expect usual_survey(road()).summary
+    == Summary { homes: 3, passing: 3, room: 9, tightest: (7, 1_545_000) }
+  expect survey(road(), Budget { launch: 5 }, Stock.common()).summary.passing == 2
   expect survey(road(), Budget { launch: -3 }, Stock.common()).summary
-    == Summary { homes: 3, failing: 2, room: 3, tightest: (4, -80_000) }
+    == Summary { homes: 3, passing: 1, failing_on_paper: 2, room: 3, tightest: (4, -80_000) }
   expect usual_survey(Network.empty()).summary == Summary {}
 }
 
@@ -38,6 +39,6 @@ test "the room is how many more homes pass once every output has one" (steps: Li
   }
 
   after = usual_survey(network).summary
-  expect after.homes - after.failing == before.homes - before.failing + before.room
+  expect after.passing == before.passing + before.room
   expect after.room == 0
 }

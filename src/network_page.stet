@@ -13,12 +13,6 @@ const network_columns = [
   ui.TableColumn { title: "Spare/Room", width: :fit, align: :right },
 ]
 
-table verdict_word(verdict: Verdict) -> Str {
-  :passes     => "ok"
-  :too_dim    => "LOW"
-  :too_bright => "HIGH"
-}
-
 fn network_page(edit app: App) {
   count = app.document.plan.network.rows.size
   selected = ui.table_list(
@@ -91,9 +85,16 @@ fn outcome_cell(document: Document, at: Size) {
   }
 
   (budget, level) = (document.plan.budget, document.survey.levels[at])
-  verdict = budget.verdict(level)
-  text = "{decibels.text(budget.spare(level))} {verdict_word(verdict)}"
-  ui.label(text, style: if verdict is :passes { good } else { bad }, align: :right)
+  spare = decibels.text(budget.spare(level))
+  (text, style) = match homes.standing(budget, level, document.plan.network.rows[at].reading) {
+    :passes => ("{spare} ok", good)
+    :too_dim => ("{spare} LOW", bad)
+    :too_bright => ("{spare} HIGH", bad)
+    :reads_dim => ("reads LOW", bad)
+    :reads_bright => ("reads HIGH", bad)
+  }
+
+  ui.label(text, style: style, align: :right)
 }
 
 fn row_details(document: Document, at: Size) {
@@ -101,7 +102,7 @@ fn row_details(document: Document, at: Size) {
   (row, level) = (plan.network.rows[at], document.survey.levels[at])
   lost = decibels.text(plan.budget.cable_loss(row.cable))
   ui.label("{row.name} gets {decibels.text(level)} dBm. Its own cable loses {lost} dB.")
-  if row.part is :home { return home_details(plan.budget, level) }
+  if row.part is :home { return home_details(plan.budget, level, row.reading) }
 
   for leg in [Leg.tap, Leg.main] {
     if parts.outputs(row.part, leg) > 0 { ui.label(outlet_text(document, Outlet { row: at, leg })) }
@@ -124,13 +125,15 @@ fn outlet_text(document: Document, outlet: Outlet) -> Text {
   }
 }
 
-fn home_details(budget: Budget, level: MicroDb) {
+fn home_details(budget: Budget, level: MicroDb, reading: Reading?) {
   window = window_text(budget)
   margin = margin_text(budget.spare(level))
-  ui.label(match budget.verdict(level) {
+  ui.label(match homes.standing(budget, level, reading) {
     :passes => "It passes, with {margin}. It needs {window}."
     :too_dim => "It's too dim, {margin}. It needs {window}."
     :too_bright => "It's too bright, {margin}. It needs {window}."
+    :reads_dim => "It passes on paper, but it reads too dim. It needs {window}."
+    :reads_bright => "It passes on paper, but it reads too bright. It needs {window}."
   })
 
   gauge(budget, level)

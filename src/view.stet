@@ -4,14 +4,15 @@ part budget_page, network_page, stock_page, suspects_page
 import extra/term_ui as ui
 import extra/tui { Run, Style }
 import ./app { App, Notice, Page }
-import ./budget { Budget, Verdict }
+import ./budget { Budget }
 import ./budget_cells { Figure }
 import ./decibels { MicroDb }
 import ./document { Document }
 import ./faults { Spot, Suspect }
 import ./findings { Finding }
+import ./homes
 import ./light
-import ./network { Network, Outlet }
+import ./network { Network, Outlet, Reading }
 import ./parts { Leg }
 import ./readings
 import ./row_cells { Field }
@@ -128,8 +129,8 @@ fn summary_line(document: Document) {
       Run { text: "No homes yet" }
     } else {
       Run {
-        text: "{summary.homes - summary.failing} of {summary.homes} homes pass",
-        style: if summary.failing == 0 { good } else { bad },
+        text: "{summary.passing} of {summary.homes} homes pass",
+        style: if summary.passing == summary.homes { good } else { bad },
       }
     },
     Run { text: " · room for {summary.room} more" },

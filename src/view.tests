@@ -210,7 +210,8 @@ test "a reading is marked if it's weak or strong, and is saved with the plan" {
   expect screen.line("OLT") == "OLT OLT 0 0 0 2.5 3.00 room 9"
   expect screen.line("T1") == "T1 OLT 10/90 2000 0 0 ▼-1 2.50 room 9"
   expect screen.line("A ") == "A ? T1:tap 1:8 0 0 0 ▲-5 -7.70 room 6"
-  expect screen.line("A1") == "A1 ? A home 100 0 0 ▼dark -18.06 5.94 ok"
+  expect screen.line("A1") == "A1 ? A home 100 0 0 ▼dark -18.06 reads LOW"
+  expect screen.text.contains("2 of 3 homes pass")
   plan = screen.app.document.plan.value
   expect Plan.from_json(plan.to_json()) == plan
 }
