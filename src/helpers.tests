@@ -1,7 +1,8 @@
 // Short ways to build networks in tests.
 import ./network { Cable, Meters, Name, Network, Row }
-import ./parts { Part, outputs }
+import ./parts { Part, Splitter, outputs }
 import ./plan { Plan }
+import ./stock { Item, Stock }
 
 // `feed` is "" for an OLT, a row's name, or a name and ":tap".
 pub fn row(name: Name, feed: Str, part: Str, meters: Meters = 0) -> Row {
@@ -71,3 +72,12 @@ pub fn position(network: Network, name: Str) -> Size {
 const example_file: [u8] = embed "../example.json"
 
 pub fn example() -> Plan { Plan.from_json(example_file) }
+
+// Each splitter has typical losses, and a count or none for any number.
+pub fn stock_of(counts: [(Str, Size?)]) -> Stock {
+  Stock {
+    items: counts.map(((ratio, count)) => {
+      Item { ..Item.typical(Splitter.read(ratio) else panic("{ratio} isn't a splitter")), count }
+    }),
+  }
+}

@@ -21,6 +21,13 @@ pub table outputs(part: Part, leg: Leg) -> Size {
   :olt or :joint         | :main => 1
 }
 
+pub fn Splitter.is_two_way(self) -> Bool { self is :uneven(_) | :even(2) }
+
+// The same splitter, with its legs the other way round.
+pub fn Splitter.swapped(self) -> Splitter {
+  if self is :uneven(percent) { :uneven(100 - percent) } else { self }
+}
+
 pub Splitter is Shown {
   fn text(self) -> Text {
     match self {

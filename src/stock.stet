@@ -17,7 +17,7 @@ pub data Stock { items: List<Item> }
 
 // A 90/10 is a 10/90 with its legs swapped, so they're the same item.
 pub fn listed_as(splitter: Splitter) -> Splitter {
-  if splitter is :uneven(percent) and percent > 50 { :uneven(100 - percent) } else { splitter }
+  if splitter is :uneven(percent) and percent > 50 { splitter.swapped() } else { splitter }
 }
 
 // A splitter typically loses all but its share of the light, and a little more. These lists start

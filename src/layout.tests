@@ -1,0 +1,50 @@
+import ./helpers { Growth, grow, road, row, stock_of }
+
+fn offered(layout: Layout) -> List<Text> {
+  layout.sites.map(site => site.choices.map(choice => "{choice.splitter}").join(" "))
+}
+
+test "a site is offered what's in stock and has outputs enough" {
+  stock = stock_of([("5/95", 0), ("20/80", 1), ("1:2", none), ("1:4", 2), ("1:8", 2)])
+  plan = Plan { network: road(), stock }
+  expect offered(of(plan, resizes: false)) == ["20/80 1:2 80/20", "1:8", "20/80 1:2 80/20", "1:4"]
+
+  crowded = Network.of(road().rows + [row("A3", "A", "home")])
+  resized = offered(of(Plan { network: crowded, stock }, resizes: true))
+  expect resized[1] == "1:8 1:4" and resized[3] == "1:4 1:2 1:8"
+}
+
+test "whatever is chosen, the layout gives each home the light that the refitted network does" (
+  steps: List<Growth>,
+  picks: [u8; 8],
+  resizes: Bool,
+) {
+  plan = Plan { network: grow(steps, fills_homes: true) }
+  layout = of(plan, resizes)
+  var fitted = plan.network.parts(), outputs = List<(MicroDb, Choice)>()
+  for at, site in layout.sites {
+    choice = site.choices[picks[at % 8] % site.choices.size]
+    fitted[site.row] = :splitter(choice.splitter)
+    level = match site.supply {
+      :from_olt(sent) => sent
+      :linked(link) => level_after(outputs, link)
+    }
+
+    outputs.push((level, choice))
+  }
+
+  refitted = Plan { network: refit(plan.network, fitted) }
+  levels = refitted.survey().levels
+  var expected = List<MicroDb>()
+  for at, each_row in refitted.network.rows {
+    if each_row.part is :home and not layout.sites.is_empty() { expected.push(levels[at]) }
+  }
+
+  expect layout.homes.map(home => level_after(outputs, home.link)) == expected
+  expect Network.of(refitted.network.rows).rows == refitted.network.rows
+}
+
+fn level_after(outputs: [(MicroDb, Choice)], link: Link) -> MicroDb {
+  (level, choice) = outputs[link.site]
+  level - choice.loss(link.leg) - link.loss
+}
