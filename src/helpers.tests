@@ -81,3 +81,15 @@ pub fn stock_of(counts: [(Str, Size?)]) -> Stock {
     }),
   }
 }
+
+// A road of 10/90 taps this far apart, each with a 1:4 and a home, and a last home at its end.
+pub fn long_road(taps: Int, meters: Meters) -> Network {
+  var rows: List<Row> = [row("T0", "", "olt")]
+  for tap in 1..=taps {
+    rows.push(row("T{tap}", "T{tap - 1}", "10/90", meters))
+    rows.push(row("Box {tap}", "T{tap}:tap", "1:4"))
+    rows.push(row("Home {tap}", "Box {tap}", "home", 100))
+  }
+
+  Network.of(rows + [row("Last", "T{taps}", "home", meters)])
+}

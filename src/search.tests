@@ -1,0 +1,117 @@
+import ./helpers { Growth, grow, long_road, row, stock_of }
+import ./network { Network }
+import ./plan { Plan }
+
+fn search(plan: Plan, effort: Size = usual_effort) -> Outcome {
+  best_splitters(layout.of(plan, resizes: false), plan.budget, plan.stock, effort)
+}
+
+fn home_spares(plan: Plan) -> List<MicroDb> {
+  var spares = List<MicroDb>()
+  for at, level in plan.survey().levels {
+    if plan.network.rows[at].part is :home { spares.push(plan.budget.spare(level)) }
+  }
+
+  spares
+}
+
+// Puts these splitters, in order, in place of the plan's own.
+fn fitted_with(plan: Plan, splitters: [Splitter]) -> Plan {
+  var fitted = plan.network.parts(), next = 0
+  for edit part in fitted {
+    if part is not :splitter(_) { continue }
+    part = :splitter(splitters[next])
+    next += 1
+  }
+
+  Plan { ..plan, network: layout.refit(plan.network, fitted) }
+}
+
+// Lists every way to fill the sites, within the stock.
+fn every_fitting(plan: Plan) -> List<List<Splitter>> {
+  var fittings: List<List<Splitter>> = [[]]
+  for site in layout.of(plan, resizes: false).sites {
+    fittings = fittings.flat_map(begun => site.choices.map(choice => begun + [choice.splitter]))
+  }
+
+  fittings.filter(fitting => plan.stock.items.all(item => {
+    used =
+      fitting.count(splitter => splitter == item.splitter or splitter.swapped() == item.splitter)
+    used <= (item.count else used)
+  }))
+}
+
+test "the search does as well as trying everything" (
+  steps: [Growth; 4],
+  counts: [u8; 3],
+  launch: u8,
+) {
+  stock = stock_of([
+    ("5/95", Size(counts[0] % 3)),
+    ("30/70", Size(counts[1] % 3)),
+    ("1:2", Size(counts[2] % 3)),
+    ("1:8", none),
+  ])
+  budget = Budget { launch: decibels.Db.units((Int(launch % 16) - 10) * 1000) }
+  plan = Plan { network: grow(steps, fills_homes: true), budget, stock }
+  before = home_spares(plan)
+  harmless = every_fitting(plan).filter(fitting => {
+    after = home_spares(fitted_with(plan, fitting))
+    List.filled_by(before.size, at => at).all(at => after[at] >= min(before[at], 0))
+  })
+
+  outcome = search(plan)
+  expect not outcome.is_cut_short and (outcome.splitters is none) == harmless.is_empty()
+  found = outcome.splitters else return
+  expect harmless.has(found)
+
+  best =
+    harmless.filter_map(fitting => home_spares(fitted_with(plan, fitting)).min()).max() else return
+  least = home_spares(fitted_with(plan, found)).min() else panic("there are homes")
+  if best >= 0 {
+    expect least.floor_div(hundredth) == best.floor_div(hundredth)
+  }
+}
+
+fn ratios(outcome: Outcome) -> Text {
+  (outcome.splitters else return "none")
+    .filter(splitter => splitter.is_two_way())
+    .map(splitter => "{splitter}")
+    .join(" ")
+}
+
+test "taps take more and more along a road" {
+  expect ratios(search(Plan { network: long_road(6, 4000) }))
+    == "5/95 10/90 15/85 20/80 40/60 80/20"
+}
+
+test "a home that can't be helped doesn't stop the others from being" {
+  network = Network.of(long_road(6, 4000).rows + [row("Remote", "Box 1", "home", 200_000)])
+  plan = Plan { network }
+  expect plan.survey().summary.failing_on_paper > 1
+  found = search(plan).splitters else panic("the fitted splitters are in stock")
+  expect fitted_with(plan, found).survey().summary.failing_on_paper == 1
+}
+
+fn two_of_each_tap() -> Stock {
+  Stock {
+    items: Stock.common().items
+      .map(item => stock.Item { ..item, count: if item.splitter.is_two_way() { 2 } else { none } }),
+  }
+}
+
+test "a long road is searched to the end with a scarce stock" {
+  plan = Plan { network: long_road(16, 700), stock: two_of_each_tap() }
+  outcome = search(plan)
+  expect not outcome.is_cut_short
+  expect fitted_with(plan, outcome.splitters else []).survey().summary.failing_on_paper == 0
+}
+
+test "a search that gives up says so, and too few splitters need no search" {
+  expect search(
+    Plan { network: long_road(16, 700), stock: two_of_each_tap() },
+    effort: 3,
+  ).is_cut_short
+  expect search(Plan { network: long_road(25, 100), stock: two_of_each_tap() }, effort: 3)
+    == Outcome { splitters: none }
+}
