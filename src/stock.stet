@@ -78,3 +78,10 @@ pub fn tally(parts: [Part]) -> Map<Splitter, Int> {
 
   counts
 }
+
+// Whether every splitter among these parts is listed, and there are enough of each.
+pub fn Stock.has_all(self, parts: [Part]) -> Bool {
+  tally(parts).all((splitter, needed) => {
+    @find(splitter) is some(at) and needed <= (@items[at].count else needed)
+  })
+}

@@ -23,3 +23,11 @@ test "a splitter that isn't listed never gives out more light than it gets" (spl
     :uneven(_) => share + (10.0).pow(F64(-tap) / 1e7) < 1.0
   }
 }
+
+test "a splitter counts against the same stock whichever way round it's fitted" {
+  stock = Stock { items: [Item { ..Item.typical(:uneven(10)), count: 2 }] }
+  (tap, swapped) = (Part.splitter(:uneven(10)), Part.splitter(:uneven(90)))
+  expect stock.has_all([Part.olt, tap, swapped, Part.home])
+  expect not stock.has_all([tap, swapped, tap])
+  expect not stock.has_all([Part.splitter(:even(8))])
+}

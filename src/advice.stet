@@ -1,0 +1,167 @@
+// Suggests splitters for a plan. Searches propose, and a small check decides what may be offered.
+import ./decibels { MicroDb }
+import ./edits
+import ./layout
+import ./light { Summary }
+import ./network { Network, Outlet, Row }
+import ./parts { Leg, Part }
+import ./plan { Plan }
+import ./search
+
+// `suggestion` has the plan's rows in the same order. It's none if nothing better was found.
+pub data Advice { suggestion: Network?, is_cut_short: Bool }
+
+pub fn advise(plan: Plan) -> Advice {
+  claim if result.suggestion is some(network) {
+    plan.stock.has_all(network.parts()) and is_harmless(plan, network)
+  }
+
+  var contest = Contest { best: none, is_cut_short: false }
+  contest.enter(plan, plan.network.parts())
+  contest.enter_search(plan, with_future_homes(plan), resizes: false)
+  contest.enter_search(plan, plan.network, resizes: false)
+
+  // Smaller splitters have less room, which is worth it only if more homes pass.
+  failing = contest.best?.summary.failing_on_paper
+  if failing != 0 {
+    var resized = Contest { best: none, is_cut_short: false }
+    resized.enter_search(plan, plan.network, resizes: true)
+    if resized.best is some(entry)
+        and entry.summary.failing_on_paper < (failing else Int.max_value()) {
+      contest.best = entry
+    }
+
+    contest.is_cut_short = contest.is_cut_short or resized.is_cut_short
+  }
+
+  best = contest.best else return Advice { suggestion: none, is_cut_short: contest.is_cut_short }
+  network = layout.refit(plan.network, without_needless_changes(plan, best))
+  if not is_allowed(plan, network) {
+    panic("a suggestion is made only of entries that were allowed")
+  }
+
+  is_new = network.parts() != plan.network.parts()
+  Advice { suggestion: if is_new { network } else { none }, is_cut_short: contest.is_cut_short }
+}
+
+// No home that passes on paper would fail, and none that fails would be further out.
+pub spec fn is_harmless(plan: Plan, network: Network) -> Bool {
+  network.rows.size == plan.network.rows.size and every at, row in plan.network.rows {
+    row.part is not :home
+      or shortfall(plan, light.reaching(network, plan.budget, plan.stock, at))
+        <= shortfall(plan, light.reaching(plan.network, plan.budget, plan.stock, at))
+  }
+}
+
+// How far this light is outside the receiver's limits and the margin.
+spec fn shortfall(plan: Plan, level: Int) -> Int {
+  too_dim = 1000 * (plan.budget.lower_limit.units + plan.budget.margin.units) - level
+  too_bright = level - 1000 * (plan.budget.upper_limit.units - plan.budget.margin.units)
+  max(max(too_dim, too_bright), 0)
+}
+
+fn is_allowed(plan: Plan, network: Network) -> Bool {
+  claim if result {
+    plan.stock.has_all(network.parts()) and is_harmless(plan, network)
+  }
+
+  if network.rows.size != plan.network.rows.size or not plan.stock.has_all(network.parts()) {
+    return false
+  }
+
+  before = light.trace_levels(plan.network, plan.budget, plan.stock)
+  after = light.trace_levels(network, plan.budget, plan.stock)
+  for at, row in plan.network.rows {
+    if row.part is :home and plan.budget.spare(after[at]) < min(plan.budget.spare(before[at]), 0) {
+      return false
+    }
+  }
+
+  true
+}
+
+// A part for each row, and how the plan would do with them.
+data Entry { fitted: List<Part>, summary: Summary }
+
+fn Entry.of(plan: Plan, take fitted: List<Part>) -> Entry? {
+  network = layout.refit(plan.network, fitted)
+  if not is_allowed(plan, network) { return none }
+  Entry { fitted, summary: light.survey(network, plan.budget, plan.stock).summary }
+}
+
+// Less light than this isn't worth a new splitter.
+const worthwhile_gain: MicroDb = 100_000
+
+// Larger is better. Homes come before room, and room before light to spare.
+fn Entry.rank(self) -> (Int, Int, Int, Int) {
+  spare = (@summary.tightest?.1 else 0).floor_div(worthwhile_gain)
+  (-@summary.failing_on_paper, min(spare, 0), @summary.room, spare)
+}
+
+// The earlier entry wins a tie.
+data Contest { best: Entry?, is_cut_short: Bool }
+
+fn Contest.enter(edit self, plan: Plan, take fitted: List<Part>) {
+  entry = Entry.of(plan, fitted) else return
+  if not (@best is some(best) and best.rank() >= entry.rank()) { @best = entry }
+}
+
+// `network` has the plan's rows, and perhaps more homes after them.
+fn Contest.enter_search(edit self, plan: Plan, network: Network, resizes: Bool) {
+  sites = layout.of(Plan { network, budget: plan.budget, stock: plan.stock }, resizes)
+  outcome = search.best_splitters(sites, plan.budget, plan.stock)
+  if outcome.is_cut_short { @is_cut_short = true }
+
+  var fitted = plan.network.parts()
+  for at, splitter in (outcome.splitters else return) {
+    fitted[sites.sites[at].row] = :splitter(splitter)
+  }
+
+  @enter(plan, fitted)
+}
+
+// Puts a home on each leg that has a free output, so that a search leaves light for customers who
+// haven't signed up yet.
+fn with_future_homes(plan: Plan) -> Network {
+  var network = plan.network
+  for at, feeder in plan.network.rows {
+    for leg in Leg.all {
+      if network.free_outputs(Outlet { row: at, leg }) == 0 { continue }
+      name = edits.fresh_name(network, "Future {at} {leg}")
+      network.push(Row {
+        name,
+        fed_by: feeder.name,
+        leg,
+        cable: plan.budget.drop,
+        part: :home,
+      }) catch _ {
+        panic("the name and the output are both free")
+      }
+    }
+  }
+
+  network
+}
+
+// A search thinks only of light. So this puts back each of the plan's own splitters that does as
+// well as the one that was found, and lets one that was shrunk grow as far as the homes allow.
+fn without_needless_changes(plan: Plan, take best: Entry) -> List<Part> {
+  for at, row in plan.network.rows {
+    found = best.fitted[at]
+    if found == row.part { continue }
+    for part in sizes_between(plan, found, row.part) + [row.part] {
+      var fitted = best.fitted
+      fitted[at] = part
+      if Entry.of(plan, fitted) is some(entry) and entry.rank() >= best.rank() { best = entry }
+    }
+  }
+
+  best.fitted
+}
+
+fn sizes_between(plan: Plan, smaller: Part, larger: Part) -> List<Part> {
+  (:splitter(:even(least)), :splitter(:even(most))) = (smaller, larger) else return []
+  plan.stock.items
+    .filter(item => item.splitter is :even(ways) and least < ways < most)
+    .map(item => Part.splitter(item.splitter))
+}

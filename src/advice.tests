@@ -1,0 +1,111 @@
+import ./budget { Budget }
+import ./helpers { Growth, example, grow, long_road, position, road, row, stock_of }
+import ./stock { Item, Stock }
+
+fn following_advice(plan: Plan) -> Plan {
+  Plan { ..plan, network: advise(plan).suggestion else panic("there's no suggestion") }
+}
+
+fn part_of(plan: Plan, name: Str) -> Text {
+  "{plan.network.rows[position(plan.network, name)].part}"
+}
+
+test "the example's far homes are brought in, with room at every box, and then nothing is left to do" {
+  plan = following_advice(example())
+  summary = plan.survey().summary
+  expect summary.passing == 12 and summary.room == 32
+  expect advise(plan) == Advice { suggestion: none, is_cut_short: false }
+}
+
+test "a road laid out with 1:2s gets uneven taps, with each cluster on a tap leg" {
+  network = long_road(6, 4000)
+  halves = network.parts()
+    .map(part => if part is :splitter(:uneven(_)) { Part.splitter(:even(2)) } else { part })
+  plan = following_advice(Plan { network: layout.refit(network, halves) })
+  expect plan.survey().summary.passing == 7 and part_of(plan, "T1") == "5/95"
+  expect plan.network.rows[position(plan.network, "Box 1")].leg == :tap
+}
+
+test "a box with no homes yet is left enough light" {
+  network = Network.of([
+    row("OLT", "", "olt"),
+    row("Tap", "OLT", "1/99", 20_000),
+    row("Empty", "Tap:tap", "1:8"),
+    row("Far", "Tap", "1:8", 10_000),
+    row("Home", "Far", "home"),
+  ])
+  expect Plan { network }.survey().summary.room == 7
+  expect following_advice(Plan { network }).survey().summary.room == 15
+}
+
+test "a splitter is made smaller only where a home can't pass otherwise" {
+  network = Network.of([
+    row("OLT", "", "olt"),
+    row("Tap", "OLT", "1:2", 20_000),
+    row("Near", "Tap", "1:8"),
+    row("Near home", "Near", "home"),
+    row("Far", "Tap", "1:32", 30_000),
+    row("Far home", "Far", "home"),
+  ])
+  plan = following_advice(Plan { network })
+  expect plan.survey().summary.passing == 2
+  expect part_of(plan, "Near") == "1:8" and part_of(plan, "Far") == "1:8"
+}
+
+test "a home that's too bright is dimmed" {
+  network =
+    Network.of([row("OLT", "", "olt"), row("Box", "OLT", "1:4"), row("Home", "Box", "home")])
+  expect following_advice(Plan { network }).survey().summary.passing == 1
+}
+
+test "a splitter that's out of stock is replaced, if anything can replace it" {
+  plan = Plan { network: road(), stock: stock_of([("5/95", 2), ("1:8", 2)]) }
+  expect plan.stock.has_all(following_advice(plan).network.parts())
+  expect advise(Plan { ..plan, stock: stock_of([("5/95", 1), ("1:8", 2)]) }).suggestion is none
+}
+
+test "the check refuses a change that harms a home, or that isn't in stock" {
+  plan = Plan { network: road() }
+  var fitted = road().parts()
+  expect is_allowed(plan, road())
+  fitted[1] = :splitter(:uneven(each(1, 11)))
+  expect not is_allowed(plan, layout.refit(road(), fitted))
+}
+
+test "a suggestion changes only splitters, within the stock, and costs no passing home" (
+  steps: [Growth; 8],
+  counts: [u8; 17],
+  budget: Budget,
+  is_usual_budget: Bool,
+) {
+  items = Stock.common().items
+  plan = Plan {
+    network: grow(steps, fills_homes: true),
+    budget: if is_usual_budget { Budget {} } else { budget },
+    stock: Stock {
+      items: List.filled_by(items.size, at => Item {
+        ..items[at],
+        count: Size((counts[at] +% 2) % 4),
+      }),
+    },
+  }
+
+  suggested = advise(plan).suggestion else return
+  (before, after) = (plan.survey(), Plan { ..plan, network: suggested }.survey())
+  expect suggested.rows.size == plan.network.rows.size
+  for at, was in plan.network.rows {
+    now = suggested.rows[at]
+    expect Row { ..now, part: was.part, leg: was.leg } == was
+    expect now.part == was.part or (now.part is :splitter(_) and was.part is :splitter(_))
+    if was.part is :home and plan.budget.verdict(before.levels[at]) is :passes {
+      expect plan.budget.verdict(after.levels[at]) == :passes
+    }
+  }
+
+  for item in plan.stock.items {
+    used = suggested.rows.count(
+      now => now.part == :splitter(item.splitter) or now.part == :splitter(item.splitter.swapped())
+    )
+    expect item.count is some(count) and used <= count
+  }
+}
