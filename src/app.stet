@@ -1,8 +1,10 @@
 // The state of the interface, and what the planner can do to it. There are no ports here.
 import unicode
+import ./advice
 import ./budget_cells { Figure }
 import ./document { Document }
 import ./edits { Obstacle }
+import ./light { Summary }
 import ./network { Cable, Network, Refusal }
 import ./plan { Plan }
 import ./row_cells { Field }
@@ -19,6 +21,11 @@ pub table Page | title: Str {
   budget       | "Budget"
 }
 
+// The plan as it would be with the suggested splitters. `changed` has the rows that differ.
+pub data Proposal { plan: Frozen<Plan>, changed: List<Size>, summary: Summary, is_cut_short: Bool }
+
+pub type Dialog = help | proposal(Proposal)
+
 pub data App {
   document: Document,
   page: Page = :network,
@@ -29,6 +36,7 @@ pub data App {
   // What's being typed into the current cell.
   entry: Text? = none,
   notice: Notice? = none,
+  dialog: Dialog? = none,
   // Why the last save failed, until one succeeds.
   save_failure: Text? = none,
 }
@@ -197,6 +205,49 @@ fn App.set_network(edit self, take network: Network) {
 
 fn App.select(edit self, name: Str) {
   @row = @document.plan.network.find(name) else panic("the row was just put there")
+}
+
+pub fn App.suggest(edit self) {
+  plan = @document.plan
+  answer = advice.advise(plan.value)
+  network = answer.suggestion else {
+    @notice = @why_no_suggestion(answer.is_cut_short)
+    return
+  }
+
+  var changed = List<Size>()
+  for at, row in network.rows {
+    if row.part != plan.network.rows[at].part { changed.push(at) }
+  }
+
+  suggested = Plan { network, budget: plan.budget, stock: plan.stock }
+  summary = suggested.survey().summary
+  @dialog = :proposal(Proposal {
+    plan: Frozen.of(suggested),
+    changed,
+    summary,
+    is_cut_short: answer.is_cut_short,
+  })
+}
+
+fn App.why_no_suggestion(self, is_cut_short: Bool) -> Notice {
+  plan = @document.plan
+  if is_cut_short {
+    :problem("The search was cut short before it found anything better.")
+  } else if not plan.stock.has_all(plan.network.parts()) {
+    :problem("The stock can't fill the table without harming a home. See the Stock page.")
+  } else if @document.survey.summary.failing_on_paper > 0 {
+    :problem("No choice from stock lets every home pass, and none was found that helps.")
+  } else {
+    :news("No change to suggest. The splitters in the table do well.")
+  }
+}
+
+pub fn App.take_proposal(edit self) {
+  :proposal(proposal) = @dialog.take() else return
+  @document.change(proposal.plan.value)
+  @notice =
+    :news("Changed {proposal.changed.size.with_noun("splitter", "splitters")}. Press u to undo.")
 }
 
 pub fn App.clear_readings(edit self) {

@@ -1,9 +1,9 @@
 // What the screen shows, and what each key does. Each page is in a part of its own.
-part budget_page, network_page, stock_page, suspects_page
+part budget_page, dialogs, network_page, stock_page, suspects_page
 
 import extra/term_ui as ui
 import extra/tui { Run, Style }
-import ./app { App, Notice, Page }
+import ./app { App, Notice, Page, Proposal }
 import ./budget { Budget }
 import ./budget_cells { Figure }
 import ./decibels { MicroDb }
@@ -12,6 +12,7 @@ import ./faults { Spot, Suspect }
 import ./findings { Finding }
 import ./homes
 import ./light
+import ./light { Summary }
 import ./network { Network, Outlet, Reading }
 import ./parts { Leg }
 import ./readings
@@ -56,16 +57,23 @@ pub fn show(edit app: App) {
   cell_keys(edit app)
   if ui.is_pressed(:tab) { app.turn_pages(1) }
   if ui.is_pressed(:tab, mods: :shift) { app.turn_pages(-1) }
+  if ui.is_pressed(:char('s')) { app.suggest() }
+  if ui.is_pressed(:char('?')) { app.dialog = :help }
   if ui.is_pressed(:char('u')) { app.undo() }
   if ui.is_pressed(:char('r')) { app.redo() }
   if ui.is_pressed(:char('q')) { ui.quit() }
   notice_line(app.notice, otherwise: "")
-  ui.label("{page_keys(app.page)}  u undo  q quit", style: muted)
+  ui.label("{page_keys(app.page)}  s suggest  u undo  ? help  q quit", style: muted)
+  match app.dialog {
+    :help => help_dialog(edit app)
+    :proposal(proposal) => suggestion_dialog(edit app, proposal)
+    none => {}
+  }
 }
 
 table page_keys(page: Page) -> Str {
-  :network  => "Enter edit  a add  h home  i insert  d delete"
-  :suspects => "Enter go to the row  c clear all readings"
+  :network  => "Enter edit  a add  h home  d delete"
+  :suspects => "Enter go to row  c clear all readings"
   :stock    => "Enter edit  d delete"
   :budget   => "Enter edit"
 }

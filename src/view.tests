@@ -30,6 +30,8 @@ fn Screen.line(self, start: Str) -> Text {
   lines.first_where(line => line.starts_with(start)) else "no {start} in:\n{@text}"
 }
 
+fn Screen.has_words(self, words: Str) -> Bool { @text.words().list().join(" ").contains(words) }
+
 fn road_screen() -> Screen { Screen.new(Plan { network: road() }) }
 
 test "the table shows each row's light, a home's verdict and a splitter's room" {
@@ -244,4 +246,37 @@ test "readings that no fault explains are listed too, until they're cleared" {
   expect screen.text.contains("B1 reads stronger than predicted")
   screen.press("c")
   expect screen.text.contains("There are no readings yet.")
+}
+
+test "a suggestion is shown beside the table's own splitters, and changes nothing until it's taken" {
+  var screen = Screen.new(example())
+  screen.press("s")
+  expect screen.has_words("Market 20/80 10/90")
+  expect screen.has_words("Homes that pass on paper 10 of 12 12 of 12")
+  expect screen.has_words("Room for more 26 32")
+  screen.press("hdu" + escape)
+  expect screen.app.document.revision == 0 and screen.app.dialog is none
+
+  screen.press("s\r")
+  expect screen.line("12 of").starts_with("12 of 12 homes pass · room for 32 more")
+  screen.press("s")
+  expect screen.text.contains("No change to suggest.")
+  screen.press("u")
+  expect screen.app.document.plan.value == example()
+}
+
+test "it says why there's no suggestion" {
+  var short = Screen.new(Plan { network: road(), stock: stock.Stock { items: [] } })
+  short.press("s")
+  expect short.text.contains("The stock can't fill the table")
+
+  var hopeless = Screen.new(Plan { network: road(), budget: Budget { launch: -40 } })
+  hopeless.press("s")
+  expect hopeless.text.contains("No choice from stock lets every home pass")
+}
+
+test "the help fits a small terminal" {
+  var screen = road_screen()
+  screen.press("?")
+  expect screen.text.contains("Turn the page") and screen.text.contains("Esc close")
 }

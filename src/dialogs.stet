@@ -1,0 +1,94 @@
+// The suggestion that's waiting for an answer, and the list of keys.
+part of view
+
+fn suggestion_dialog(edit app: App, proposal: Proposal) {
+  (now, suggested) = (app.document.plan, proposal.plan)
+  ui.dialog("suggestion", "Suggested splitters", width: :fixed(66), () => {
+    comparison("Row", "Now", "Suggested", Style { bold: true })
+    ui.scroll_list(
+      "changes",
+      proposal.changed.size,
+      height: :fixed(min(proposal.changed.size, 10)),
+      at => {
+        row = proposal.changed[at]
+        was = now.network.rows[row]
+        comparison(was.name, "{was.part}", "{suggested.network.rows[row].part}")
+      },
+    )
+
+    ui.separator()
+    outcome_lines(app.document.survey.summary, proposal.summary)
+    if proposal.summary.failing_on_paper > 0 {
+      ui.text(
+        "Some homes still fail. Try more stock, more launch power or less cable.",
+        style: warning,
+      )
+    }
+
+    if proposal.is_cut_short {
+      ui.text("The search was cut short, so there may be a better choice.", style: warning)
+    }
+
+    if now.network.rows.any(row => row.reading is not none) {
+      ui.text(
+        "The readings were taken with the old splitters, so they'll be out of date.",
+        style: warning,
+      )
+    }
+
+    ui.label("Enter take it  Esc leave it", style: muted)
+    if ui.is_pressed(:enter) { app.take_proposal() }
+    if ui.is_pressed(:escape) { app.dialog = none }
+  })
+}
+
+fn outcome_lines(before: Summary, after: Summary) {
+  comparison("Homes that pass on paper", on_paper(before), on_paper(after))
+  comparison("Room for more", "{before.room}", "{after.room}")
+  if before.tightest is some((_, was)) and after.tightest is some((_, will_be)) {
+    comparison("Least to spare, in dB", decibels.text(was), decibels.text(will_be))
+  }
+}
+
+fn on_paper(summary: Summary) -> Text {
+  "{summary.homes - summary.failing_on_paper} of {summary.homes}"
+}
+
+fn comparison(title: Str, before: Str, after: Str, style: Style = plain) {
+  ui.row(style: style, () => {
+    ui.label(title, width: :fill)
+    ui.label(before, align: :right, width: :fixed(15))
+    ui.label(after, align: :right, width: :fixed(15))
+    ui.label("", width: :fixed(1))
+  })
+}
+
+const key_guide: List<(Str, Str)> = [
+  ("Tab, Shift-Tab", "Turn the page"),
+  ("Arrows", "Move from cell to cell"),
+  ("Enter", "Edit the cell. Enter again keeps it, and Esc doesn't"),
+  ("0-9, -, Backspace", "Replace what's in the cell"),
+  ("a", "Add a row that this one feeds. Then set its Part"),
+  ("h", "Add a home here, on a usual cable"),
+  ("i", "Insert a row between this one and its feeder"),
+  ("o", "Add another OLT"),
+  ("d", "Delete this row, and join the cables on either side"),
+  ("D", "Delete this row and all that it feeds"),
+  ("s", "Suggest splitters from stock"),
+  ("u, r", "Undo, redo"),
+  ("q", "Quit. The plan is saved as you go"),
+]
+
+fn help_dialog(edit app: App) {
+  ui.dialog("help", "Keys", width: :fixed(76), () => {
+    for (keys, action) in key_guide { ui.label(keys.pad_end(19) + action) }
+    ui.separator()
+    ui.text(
+      "Light is in dBm, where a row's cable ends. A home shows the dB that it has to spare, and any other row the room beyond it. ▼ is a weak reading, ▲ a strong one, and ? a row on a suspect stretch."
+    )
+    ui.label("Esc close", style: muted)
+    if ui.is_pressed(:escape) or ui.is_pressed(:enter) or ui.is_pressed(:char('?')) {
+      app.dialog = none
+    }
+  })
+}
