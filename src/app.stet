@@ -24,7 +24,7 @@ pub table Page | title: Str {
 // The plan as it would be with the suggested splitters. `changed` has the rows that differ.
 pub data Proposal { plan: Frozen<Plan>, changed: List<Size>, summary: Summary, is_cut_short: Bool }
 
-pub type Dialog = help | proposal(Proposal)
+pub type Dialog = help | proposal(Proposal) | confirm_deletion
 
 pub data App {
   document: Document,

@@ -7,8 +7,8 @@ pub table Figure  | label: Str               | unit: Str | hint: Str {
   launch          | "Launch power"           | "dBm"     | "What each OLT sends into its cable."
   lower_limit     | "Receiver's lower limit" | "dBm"     | "The least light that a receiver can read."
   upper_limit     | "Receiver's upper limit" | "dBm"     | "Any more light overloads a receiver."
-  margin          | "Margin"                 | "dB"      | "How far a home has to stay inside each limit."
-  loss_per_km     | "Fiber loss"             | "dB/km"   | "About 0.25 at 1490 nm, and 0.35 at 1310 nm."
+  margin          | "Margin"                 | "dB"      | "How far to stay inside each limit."
+  loss_per_km     | "Fiber loss"             | "dB/km"   | "About 0.25 at 1490 nm, 0.35 at 1310 nm."
   splice_loss     | "Splice loss"            | "dB"      | "For each splice."
   connector_loss  | "Connector loss"         | "dB"      | "For each pair of connectors."
   tolerance       | "Reading tolerance"      | "dB"      | "A reading that's any lower is weak."

@@ -1,4 +1,4 @@
-// The suggestion that's waiting for an answer, and the list of keys.
+// The questions that wait for an answer, and the list of keys.
 part of view
 
 fn suggestion_dialog(edit app: App, proposal: Proposal) {
@@ -60,6 +60,22 @@ fn comparison(title: Str, before: Str, after: Str, style: Style = plain) {
     ui.label(before, align: :right, width: :fixed(15))
     ui.label(after, align: :right, width: :fixed(15))
     ui.label("", width: :fixed(1))
+  })
+}
+
+// D is also how a name like "Dairy" begins, if the planner forgets to press Enter first. So any key
+// but y cancels, before the rest of the name can confirm.
+fn deletion_dialog(edit app: App) {
+  ui.dialog("delete", "Delete", () => {
+    ui.text("Delete {app.document.plan.network.rows[app.row].name} and all that it feeds?")
+    ui.label("y delete  any other key keep", style: muted)
+    ui.on_event(event => {
+      :key(key, mods) = event else return false
+      if mods.has_ctrl { return false }
+      app.dialog = none
+      if key == :char('y') { app.reshape(:delete_with_branches) }
+      true
+    })
   })
 }
 

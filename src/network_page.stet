@@ -41,7 +41,7 @@ fn network_page(edit app: App) {
   if ui.is_pressed(:char('i')) { app.reshape(:insert) }
   if ui.is_pressed(:char('o')) { app.reshape(:add_olt) }
   if ui.is_pressed(:char('d')) { app.reshape(:delete) }
-  if ui.is_pressed(:char('D')) { app.reshape(:delete_with_branches) }
+  if count > 0 and ui.is_pressed(:char('D')) { app.dialog = :confirm_deletion }
 }
 
 fn field_cell(app: App, at: Size, field: Field) {

@@ -66,6 +66,7 @@ pub fn show(edit app: App) {
   ui.label("{page_keys(app.page)}  s suggest  u undo  ? help  q quit", style: muted)
   match app.dialog {
     :help => help_dialog(edit app)
+    :confirm_deletion => deletion_dialog(edit app)
     :proposal(proposal) => suggestion_dialog(edit app, proposal)
     none => {}
   }

@@ -136,7 +136,7 @@ test "a row is inserted in the middle of the road, and deleted again" {
 
 test "an empty table says how to begin again" {
   var screen = road_screen()
-  screen.press("D")
+  screen.press("Dy")
   expect screen.text.contains("Deleted 9 rows. Press u to undo.")
   screen.press("\r1h")
   expect screen.text.contains("The table is empty. Press o to add an OLT.")
@@ -279,4 +279,10 @@ test "the help fits a small terminal" {
   var screen = road_screen()
   screen.press("?")
   expect screen.text.contains("Turn the page") and screen.text.contains("Esc close")
+}
+
+test "a name that's typed without Enter doesn't delete a branch" {
+  var screen = road_screen()
+  screen.press(down + "Dairy\r")
+  expect road().rows.all(row => screen.app.document.plan.network.find(row.name) is not none)
 }
