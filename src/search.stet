@@ -14,7 +14,7 @@ import ./stock { Stock }
 pub data Outcome { splitters: List<Splitter>?, is_cut_short: Bool = false }
 
 // How many dead ends one target may meet. A scarce stock can make their number grow exponentially.
-pub const usual_effort = 50_000
+pub const usual_effort = 200_000
 
 pub fn best_splitters(
   layout: Layout,
