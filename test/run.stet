@@ -1,21 +1,48 @@
-// Types into the built program, PROGRAM, on a terminal of its own, and checks what it draws.
-//
-// Keep this to starting, a key or two and quitting. Test whole screens with a ui.Session.
+// Types into the built program, PROGRAM, on a terminal of its own, with a plan for a whole city.
 import exec
+import io
 import net
 import settings
 import tasks
 import extra/tui
 
+const roads = 100
+const taps_per_road = 12
+const homes_per_tap = 6
+
+// Every tap is a 20/80, which leaves the far end of each road too dim.
+fn city() -> Text {
+  var rows = List<Text>()
+  for road in 0..roads {
+    rows.push(`{"name": "` + "T{road}.0" + `", "part": "OLT"}`)
+    for tap in 1..=taps_per_road {
+      place = "{road}.{tap}"
+      rows.push(row("T{place}", "T{road}.{tap - 1}", "main", "20/80", 500))
+      rows.push(row("B{place}", "T{place}", "tap", "1:8", 10))
+      for home in 0..homes_per_tap {
+        rows.push(row("H{place}.{home}", "B{place}", "main", "home", 100))
+      }
+    }
+  }
+
+  `{"rows": [` + rows.join(",\n") + "]}"
+}
+
+fn row(name: Str, feeder: Str, leg: Str, part: Str, meters: Int) -> Text {
+  "\{\"name\": \"{name}\", \"fed_by\": \"{feeder}\", \"leg\": \"{leg}\", \"part\": \"{part}\", "
+    + "\"cable\": \{\"meters\": {meters}}}"
+}
+
 // Plays the program's output on `screen`, which is a terminal emulator, until that shows `text`.
 fn wait_for(terminal: net.Conn, edit screen: tui.Pane, text: Str) {
   while not screen.frame(0).text().contains(text) {
-    output = tasks.limit_waits(10s, () => terminal.next()) catch _ { none }
+    output = tasks.limit_waits(60s, () => terminal.next()) catch _ { none }
     _ = screen.push(output else panic("it didn't show {text}, but {screen.frame(0).text()}"))
   }
 }
 
 fn main() {
+  io.save("city.json", city())
   program = settings.program("PROGRAM") else panic("PROGRAM isn't set")
   options = exec.Start {
     input: :terminal,
@@ -25,13 +52,22 @@ fn main() {
     input_permit: exec.any_input(),
   }
 
-  :started(child) = exec.start("{program} road.json", options) else panic("it didn't start")
+  :started(child) = exec.start("{program} city.json", options) else panic("it didn't start")
   terminal = Exec.stream(child, :input) else panic("it has no terminal")
   var screen = tui.Pane.new(80, 24, 0)
-  wait_for(terminal, edit screen, "Fed by")
+  wait_for(terminal, edit screen, "4800 of 7200 homes pass")
+  terminal.add("s".bytes)
+  wait_for(terminal, edit screen, "Suggested splitters")
+  terminal.add("\r".bytes)
+  wait_for(terminal, edit screen, "7200 of 7200 homes pass")
+
+  // A dark reading at the first tap.
+  terminal.add("\x1b[B{"\x1b[C".repeat(6)}\rdark\r\t".bytes)
+  wait_for(terminal, edit screen, "All light lost between T0.0 and T0.1")
   terminal.add("q".bytes)
 
   // Read to the end, since it can't end while the terminal's buffer is full.
-  while tasks.limit_waits(10s, () => terminal.next()) is not none {}
+  while tasks.limit_waits(60s, () => terminal.next()) is not none {}
   if not exec.wait_for_end(child) is :exited(0) { panic("it didn't end cleanly") }
+  if not io.read_text("city.json").contains(`"reading": "dark"`) { panic("it didn't save") }
 }

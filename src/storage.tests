@@ -1,0 +1,19 @@
+import sim
+import system { FakeDisk }
+import ./helpers { road }
+
+with Fs, Disk, FileInfo, FileControl = FakeDisk.new()
+
+test "a failing disk leaves a whole plan, and a failed save isn't mistaken for someone else's" {
+  (first, second, third) = (Plan.new(), Plan { network: road() }, helpers.example())
+  var file = PlanFile {}
+  file.save("road.json", first)
+  simulate(() => {
+    file.save("road.json", second) catch _ {}
+  })
+
+  (_, found) = open("road.json")
+  expect found == first or found == second
+  file.save("road.json", third)
+  expect open("road.json").1 == third
+}
