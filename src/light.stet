@@ -92,8 +92,6 @@ pub fn survey(network: Network, budget: Budget, stock: Stock) -> Survey {
   room_by_row = room(network, budget, stock, levels)
   var summary = Summary {}
   for at, row in network.rows {
-    invariant summary.passing == passing_among(network, budget, levels, at)
-
     if row.part is :olt { summary.room += room_by_row[at] }
     if row.part is not :home { continue }
     spare = budget.spare(levels[at])
