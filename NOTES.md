@@ -10,7 +10,7 @@
 - **Is a home's light the prediction or the reading?** Here it has to pass on both. Suggestions and
   room go by predictions alone, which the screen calls "on paper".
 - **Should a suggestion leave installed splitters alone?** The table doesn't say which are
-  installed, so any may be changed. One is changed only if that helps.
+  installed, so any may be changed.
 
 ## Rules that always hold
 1. A home passes only if its light lies between the receiver's lower and upper limits, with the
@@ -37,10 +37,10 @@
 - `d` joins the cables on either side of the row, and refuses a row that feeds several. `D` deletes
   those too, after asking.
 - A suggestion aims for the fewest failing homes, then the most room, and then the most light to
-  spare at the tightest home, in steps of 0.1 dB. It's the best of a few searches, so if not every
-  home can pass, or a box has to shrink, a better one may exist.
-- A 1:2 and an uneven splitter can replace each other. A larger splitter changes size only if more
-  homes then pass, or the stock leaves no other way.
+  spare at the tightest home, in steps of 0.1 dB. If some choice lets every home pass, it finds one,
+  unless it says that it was cut short. Beyond that it's the best of a few searches.
+- A 1:2 and an uneven splitter can replace each other. Larger splitters are resized only in a
+  suggestion that makes more homes pass that way, or if the stock leaves no other choice.
 - A reading is weak or strong if it's off by more than the tolerance. `dark` is weak, unless the
   prediction is itself below the receiver's lower limit.
 - No stretch is blamed if a normal or strong reading lies beyond it. A weak reading that's
