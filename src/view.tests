@@ -145,6 +145,7 @@ test "an empty table says how to begin again" {
 }
 
 test "whatever keys are pressed, undo leads back to the first plan" (choices: List<u8>) {
+  set_time_limit(120s)
   var screen = road_screen()
   for choice in choices {
     events = screen.session.active_events()
