@@ -93,3 +93,19 @@ pub fn long_road(taps: Int, meters: Meters) -> Network {
 
   Network.of(rows + [row("Last", "T{taps}", "home", meters)])
 }
+
+// An OLT and a chain of 20/80 taps, each with a 1:8 and five homes. Its names begin with `prefix`.
+pub fn ordinary_road(taps: Int, prefix: Str = "") -> List<Row> {
+  span = Cable { meters: 1200, splices: 2 }
+  patch = Cable { meters: 20, splices: 1, connectors: 1 }
+  drop = Cable { meters: 100, splices: 1, connectors: 2 }
+  var rows: List<Row> = [Row { ..row("{prefix}T0", "", "olt"), cable: Cable { connectors: 2 } }]
+  for at in 1..=taps {
+    (tap, box) = ("{prefix}T{at}", "{prefix}Box {at}")
+    rows.push(Row { ..row(tap, "{prefix}T{at - 1}", "20/80"), cable: span })
+    rows.push(Row { ..row(box, "{tap}:tap", "1:8"), cable: patch })
+    for home in 1..=5 { rows.push(Row { ..row("{box}.{home}", box, "home"), cable: drop }) }
+  }
+
+  rows
+}

@@ -1,5 +1,6 @@
 // A Session runs the view with no terminal.
-import ./helpers { example, road }
+import ./helpers { example, ordinary_road, road, stock_of }
+import ./network { Network }
 import ./plan { Plan }
 
 const down = "\x1b[B"
@@ -264,6 +265,56 @@ test "a suggestion is shown beside the table's own splitters, and changes nothin
   expect screen.text.contains("No change to suggest.")
   screen.press("u")
   expect screen.app.document.plan.value == example()
+}
+
+// Takes the suggestion for a plan whose summary begins with `before`.
+fn after_suggestion(plan: Plan, before: Str) -> Screen {
+  var screen = Screen.new(plan)
+  expect screen.has_words(before)
+  screen.press("s")
+  expect not screen.has_words("cut short")
+  screen.press("\r")
+  screen
+}
+
+test "a suggestion lights all that it can of a road that's too long" {
+  taps = each(14, 30)
+  plan = Plan { network: Network.of(ordinary_road(taps)) }
+  expect after_suggestion(plan, "25 of {5 * taps} homes").has_words("45 of {5 * taps} homes pass")
+}
+
+test "a road that's too long doesn't hold back a road on another OLT" {
+  plan = Plan { network: Network.of(ordinary_road(8, "Short ") + ordinary_road(14)) }
+  screen = after_suggestion(plan, "50 of 110 homes")
+  expect screen.has_words("85 of 110 homes pass") and passing_homes(screen, "Short ") == 40
+}
+
+test "a road that's too long doesn't hold back the example's dairy" {
+  plan = Plan { network: Network.of(example().network.rows + ordinary_road(14)) }
+  screen = after_suggestion(plan, "35 of 82 homes")
+  expect screen.has_words("57 of 82 homes pass")
+  expect passing_homes(screen, "Kiprop") == 1 and passing_homes(screen, "Akinyi") == 1
+}
+
+fn passing_homes(screen: Screen, prefix: Str) -> Int {
+  document = screen.app.document
+  network = document.plan.network
+  List.filled_by(network.rows.size, at => at).count(at => {
+    network.rows[at].part is :home
+      and network.rows[at].name.starts_with(prefix)
+      and document.plan.budget.verdict(document.survey.levels[at]) is :passes
+  })
+}
+
+test "a few taps in stock go where they light the most homes" {
+  stock = stock_of([("20/80", none), ("1:8", none), ("10/90", 4), ("30/70", 1), ("50/50", 1)])
+  plan = Plan { network: Network.of(ordinary_road(12)), stock }
+  expect after_suggestion(plan, "25 of 60 homes").has_words("35 of 60 homes pass")
+}
+
+test "a road that can just be lit to its end keeps its room" {
+  expect after_suggestion(Plan { network: Network.of(ordinary_road(9)) }, "25 of 45 homes")
+    .has_words("45 of 45 homes pass · room for 28 more")
 }
 
 test "it says why there's no suggestion" {
