@@ -1,5 +1,5 @@
 import ./budget { Budget }
-import ./helpers { Growth, example, grow, long_road, position, road, row, stock_of }
+import ./helpers { Growth, example, grow, long_road, marginal_plan, position, road, row, stock_of }
 import ./stock { Item, Stock }
 
 fn following_advice(plan: Plan) -> Plan {
@@ -108,4 +108,60 @@ test "a suggestion changes only splitters, within the stock, and costs no passin
     )
     expect item.count is some(count) and used <= count
   }
+}
+
+// Every network that the planner could make by typing splitters from stock into the table, and
+// that harms no home. It shares nothing with the search.
+fn harmless_choices(plan: Plan) -> List<Network> {
+  splitters = Set.of(plan.stock.items.flat_map(item => [item.splitter, item.splitter.swapped()]))
+  var networks: List<Network> = [plan.network]
+  for at, was in plan.network.rows {
+    :splitter(fitted) = was.part else continue
+    var typed = List<Network>()
+    for network in networks {
+      for splitter in splitters {
+        if not (if fitted.is_two_way() { splitter.is_two_way() } else { splitter is :even(_) }) {
+          continue
+        }
+
+        changed = Row { ..network.rows[at], part: :splitter(splitter) }
+        next = edits.replace_row(network, at, changed) catch _ { continue }
+        if plan.stock.has_all(next.parts()[..at + 1]) { typed.push(next) }
+      }
+    }
+
+    networks = typed
+  }
+
+  before = home_spares(plan, plan.network)
+  networks.filter(network => {
+    home_spares(plan, network).all((name, spare) => spare >= min(before[name], 0))
+  })
+}
+
+fn home_spares(plan: Plan, network: Network) -> Map<Text, MicroDb> {
+  var spares = Map<Text, MicroDb>()
+  for at, level in light.trace_levels(network, plan.budget, plan.stock) {
+    if network.rows[at].part is :home { spares[network.rows[at].name] = plan.budget.spare(level) }
+  }
+
+  spares
+}
+
+fn passing(plan: Plan, network: Network) -> Int {
+  home_spares(plan, network).count((_, spare) => spare >= 0)
+}
+
+test "no harmless choice from stock lets more homes pass than the advice" (seed: u64) {
+  set_time_limit(120s)
+  plan = marginal_plan(seed)
+  advice = advise(plan)
+  expect not advice.is_cut_short
+  most = harmless_choices(plan).map(network => passing(plan, network)).max() else {
+    expect advice.suggestion is none
+    return
+  }
+
+  advised = advice.suggestion else plan.network
+  expect passing(plan, advised) == most and plan.stock.has_all(advised.parts())
 }

@@ -1,4 +1,7 @@
 // Short ways to build networks in tests.
+import random
+import ./budget { Budget }
+import ./decibels { Db }
 import ./network { Cable, Meters, Name, Network, Row }
 import ./parts { Part, Splitter, outputs }
 import ./plan { Plan }
@@ -108,4 +111,39 @@ pub fn ordinary_road(taps: Int, prefix: Str = "") -> List<Row> {
   }
 
   rows
+}
+
+// A plan that's small enough to try every choice on, where homes compete for light and for stock.
+// It may fork, have two OLTs, have homes that are too bright, or use splitters that aren't in stock.
+pub fn marginal_plan(seed: u64) -> Plan {
+  var rng = random.new(seed), rows = List<Row>(), free = List<Text>()
+  for _ in 0..rng.between(1, 2) {
+    free.push("R{rows.size}")
+    rows.push(row("R{rows.size}", "", "olt"))
+  }
+
+  for _ in 0..4 {
+    name = "R{rows.size}"
+    part = ["10/90", "10/90", "30/70", "70/30", "1:2", "1:4", "1:8"][rng.below(7)]
+    added = row(name, free.remove(rng.below(free.size)), part, rng.below(8000))
+    free.grow_by(min(outputs(added.part, :main), rng.between(1, 4)), name)
+    free.grow_by(outputs(added.part, :tap), "{name}:tap")
+    rows.push(added)
+  }
+
+  for feed in free {
+    part = if rng.chance(0.85) { "home" } else { "joint" }
+    if rng.chance(0.9) { rows.push(row("R{rows.size}", feed, part, rng.below(16_000))) }
+  }
+
+  counts: List<Size?> = [0, 1, 1, 2, none, none, none, none]
+  stock = stock_of(
+    ["10/90", "30/70", "1:2", "1:4", "1:8"].map(ratio => (ratio, counts[rng.below(counts.size)]))
+  )
+  budget = Budget {
+    launch: Db.units(rng.between(-16_000, -4000)),
+    upper_limit: if rng.chance(0.3) { -17 } else { -8 },
+  }
+
+  Plan { network: Network.of(rows), budget, stock }
 }
