@@ -107,14 +107,17 @@ pub fn ordinary_road(taps: Int, prefix: Str = "") -> List<Row> {
     (tap, box) = ("{prefix}T{at}", "{prefix}Box {at}")
     rows.push(Row { ..row(tap, "{prefix}T{at - 1}", "20/80"), cable: span })
     rows.push(Row { ..row(box, "{tap}:tap", "1:8"), cable: patch })
-    for home in 1..=5 { rows.push(Row { ..row("{box}.{home}", box, "home"), cable: drop }) }
+    for home in 1..=5 {
+      rows.push(Row { ..row("{box}.{home}", box, "home"), cable: drop })
+    }
   }
 
   rows
 }
 
 // A plan that's small enough to try every choice on, where homes compete for light and for stock.
-// It may fork, have two OLTs, have homes that are too bright, or use splitters that aren't in stock.
+// It may fork, have two OLTs, have homes that are too bright, or use splitters that aren't in
+// stock.
 pub fn marginal_plan(seed: u64) -> Plan {
   var rng = random.new(seed), rows = List<Row>(), free = List<Text>()
   for _ in 0..rng.between(1, 2) {
@@ -133,7 +136,9 @@ pub fn marginal_plan(seed: u64) -> Plan {
 
   for feed in free {
     part = if rng.chance(0.85) { "home" } else { "joint" }
-    if rng.chance(0.9) { rows.push(row("R{rows.size}", feed, part, rng.below(16_000))) }
+    if rng.chance(0.9) {
+      rows.push(row("R{rows.size}", feed, part, rng.below(16_000)))
+    }
   }
 
   counts: List<Size?> = [0, 1, 1, 2, none, none, none, none]

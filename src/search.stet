@@ -4,6 +4,7 @@
 // that each site could serve them with, and then tries choices from the OLT outward, within those
 // ranges and the stock.
 import ./budget { Budget }
+import ./curve { Window, span_of }
 import ./decibels { MicroDb, hundredth }
 import ./layout { Choice, Layout, Link }
 import ./parts { Leg, Splitter }
@@ -63,33 +64,7 @@ fn has_enough(layout: Layout, stock: Stock) -> Bool {
   )
 }
 
-// A range of light. It's empty if `low` is above `high`.
-data Window { low: MicroDb, high: MicroDb }
-
 const any_light = Window { low: -(1 << 60), high: 1 << 60 }
-
-fn Window.has(self, level: MicroDb) -> Bool { @low <= level <= @high }
-fn Window.is_empty(self) -> Bool { @low > @high }
-
-fn Window.plus(self, amount: MicroDb) -> Window {
-  Window { low: @low + amount, high: @high + amount }
-}
-
-fn Window.within(self, other: Window) -> Window {
-  Window { low: max(@low, other.low), high: min(@high, other.high) }
-}
-
-// The smallest window that covers all of these that aren't empty.
-fn span_of(windows: [Window]) -> Window {
-  var span = Window { low: any_light.high, high: any_light.low }
-  for window in windows {
-    if not window.is_empty() {
-      span = Window { low: min(span.low, window.low), high: max(span.high, window.high) }
-    }
-  }
-
-  span
-}
 
 // A home that passes has to go on passing, and one that fails may get no worse. A home that no
 // choice could make pass isn't held to the target, or it would keep the others from being helped.
