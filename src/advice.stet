@@ -1,7 +1,7 @@
 // Suggests splitters for a plan. Searches propose, and a small check decides what may be offered.
 import ./decibels { MicroDb }
 import ./edits
-import ./layout
+import ./layout { Scope }
 import ./light { Summary }
 import ./network { Network, Outlet, Row }
 import ./parts { Leg, Part }
@@ -18,14 +18,14 @@ pub fn advise(plan: Plan) -> Advice {
 
   var contest = Contest { best: none, is_cut_short: false }
   contest.enter(plan, plan.network.parts())
-  contest.enter_search(plan, with_future_homes(plan), resizes: false)
-  contest.enter_search(plan, plan.network, resizes: false)
+  contest.enter_search(plan, with_future_homes(plan), :same_size)
+  contest.enter_search(plan, plan.network, :same_size)
 
   // Smaller splitters have less room, which is worth it only if more homes pass.
   failing = contest.best?.summary.failing_on_paper
   if failing != 0 {
     var resized = Contest { best: none, is_cut_short: false }
-    resized.enter_search(plan, plan.network, resizes: true)
+    resized.enter_search(plan, plan.network, :resized)
     if resized.best is some(entry)
         and entry.summary.failing_on_paper < (failing else Int.max_value()) {
       contest.best = entry
@@ -107,8 +107,8 @@ fn Contest.enter(edit self, plan: Plan, take fitted: List<Part>) {
 }
 
 // `network` has the plan's rows, and perhaps more homes after them.
-fn Contest.enter_search(edit self, plan: Plan, network: Network, resizes: Bool) {
-  sites = layout.of(Plan { network, budget: plan.budget, stock: plan.stock }, resizes)
+fn Contest.enter_search(edit self, plan: Plan, network: Network, scope: Scope) {
+  sites = layout.of(Plan { network, budget: plan.budget, stock: plan.stock }, scope)
   outcome = search.best_splitters(sites, plan.budget, plan.stock)
   if outcome.is_cut_short { @is_cut_short = true }
 

@@ -1,16 +1,28 @@
 // Reduces a plan to what matters in choosing splitters: where each one sits, which from stock would
 // fit there, and where the homes hang.
 import ./decibels { MicroDb }
-import ./network { Network, Outlet, Row }
+import ./network { Network, Row }
 import ./parts { Leg, Part, Splitter }
 import ./plan { Plan }
 import ./stock { Stock }
 
-// A splitter that would fit a site. `item` is its position in the stock.
-pub data Choice { splitter: Splitter, item: Size, main_loss: MicroDb, tap_loss: MicroDb }
+// A splitter that would fit a site. `item` is its position in the stock. Its free outputs leave out
+// any that it has over the fitted splitter, so that none is made larger just to gain room.
+pub data Choice {
+  splitter: Splitter,
+  item: Size,
+  main_loss: MicroDb,
+  tap_loss: MicroDb,
+  main_free: Size,
+  tap_free: Size,
+}
 
 pub fn Choice.loss(self, leg: Leg) -> MicroDb {
   if leg is :tap { @tap_loss } else { @main_loss }
+}
+
+pub fn Choice.free_outputs(self, leg: Leg) -> Size {
+  if leg is :tap { @tap_free } else { @main_free }
 }
 
 // The nearest site upstream, and what the cables lose after it.
@@ -19,18 +31,35 @@ pub data Link { site: Size, leg: Leg, loss: MicroDb }
 pub type Supply = linked(Link) | from_olt(level: MicroDb)
 
 // A row that has a splitter. It comes after the site that feeds it.
-pub data Site { row: Size, supply: Supply, choices: List<Choice> }
+pub data Site { row: Size, fitted: Splitter, supply: Supply, choices: List<Choice> }
 
 pub data Home { link: Link, level: MicroDb }
 
-// Homes with no splitter on their way are left out, since no choice affects them.
-pub data Layout { sites: List<Site>, homes: List<Home> }
+// `open_ends` are the joints that feed nothing yet. Homes and joints with no splitter on their way
+// are left out, since no choice affects them.
+pub data Layout { sites: List<Site>, homes: List<Home>, open_ends: List<Link> }
 
-// Any two-way splitter can replace another. A larger one keeps its size unless `resizes` is set.
-pub fn of(plan: Plan, resizes: Bool) -> Layout {
+// What may replace a splitter. Each scope includes the one before it.
+pub type Scope =
+  | same_size  // one with as many outputs, so any two-way splitter can replace another
+  | resized    // for a larger splitter, also an even one of another size
+
+fn Scope.allows(self, fitted: Splitter, other: Splitter) -> Bool {
+  other.ways() == fitted.ways() or match self {
+    :same_size => false
+    :resized => not fitted.is_two_way() and other is :even(_)
+  }
+}
+
+pub fn of(plan: Plan, scope: Scope) -> Layout {
   network = plan.network
   (levels, legs) = (plan.survey().levels, two_way_legs(network))
-  var layout = Layout { sites: [], homes: [] }
+  var layout = Layout { sites: [], homes: [], open_ends: [] }
+
+  var branches = List.filled(network.rows.size, [0; 2])
+  for at, feed in network.feeds {
+    if feed is some(outlet) { branches[outlet.row][Int(legs[at])] += 1 }
+  }
 
   // The link to each row's part, or from it if it's a splitter.
   var links = List<Link?>()
@@ -46,36 +75,33 @@ pub fn of(plan: Plan, resizes: Bool) -> Layout {
       layout.homes.push(Home { link, level: levels[at] })
     }
 
+    if row.part is :joint and upstream is some(link) and branches[at].sum() == 0 {
+      layout.open_ends.push(link)
+    }
+
     :splitter(fitted) = row.part else {
       links.push(upstream)
       continue
     }
 
     links.push(Link { site: layout.sites.size, leg: :main, loss: 0 })
-    branches = parts.outputs(row.part, :main) - network.free_outputs(Outlet { row: at, leg: :main })
     layout.sites.push(Site {
       row: at,
+      fitted,
       supply: if upstream is some(link) { :linked(link) } else { :from_olt(levels[at]) },
-      choices: choices_for(plan.stock, fitted, if resizes { some(branches) } else { none }),
+      choices: choices_for(plan.stock, fitted, branches[at], scope),
     })
   }
 
   layout
 }
 
-// The fitted splitter comes first, so that a search changes no more than it has to. If `least_ways`
-// is given, a large splitter may be replaced by any even one with that many outputs.
-fn choices_for(stock: Stock, fitted: Splitter, least_ways: Int?) -> List<Choice> {
+// The fitted splitter comes first, so that a search changes no more than it has to. `branches` has
+// the number on each leg.
+fn choices_for(stock: Stock, fitted: Splitter, branches: [Int; 2], scope: Scope) -> List<Choice> {
   var choices = List<Choice>()
   for at, item in stock.items {
-    fits = if fitted.is_two_way() {
-      item.splitter.is_two_way()
-    } else if least_ways is some(needed) {
-      item.splitter is :even(ways) and ways >= needed
-    } else {
-      item.splitter == fitted
-    }
-
+    fits = item.splitter.ways() >= branches.sum() and scope.allows(fitted, item.splitter)
     if not fits or item.count == 0 { continue }
     for splitter in Set.of([item.splitter, item.splitter.swapped()]) {
       main_loss = stock.loss(:splitter(splitter), :main)
@@ -85,7 +111,14 @@ fn choices_for(stock: Stock, fitted: Splitter, least_ways: Int?) -> List<Choice>
         stock.loss(:splitter(splitter), :tap)
       }
 
-      choices.push(Choice { splitter, item: at, main_loss, tap_loss })
+      choices.push(Choice {
+        splitter,
+        item: at,
+        main_loss,
+        tap_loss,
+        main_free: min(splitter.ways(), fitted.ways()) - 1 - branches[Int(Leg.main)],
+        tap_free: 1 - branches[Int(Leg.tap)],
+      })
     }
   }
 
@@ -93,12 +126,13 @@ fn choices_for(stock: Stock, fitted: Splitter, least_ways: Int?) -> List<Choice>
   choices
 }
 
-// The leg that each row would be on if its feeder were uneven. A 1:2's first branch takes the tap.
+// The leg that each row would be on if its feeder were uneven. An even splitter's first branch
+// takes the tap, so that every splitter has one output there, and the rest on its main leg.
 fn two_way_legs(network: Network) -> List<Leg> {
   var legs = List<Leg>(), has_tap = Set<Size>()
   for feed in network.feeds {
     if feed is some(outlet)
-        and network.rows[outlet.row].part == :splitter(:even(2))
+        and network.rows[outlet.row].part is :splitter(:even(_))
         and not has_tap.has(outlet.row) {
       has_tap.add(outlet.row)
       legs.push(:tap)

@@ -7,20 +7,21 @@ fn offered(layout: Layout) -> List<Text> {
 test "a site is offered what's in stock and has outputs enough" {
   stock = stock_of([("5/95", 0), ("20/80", 1), ("1:2", none), ("1:4", 2), ("1:8", 2)])
   plan = Plan { network: road(), stock }
-  expect offered(of(plan, resizes: false)) == ["20/80 1:2 80/20", "1:8", "20/80 1:2 80/20", "1:4"]
+  expect offered(of(plan, scope: :same_size))
+    == ["20/80 1:2 80/20", "1:8", "20/80 1:2 80/20", "1:4"]
 
   crowded = Network.of(road().rows + [row("A3", "A", "home")])
-  resized = offered(of(Plan { network: crowded, stock }, resizes: true))
+  resized = offered(of(Plan { network: crowded, stock }, scope: :resized))
   expect resized[1] == "1:8 1:4" and resized[3] == "1:4 1:2 1:8"
 }
 
 test "whatever is chosen, the layout gives each home the light that the refitted network does" (
   steps: List<Growth>,
   picks: [u8; 8],
-  resizes: Bool,
+  scope: Scope,
 ) {
   plan = Plan { network: grow(steps, fills_homes: true) }
-  layout = of(plan, resizes)
+  layout = of(plan, scope)
   var fitted = plan.network.parts(), outputs = List<(MicroDb, Choice)>()
   for at, site in layout.sites {
     choice = site.choices[picks[at % 8] % site.choices.size]

@@ -23,6 +23,10 @@ pub table outputs(part: Part, leg: Leg) -> Size {
 
 pub fn Splitter.is_two_way(self) -> Bool { self is :uneven(_) | :even(2) }
 
+pub fn Splitter.ways(self) -> Ways {
+  if self is :even(ways) { ways } else { 2 }
+}
+
 // The same splitter, with its legs the other way round.
 pub fn Splitter.swapped(self) -> Splitter {
   if self is :uneven(percent) { :uneven(100 - percent) } else { self }

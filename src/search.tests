@@ -3,7 +3,7 @@ import ./network { Network }
 import ./plan { Plan }
 
 fn search(plan: Plan, effort: Size = usual_effort) -> Outcome {
-  best_splitters(layout.of(plan, resizes: false), plan.budget, plan.stock, effort)
+  best_splitters(layout.of(plan, :same_size), plan.budget, plan.stock, effort)
 }
 
 fn home_spares(plan: Plan) -> List<MicroDb> {
@@ -30,7 +30,7 @@ fn fitted_with(plan: Plan, splitters: [Splitter]) -> Plan {
 // Lists every way to fill the sites, within the stock.
 fn every_fitting(plan: Plan) -> List<List<Splitter>> {
   var fittings: List<List<Splitter>> = [[]]
-  for site in layout.of(plan, resizes: false).sites {
+  for site in layout.of(plan, :same_size).sites {
     fittings = fittings.flat_map(begun => site.choices.map(choice => begun + [choice.splitter]))
   }
 
