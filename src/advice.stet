@@ -1,14 +1,14 @@
 // Suggests splitters for a plan. Searches propose, and a small check decides what may be offered.
 import ./decibels { MicroDb }
-import ./edits
-import ./layout { Scope }
+import ./layout { Layout, Scope }
 import ./light { Summary }
 import ./network { Network, Outlet, Row }
 import ./parts { Leg, Part }
 import ./plan { Plan }
-import ./search
+import ./search { Fitting }
 
-// `suggestion` has the plan's rows in the same order. It's none if nothing better was found.
+// `suggestion` has the plan's rows in the same order. It's none if nothing better was found. Unless
+// it was cut short, no harmless choice from stock lets more homes pass.
 pub data Advice { suggestion: Network?, is_cut_short: Bool }
 
 pub fn advise(plan: Plan) -> Advice {
@@ -16,32 +16,36 @@ pub fn advise(plan: Plan) -> Advice {
     plan.stock.has_all(network.parts()) and is_harmless(plan, network)
   }
 
-  var contest = Contest { best: none, is_cut_short: false }
+  var contest = Contest { best: none }
   contest.enter(plan, plan.network.parts())
-  contest.enter_search(plan, with_future_homes(plan), :same_size)
-  contest.enter_search(plan, plan.network, :same_size)
 
-  // Smaller splitters have less room, which is worth it only if more homes pass.
-  failing = contest.best?.summary.failing_on_paper
-  if failing != 0 {
-    var resized = Contest { best: none, is_cut_short: false }
-    resized.enter_search(plan, plan.network, :resized)
-    if resized.best is some(entry)
-        and entry.summary.failing_on_paper < (failing else Int.max_value()) {
-      contest.best = entry
-    }
-
-    contest.is_cut_short = contest.is_cut_short or resized.is_cut_short
+  // Splitters of another size have less room or lose more, which is worth it only if more homes
+  // pass.
+  var most: (Layout, Fitting)? = none, is_cut_short = false
+  for scope in Scope.all {
+    sites = layout.of(plan, scope)
+    at_least = if most is some((_, fitting)) { fitting.score + 1 } else { 0 }
+    outcome = search.most_homes(sites, plan.budget, plan.stock, at_least)
+    if outcome.is_cut_short { is_cut_short = true }
+    if outcome.fitting is some(fitting) { most = (sites, fitting) }
   }
 
-  best = contest.best else return Advice { suggestion: none, is_cut_short: contest.is_cut_short }
+  if most is some((sites, start)) {
+    for fitting in search.improvements(sites, plan.budget, plan.stock, start, worthwhile_gain) {
+      var fitted = plan.network.parts()
+      for at, splitter in fitting.splitters { fitted[sites.sites[at].row] = :splitter(splitter) }
+      contest.enter(plan, fitted)
+    }
+  }
+
+  best = contest.best else return Advice { suggestion: none, is_cut_short }
   network = layout.refit(plan.network, without_needless_changes(plan, best))
   if not is_allowed(plan, network) {
     panic("a suggestion is made only of entries that were allowed")
   }
 
   is_new = network.parts() != plan.network.parts()
-  Advice { suggestion: if is_new { network } else { none }, is_cut_short: contest.is_cut_short }
+  Advice { suggestion: if is_new { network } else { none }, is_cut_short }
 }
 
 // No home that passes on paper would fail, and none that fails would be further out.
@@ -92,59 +96,22 @@ fn Entry.of(plan: Plan, take fitted: List<Part>) -> Entry? {
 // Less light than this isn't worth a new splitter.
 const worthwhile_gain: MicroDb = 100_000
 
-// Larger is better. Homes come before room, and room before light to spare.
+// Larger is better. Homes come first, then the worst shortfall, then room, and then light to spare.
 fn Entry.rank(self) -> (Int, Int, Int, Int) {
   spare = (@summary.tightest?.1 else 0).floor_div(worthwhile_gain)
   (-@summary.failing_on_paper, min(spare, 0), @summary.room, spare)
 }
 
 // The earlier entry wins a tie.
-data Contest { best: Entry?, is_cut_short: Bool }
+data Contest { best: Entry? }
 
 fn Contest.enter(edit self, plan: Plan, take fitted: List<Part>) {
   entry = Entry.of(plan, fitted) else return
   if not (@best is some(best) and best.rank() >= entry.rank()) { @best = entry }
 }
 
-// `network` has the plan's rows, and perhaps more homes after them.
-fn Contest.enter_search(edit self, plan: Plan, network: Network, scope: Scope) {
-  sites = layout.of(Plan { network, budget: plan.budget, stock: plan.stock }, scope)
-  outcome = search.best_splitters(sites, plan.budget, plan.stock)
-  if outcome.is_cut_short { @is_cut_short = true }
-
-  var fitted = plan.network.parts()
-  for at, splitter in (outcome.splitters else return) {
-    fitted[sites.sites[at].row] = :splitter(splitter)
-  }
-
-  @enter(plan, fitted)
-}
-
-// Puts a home on each leg that has a free output, so that a search leaves light for customers who
-// haven't signed up yet.
-fn with_future_homes(plan: Plan) -> Network {
-  var network = plan.network
-  for at, feeder in plan.network.rows {
-    for leg in Leg.all {
-      if network.free_outputs(Outlet { row: at, leg }) == 0 { continue }
-      name = edits.fresh_name(network, "Future {at} {leg}")
-      network.push(Row {
-        name,
-        fed_by: feeder.name,
-        leg,
-        cable: plan.budget.drop,
-        part: :home,
-      }) catch _ {
-        panic("the name and the output are both free")
-      }
-    }
-  }
-
-  network
-}
-
-// A search thinks only of light. So this puts back each of the plan's own splitters that does as
-// well as the one that was found, and lets one that was shrunk grow as far as the homes allow.
+// A search doesn't count its changes. So this puts back each of the plan's own splitters that does
+// as well as the one that was found, and lets one that was shrunk grow as far as the homes allow.
 fn without_needless_changes(plan: Plan, take best: Entry) -> List<Part> {
   for at, row in plan.network.rows {
     found = best.fitted[at]

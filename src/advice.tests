@@ -1,6 +1,7 @@
 import ./budget { Budget }
 import ./helpers { Growth, example, grow, long_road, marginal_plan, position, road, row, stock_of }
 import ./stock { Item, Stock }
+import ./edits
 
 fn following_advice(plan: Plan) -> Plan {
   Plan { ..plan, network: advise(plan).suggestion else panic("there's no suggestion") }

@@ -39,6 +39,18 @@ pub data Home { link: Link, level: MicroDb }
 // are left out, since no choice affects them.
 pub data Layout { sites: List<Site>, homes: List<Home>, open_ends: List<Link> }
 
+// Leaves each site its fitted splitter, and those that the stock has any number of.
+pub fn Layout.without_scarce(self, stock: Stock) -> Layout {
+  sites = @sites.map(site => Site {
+    ..site,
+    choices: site.choices.filter(
+      choice => choice.splitter == site.fitted or stock.items[choice.item].count is none
+    ),
+  })
+
+  Layout { ..self, sites }
+}
+
 // What may replace a splitter. Each scope includes the one before it.
 pub type Scope =
   | same_size  // one with as many outputs, so any two-way splitter can replace another

@@ -1,54 +1,74 @@
-// Chooses a splitter for each site, so that the home with the least light to spare has the most.
+// Chooses a splitter for each site, within the stock.
 //
-// It bisects on that amount. For each target it works back from the homes to the range of light
-// that each site could serve them with, and then tries choices from the OLT outward, within those
-// ranges and the stock.
+// It tries choices from the OLT outward, and drops one as soon as its outlook falls short of the
+// score that's wanted. So it meets a dead end only when the stock runs out.
 import ./budget { Budget }
-import ./curve { Window, span_of }
 import ./decibels { MicroDb, hundredth }
-import ./layout { Choice, Layout, Link }
-import ./parts { Leg, Splitter }
+import ./layout { Choice, Layout }
+import ./outlook { Aim, Outlook }
+import ./parts { Splitter }
 import ./stock { Stock }
 
-// `splitters` has one for each site, or is none if the stock can't fill them without harming a
-// home. If the search was cut short, a better answer may exist.
-pub data Outcome { splitters: List<Splitter>?, is_cut_short: Bool = false }
+// A splitter for each site, which reaches this score under this aim.
+pub data Fitting { splitters: List<Splitter>, aim: Aim, score: Int }
 
-// How many dead ends one target may meet. A scarce stock can make their number grow exponentially.
+// If the search was cut short, another fitting may let more homes pass.
+pub data Outcome { fitting: Fitting?, is_cut_short: Bool = false }
+
+// How many dead ends a search may meet. A scarce stock can make their number grow exponentially.
 pub const usual_effort = 200_000
 
-pub fn best_splitters(
+// Lets as many homes pass as any choice that harms none. It finds nothing if that's fewer than
+// `at_least`.
+pub fn most_homes(
   layout: Layout,
   budget: Budget,
   stock: Stock,
+  at_least: Int = 0,
   effort: Size = usual_effort,
 ) -> Outcome {
-  if not has_enough(layout, stock) { return Outcome { splitters: none } }
+  // At this aim, no home needs more than it has now.
+  aim = Aim { spare: min(layout.homes.map(home => budget.spare(home.level)).min() else 0, 0) }
 
-  needs = needs_of(layout, budget)
-  var outcome = Outcome { splitters: none }
+  // What can be done without moving a scarce splitter is quick to find. That's left to fall back on
+  // if the full search is cut short.
+  plentiful = layout.without_scarce(stock)
+  var quick = Search { layout: plentiful, budget, stock, effort }
+  fallback = quick.highest_score(aim, at_least)
 
-  // Targets are in hundredths of a dB. At `low`, no home needs more than it has now.
-  var low = (needs.map(need => need.least_spare).min() else 0).floor_div(hundredth)
-  var high = max((budget.ceiling() - budget.floor()) / 2 / hundredth, low)
+  var search = Search { layout, budget, stock, effort }
+  better =
+    search.highest_score(aim, if fallback is some(found) { found.score + 1 } else { at_least })
+  Outcome { fitting: better else fallback, is_cut_short: search.is_cut_short }
+}
 
-  // Passing matters most, so a search that's cut short elsewhere mustn't make this skip it.
-  var target = min(0, high)
-  while low <= high {
-    attempt =
-      meet_target(layout, stock, windows_for(layout, budget, needs, target * hundredth), effort)
-    if attempt.is_cut_short { outcome.is_cut_short = true }
-    if attempt.splitters is some(found) {
-      outcome.splitters = found
-      low = target + 1
-    } else {
-      high = target - 1
-    }
+// Returns fittings that let as many homes pass as `start`, but have more room or leave the tightest
+// home more. No room is given up to lessen a shortfall within a `step`.
+pub fn improvements(
+  layout: Layout,
+  budget: Budget,
+  stock: Stock,
+  start: Fitting,
+  step: MicroDb,
+) -> List<Fitting> {
+  var search = Search { layout, budget, stock, effort: usual_effort }
+  mid_window = (budget.ceiling() - budget.floor()) / 2
+  brightest = search.with_most_spare(start, mid_window)
 
-    target = (low + high).floor_div(2)
+  // A fitting that has to keep its room as well can't leave more, unless some were missed.
+  most_spare = if search.is_cut_short { mid_window } else { brightest.aim.spare }
+
+  // The least shortfall comes before room. But the home that's furthest out may be one that an aim
+  // leaves out, and then room is worth more than the shortfall of the others.
+  var fittings = List<Fitting>(), at_least = start.score * outlook.home_worth(layout)
+  for spare in [min(brightest.aim.spare, 0).floor_div(step) * step, start.aim.spare] {
+    search.effort = usual_effort / 2
+    roomiest = search.highest_score(Aim { spare, counts_room: true }, at_least) else continue
+    fittings.push(search.with_most_spare(roomiest, most_spare))
+    at_least = roomiest.score + 1
   }
 
-  outcome
+  fittings + [brightest]
 }
 
 // Sites that choose among the same items need as many splitters as there are sites. Finding out by
@@ -64,85 +84,70 @@ fn has_enough(layout: Layout, stock: Stock) -> Bool {
   )
 }
 
-const any_light = Window { low: -(1 << 60), high: 1 << 60 }
-
-// A home that passes has to go on passing, and one that fails may get no worse. A home that no
-// choice could make pass isn't held to the target, or it would keep the others from being helped.
-data Need { least_spare: MicroDb, can_pass: Bool }
-
-fn needs_of(layout: Layout, budget: Budget) -> List<Need> {
-  var reaches = List<Window>()
-  for site in layout.sites {
-    reaches.push(match site.supply {
-      :from_olt(level) => Window { low: level, high: level }
-      :linked(link) => reach_after(layout, reaches, link)
-    })
-  }
-
-  passing = Window { low: budget.floor(), high: budget.ceiling() }
-  layout.homes.map(home => Need {
-    least_spare: min(budget.spare(home.level), 0),
-    can_pass: not reach_after(layout, reaches, home.link).within(passing).is_empty(),
-  })
-}
-
-// The least and the most light that could arrive over this link.
-fn reach_after(layout: Layout, reaches: [Window], link: Link) -> Window {
-  span_of(
-    layout.sites[link.site].choices.map(
-      choice => reaches[link.site].plus(-choice.loss(link.leg) - link.loss)
-    )
-  )
-}
-
-// For each choice at each site, a window outside which that choice can't meet the target. One
-// that's inside it may still fail further on.
-fn windows_for(
-  layout: Layout,
+// `effort` is the number of dead ends that it may still meet.
+type Search {
+  layout: read Layout,
   budget: Budget,
-  needs: [Need],
-  target: MicroDb,
-) -> List<List<Window>> {
-  var wanted = List.filled(layout.sites.size, [any_light; 2])
-  for at, home in layout.homes {
-    spare = if needs[at].can_pass {
-      max(target, needs[at].least_spare)
+  stock: read Stock,
+  effort: Size,
+  is_cut_short: Bool = false,
+}
+
+// Bisects on the score. The outlook's own comes first, since only the stock can keep it from that.
+fn Search.highest_score(edit self, aim: Aim, at_least: Int) -> Fitting? {
+  if not has_enough(@layout, @stock) { return none }
+  outlook = outlook.of(@layout, @budget, aim)
+  var best: Fitting? = none, low = at_least, high = try outlook.best_score(@layout)
+  var goal = high
+  while low <= high {
+    if @reach(aim, outlook, goal) is some(found) {
+      low = found.score + 1
+      best = found
     } else {
-      needs[at].least_spare
+      high = goal - 1
     }
 
-    demand(edit wanted, home.link, Window {
-      low: budget.floor() + spare,
-      high: budget.ceiling() - spare,
-    })
+    goal = (low + high).floor_div(2)
   }
 
-  var windows = List<List<Window>>.filled(layout.sites.size, [])
-  for at, site in reverse layout.sites {
-    (main, tap) = (wanted[at][Int(Leg.main)], wanted[at][Int(Leg.tap)])
-    windows[at] =
-      site.choices.map(choice => main.plus(choice.main_loss).within(tap.plus(choice.tap_loss)))
-    if site.supply is :linked(link) { demand(edit wanted, link, span_of(windows[at])) }
+  best
+}
+
+// Keeps the score, and bisects on what the tightest home has to spare, in hundredths of a dB.
+fn Search.with_most_spare(edit self, take best: Fitting, at_most: MicroDb) -> Fitting {
+  var low = best.aim.spare.floor_div(hundredth) + 1
+  var high = at_most.floor_div(hundredth)
+  while low <= high {
+    target = (low + high).floor_div(2)
+    aim = Aim { ..best.aim, spare: target * hundredth }
+    if @reach(aim, outlook.of(@layout, @budget, aim), best.score) is some(found) {
+      best = found
+      low = target + 1
+    } else {
+      high = target - 1
+    }
   }
 
-  windows
+  best
 }
 
-// Narrows what's wanted on a site's leg to what puts this window at the far end of the link.
-fn demand(edit wanted: List<[Window; 2]>, link: Link, window: Window) {
-  edit on_leg = wanted[link.site][Int(link.leg)]
-  on_leg = on_leg.within(window.plus(link.loss))
-}
+// A choice's position at its site, and how much less it can score than the best one there.
+data Option { position: Size, regret: Size }
 
-// The sites before the next one, each with its light and the position of its choice.
-type Partial { placed: List<(MicroDb, Size)> = [], left: List<Size?> }
+// A site that's been given a choice. `slack` is how much score could still be given up before that.
+data Placed { level: MicroDb, slack: Int, chosen: Option, untried: List<Option> }
+
+// The sites before the next one, and the stock that they leave.
+type Partial { placed: List<Placed> = [], left: List<Size?> }
 
 fn Partial.level_at(self, layout: Layout, site: Size) -> MicroDb {
   match layout.sites[site].supply {
     :from_olt(level) => level
     :linked(link) => {
-      (level, position) = @placed[link.site]
-      level - layout.sites[link.site].choices[position].loss(link.leg) - link.loss
+      placed = @placed[link.site]
+      placed.level
+        - layout.sites[link.site].choices[placed.chosen.position].loss(link.leg)
+        - link.loss
     }
   }
 }
@@ -160,6 +165,25 @@ fn Partial.situation(self, layout: Layout, open_sites: [Size]) -> List<Int> {
   facts
 }
 
+// The choices at the next site that are in stock and give up no more than `slack`. The best is
+// last.
+fn Partial.options(self, layout: Layout, outlook: Outlook, slack: Int) -> List<Option> {
+  at = @placed.size
+  (choices, level) = (layout.sites[at].choices[..], @level_at(layout, at))
+  scores = choices.map(choice => outlook.score(at, level, choice))
+  best = scores.filter_map(score => score).max() else panic("the outlook allowed this light")
+  var options = List<Option>()
+  for position, score in reverse scores {
+    regret = best - (score else continue)
+    if regret <= slack and @left[choices[position].item] != 0 {
+      options.push(Option { position, regret })
+    }
+  }
+
+  options.sort_by(option => -option.regret)
+  options
+}
+
 // For each site, lists the sites from there on that are fed by an earlier one.
 fn open_sites_of(layout: Layout) -> List<List<Size>> {
   var open_sites = List<List<Size>>.filled(layout.sites.size, [])
@@ -171,38 +195,58 @@ fn open_sites_of(layout: Layout) -> List<List<Size>> {
   open_sites
 }
 
-fn meet_target(layout: Layout, stock: Stock, windows: [List<Window>], effort: Size) -> Outcome {
+// Finds a fitting that scores at least `goal`. It may use only part of the effort that's left, so
+// that an easier goal can still be tried after it.
+fn Search.reach(edit self, aim: Aim, outlook: Outlook, goal: Int) -> Fitting? {
+  layout = @layout
+  var slack = (try outlook.best_score(layout)) - goal
+  if slack < 0 { return none }
   open_sites = open_sites_of(layout)
-  var partial = Partial { left: stock.items.map(item => item.count) }
-  var dead_ends = Set<List<Int>>(), first_untried = 0
+  reserve = @effort / 2
+  var partial = Partial { left: @stock.items.map(item => item.count) }
+
+  // The most slack with which each situation has failed.
+  var dead_ends = Map<List<Int>, Int>()
   while partial.placed.size < layout.sites.size {
+    situation = partial.situation(layout, open_sites[partial.placed.size])
+    var options: List<Option> = if (dead_ends.get(situation) else -1) >= slack {
+      []
+    } else {
+      partial.options(layout, outlook, slack)
+    }
+
+    while options.is_empty() {
+      at = partial.placed.size
+      edit failed = dead_ends.get_or_insert(partial.situation(layout, open_sites[at]), slack)
+      failed = max(failed, slack)
+      last = try partial.placed.pop()
+      if @effort == reserve {
+        @is_cut_short = true
+        return none
+      }
+
+      @effort -= 1
+      partial.restock(layout.sites[at - 1].choices[last.chosen.position], 1)
+      slack = last.slack
+      options = take last.untried
+    }
+
     at = partial.placed.size
-    (choices, level) = (layout.sites[at].choices[..], partial.level_at(layout, at))
-    situation = partial.situation(layout, open_sites[at])
-    var position = if dead_ends.has(situation) { choices.size } else { first_untried }
-    while position < choices.size
-        and not (windows[at][position].has(level) and partial.left[choices[position].item] != 0) {
-      position += 1
-    }
+    chosen = options.pop() else panic("there are options")
+    partial.restock(layout.sites[at].choices[chosen.position], -1)
+    partial.placed.push(Placed {
+      level: partial.level_at(layout, at),
+      slack,
+      chosen,
+      untried: options,
+    })
 
-    if position < choices.size {
-      partial.placed.push((level, position))
-      partial.restock(choices[position], -1)
-      first_untried = 0
-      continue
-    }
-
-    dead_ends.add(situation)
-    (_, last_tried) = partial.placed.pop() else return Outcome { splitters: none }
-    if dead_ends.size > effort { return Outcome { splitters: none, is_cut_short: true } }
-    partial.restock(layout.sites[at - 1].choices[last_tried], 1)
-    first_untried = last_tried + 1
+    slack -= chosen.regret
   }
 
-  Outcome {
-    splitters: List.filled_by(
-      layout.sites.size,
-      at => layout.sites[at].choices[partial.placed[at].1].splitter,
-    ),
-  }
+  splitters = List.filled_by(
+    layout.sites.size,
+    at => layout.sites[at].choices[partial.placed[at].chosen.position].splitter,
+  )
+  Fitting { splitters, aim, score: goal + slack }
 }

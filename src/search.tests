@@ -1,9 +1,16 @@
-import ./helpers { Growth, grow, long_road, row, stock_of }
+import ./helpers { Growth, grow, long_road, ordinary_road, row, stock_of }
 import ./network { Network }
 import ./plan { Plan }
 
-fn search(plan: Plan, effort: Size = usual_effort) -> Outcome {
-  best_splitters(layout.of(plan, :same_size), plan.budget, plan.stock, effort)
+data Found { splitters: List<Splitter>?, is_cut_short: Bool = false }
+
+// Of the fittings that let the most homes pass, finds the one that leaves the tightest the most.
+fn search(plan: Plan, effort: Size = usual_effort) -> Found {
+  sites = layout.of(plan, :same_size)
+  outcome = most_homes(sites, plan.budget, plan.stock, effort: effort)
+  start = outcome.fitting else return Found { splitters: none, is_cut_short: outcome.is_cut_short }
+  brightest = improvements(sites, plan.budget, plan.stock, start, hundredth).last()
+  Found { splitters: brightest?.splitters, is_cut_short: outcome.is_cut_short }
 }
 
 fn home_spares(plan: Plan) -> List<MicroDb> {
@@ -73,7 +80,7 @@ test "the search does as well as trying everything" (
   }
 }
 
-fn ratios(outcome: Outcome) -> Text {
+fn ratios(outcome: Found) -> Text {
   (outcome.splitters else return "none")
     .filter(splitter => splitter.is_two_way())
     .map(splitter => "{splitter}")
@@ -108,10 +115,21 @@ test "a long road is searched to the end with a scarce stock" {
 }
 
 test "a search that gives up says so, and too few splitters need no search" {
-  expect search(
-    Plan { network: long_road(16, 700), stock: two_of_each_tap() },
-    effort: 3,
-  ).is_cut_short
+  too_long = Plan { network: long_road(24, 700), stock: two_of_each_tap() }
+  expect search(too_long, effort: 3).is_cut_short
   expect search(Plan { network: long_road(25, 100), stock: two_of_each_tap() }, effort: 3)
-    == Outcome { splitters: none }
+    == Found { splitters: none }
+}
+
+test "a search that gives up has still made the most of the plentiful splitters" {
+  plentiful: List<(Str, Size?)> = [("20/80", none), ("1:8", none), ("10/90", none), ("50/50", none)]
+  network = Network.of(ordinary_road(14, "A") + ordinary_road(14, "B"))
+  plan = Plan { network, stock: stock_of(plentiful + [("5/95", 1)]) }
+  outcome = search(plan, effort: 0)
+  expect outcome.is_cut_short
+
+  without_scarce = search(Plan { network, stock: stock_of(plentiful) })
+  passing = fitted_with(plan, without_scarce.splitters else []).survey().summary.passing
+  expect passing > plan.survey().summary.passing
+  expect fitted_with(plan, outcome.splitters else []).survey().summary.passing >= passing
 }
