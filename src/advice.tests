@@ -1,5 +1,8 @@
 import ./budget { Budget }
-import ./helpers { Growth, example, grow, long_road, marginal_plan, position, road, row, stock_of }
+import ./helpers {
+  Growth, example, grow, long_road, marginal_plan, ordinary_road, position, road, row, stock_of,
+}
+import ./parts { Splitter }
 import ./stock { Item, Stock }
 import ./edits
 
@@ -111,9 +114,9 @@ test "a suggestion changes only splitters, within the stock, and costs no passin
   }
 }
 
-// Every network that the planner could make by typing splitters from stock into the table, and
-// that harms no home. It shares nothing with the search.
-fn harmless_choices(plan: Plan) -> List<Network> {
+// Every network that the planner could make by typing splitters from stock into the table. It
+// shares nothing with the search.
+fn typed_choices(plan: Plan) -> List<Network> {
   splitters = Set.of(plan.stock.items.flat_map(item => [item.splitter, item.splitter.swapped()]))
   var networks: List<Network> = [plan.network]
   for at, was in plan.network.rows {
@@ -134,6 +137,10 @@ fn harmless_choices(plan: Plan) -> List<Network> {
     networks = typed
   }
 
+  networks
+}
+
+fn harmless_among(plan: Plan, networks: [Network]) -> List<Network> {
   before = home_spares(plan, plan.network)
   networks.filter(network => {
     home_spares(plan, network).all((name, spare) => spare >= min(before[name], 0))
@@ -153,16 +160,97 @@ fn passing(plan: Plan, network: Network) -> Int {
   home_spares(plan, network).count((_, spare) => spare >= 0)
 }
 
-test "no harmless choice from stock lets more homes pass than the advice" (seed: u64) {
-  set_time_limit(120s)
-  plan = marginal_plan(seed)
+fn expect_most_homes(plan: Plan) {
   advice = advise(plan)
   expect not advice.is_cut_short
-  most = harmless_choices(plan).map(network => passing(plan, network)).max() else {
+  most = harmless_among(plan, typed_choices(plan))
+      .map(network => passing(plan, network))
+      .max() else {
     expect advice.suggestion is none
     return
   }
 
   advised = advice.suggestion else plan.network
   expect passing(plan, advised) == most and plan.stock.has_all(advised.parts())
+}
+
+test "no harmless choice from stock lets more homes pass than the advice" (seed: u64) {
+  set_time_limit(120s)
+  expect_most_homes(marginal_plan(seed))
+}
+
+test "a few taps that many sites want go where the most homes pass" (seed: u64) {
+  set_time_limit(120s)
+  plan = marginal_plan(seed, splitters: 6, fitted: ["1:2"])
+  expect_most_homes(Plan { ..plan, stock: stock_of([("1:2", none), ("10/90", 2), ("30/70", 1)]) })
+}
+
+// Each splitter in the table, and the one that this network has in its place.
+fn replacements(plan: Plan, network: Network) -> List<(Splitter, Splitter)> {
+  var pairs = List<(Splitter, Splitter)>()
+  for at, was in plan.network.rows {
+    if (was.part, network.rows[at].part) is (:splitter(fitted), :splitter(other)) {
+      pairs.push((fitted, other))
+    }
+  }
+
+  pairs
+}
+
+fn resizing(plan: Plan, network: Network) -> Int {
+  if replacements(plan, network).all(((fitted, other)) => fitted.ways() == other.ways()) {
+    0
+  } else {
+    1
+  }
+}
+
+// The order of preference in NOTES.md. Larger is better.
+fn preference(plan: Plan, network: Network) -> List<Int> {
+  spare = (home_spares(plan, network).values().min() else 0).floor_div(100_000)
+  room = Plan { ..plan, network }.survey().summary.room
+  [passing(plan, network), -resizing(plan, network), min(spare, 0), room, spare]
+}
+
+test "among choices that pass as many homes, the advice follows the order of preference" (
+  seed: u64,
+) {
+  set_time_limit(120s)
+  plan = marginal_plan(seed)
+  typed = typed_choices(plan)
+  advised = advise(plan).suggestion else plan.network
+
+  // No splitter is made larger just for its room.
+  best = harmless_among(plan, typed)
+      .filter(network => replacements(plan, network).all(((was, now)) => now.ways() <= was.ways()))
+      .map(network => preference(plan, network))
+      .max()
+    else return
+  found = preference(plan, advised)
+  expect found[..2] >= best[..2]
+
+  // Nothing is given up for a home that could never pass, so it may be further out than it need be.
+  var could_pass = Set<Text>()
+  for network in typed {
+    if resizing(plan, network) > resizing(plan, advised) { continue }
+    for name, spare in home_spares(plan, network) {
+      if spare >= 0 { could_pass.add(name) }
+    }
+  }
+
+  if could_pass.size == plan.survey().summary.homes { expect found >= best }
+}
+
+test "a road that's too long costs another road none of its room" {
+  network = Network.of(
+    ordinary_road(each(14, 30)) + [
+      row("OLT", "", "olt"),
+      row("Tap", "OLT", "1/99", 20_000),
+      row("Empty", "Tap:tap", "1:8"),
+      row("Far", "Tap", "1:8", 10_000),
+      row("Home", "Far", "home"),
+    ]
+  )
+  plan = following_advice(Plan { network })
+  expect plan.survey().summary.passing == 46 and plan.survey().room[position(network, "OLT")] == 15
 }

@@ -115,19 +115,21 @@ pub fn ordinary_road(taps: Int, prefix: Str = "") -> List<Row> {
   rows
 }
 
+const assorted: List<Text> = ["10/90", "10/90", "30/70", "70/30", "1:2", "1:4", "1:8"]
+
 // A plan that's small enough to try every choice on, where homes compete for light and for stock.
 // It may fork, have two OLTs, have homes that are too bright, or use splitters that aren't in
 // stock.
-pub fn marginal_plan(seed: u64) -> Plan {
+pub fn marginal_plan(seed: u64, splitters: Int = 4, fitted: [Text] = assorted) -> Plan {
   var rng = random.new(seed), rows = List<Row>(), free = List<Text>()
   for _ in 0..rng.between(1, 2) {
     free.push("R{rows.size}")
     rows.push(row("R{rows.size}", "", "olt"))
   }
 
-  for _ in 0..4 {
+  for _ in 0..splitters {
     name = "R{rows.size}"
-    part = ["10/90", "10/90", "30/70", "70/30", "1:2", "1:4", "1:8"][rng.below(7)]
+    part = fitted[rng.below(fitted.size)]
     added = row(name, free.remove(rng.below(free.size)), part, rng.below(8000))
     free.grow_by(min(outputs(added.part, :main), rng.between(1, 4)), name)
     free.grow_by(outputs(added.part, :tap), "{name}:tap")
