@@ -62,6 +62,26 @@ test "a home that's too bright is dimmed" {
   expect following_advice(Plan { network }).survey().summary.passing == 1
 }
 
+test "a box becomes a tap, or a tap a box, if nothing else lets a home pass" {
+  uneven = Network.of([
+    row("OLT", "", "olt"),
+    row("Box", "OLT", "1:8", 20_000),
+    row("Near", "Box", "home"),
+    row("Far", "Box", "home", 60_000),
+  ])
+  tapped = following_advice(Plan { network: uneven })
+  expect tapped.survey().summary.passing == 2 and part_of(tapped, "Box") == "5/95"
+
+  close = Network.of([
+    row("OLT", "", "olt"),
+    row("Tap", "OLT", "1:2"),
+    row("Left", "Tap", "home"),
+    row("Right", "Tap", "home"),
+  ])
+  boxed = following_advice(Plan { network: close })
+  expect boxed.survey().summary.passing == 2 and part_of(boxed, "Tap") == "1:64"
+}
+
 test "a splitter that's out of stock is replaced, if anything can replace it" {
   plan = Plan { network: road(), stock: stock_of([("5/95", 2), ("1:8", 2)]) }
   expect plan.stock.has_all(following_advice(plan).network.parts())
