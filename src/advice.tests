@@ -140,14 +140,10 @@ fn typed_choices(plan: Plan) -> List<Network> {
   splitters = Set.of(plan.stock.items.flat_map(item => [item.splitter, item.splitter.swapped()]))
   var networks: List<Network> = [plan.network]
   for at, was in plan.network.rows {
-    :splitter(fitted) = was.part else continue
+    if was.part is not :splitter(_) { continue }
     var typed = List<Network>()
     for network in networks {
       for splitter in splitters {
-        if not (if fitted.is_two_way() { splitter.is_two_way() } else { splitter is :even(_) }) {
-          continue
-        }
-
         changed = Row { ..network.rows[at], part: :splitter(splitter) }
         next = edits.replace_row(network, at, changed) catch _ { continue }
         if plan.stock.has_all(next.parts()[..at + 1]) { typed.push(next) }
@@ -217,12 +213,11 @@ fn replacements(plan: Plan, network: Network) -> List<(Splitter, Splitter)> {
   pairs
 }
 
+// 0 if every splitter keeps its size, 1 if only boxes change theirs and stay even, and otherwise 2.
 fn resizing(plan: Plan, network: Network) -> Int {
-  if replacements(plan, network).all(((fitted, other)) => fitted.ways() == other.ways()) {
-    0
-  } else {
-    1
-  }
+  resized = replacements(plan, network).filter(((was, now)) => was.ways() != now.ways())
+  if resized.is_empty() { return 0 }
+  if resized.all(((was, now)) => was.ways() > 2 and now is :even(_)) { 1 } else { 2 }
 }
 
 // The order of preference in NOTES.md. Larger is better.
