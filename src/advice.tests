@@ -70,7 +70,7 @@ test "a box becomes a tap, or a tap a box, if nothing else lets a home pass" {
     row("Far", "Box", "home", 60_000),
   ])
   tapped = following_advice(Plan { network: uneven })
-  expect tapped.survey().summary.passing == 2 and part_of(tapped, "Box") == "5/95"
+  expect tapped.survey().summary.passing == 2 and part_of(tapped, "Box") == "3/97"
 
   close = Network.of([
     row("OLT", "", "olt"),

@@ -55,11 +55,13 @@ pub fn Layout.without_scarce(self, stock: Stock) -> Layout {
 pub type Scope =
   | same_size  // one with as many outputs, so any two-way splitter can replace another
   | resized    // for a larger splitter, also an even one of another size
+  | anything   // any splitter at all
 
 fn Scope.allows(self, fitted: Splitter, other: Splitter) -> Bool {
   other.ways() == fitted.ways() or match self {
     :same_size => false
     :resized => not fitted.is_two_way() and other is :even(_)
+    :anything => true
   }
 }
 

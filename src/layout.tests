@@ -13,6 +13,10 @@ test "a site is offered what's in stock and has outputs enough" {
   crowded = Network.of(road().rows + [row("A3", "A", "home")])
   resized = offered(of(Plan { network: crowded, stock }, scope: :resized))
   expect resized[1] == "1:8 1:4" and resized[3] == "1:4 1:2 1:8"
+
+  anything = offered(of(Plan { network: crowded, stock }, scope: :anything))
+  expect anything[..2] == ["20/80 1:2 1:4 80/20 1:8", "1:8 1:4"]
+  expect anything[3] == "1:4 20/80 1:2 80/20 1:8"
 }
 
 test "whatever is chosen, the layout gives each home the light that the refitted network does" (
