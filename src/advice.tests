@@ -269,3 +269,11 @@ test "a road that's too long costs another road none of its room" {
   plan = following_advice(Plan { network })
   expect plan.survey().summary.passing == 46 and plan.survey().room[position(network, "OLT")] == 15
 }
+
+test "an ordinary road of any length is lit as far as its ninth tap, and isn't cut short" {
+  taps = each(1..=30)
+  plan = Plan { network: Network.of(ordinary_road(taps)) }
+  advice = advise(plan)
+  expect not advice.is_cut_short
+  expect passing(plan, advice.suggestion else plan.network) == 5 * min(taps, 9)
+}

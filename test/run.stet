@@ -1,4 +1,5 @@
-// Types into the built program, PROGRAM, on a terminal of its own, with a plan for a whole city.
+// Types into the built program, PROGRAM, on a terminal of its own, with plans for a city and a
+// town.
 import exec
 import io
 import net
@@ -6,12 +7,11 @@ import settings
 import tasks
 import extra/tui
 
-const roads = 100
 const taps_per_road = 12
 const homes_per_tap = 6
 
 // Every tap is a 20/80, which leaves the far end of each road too dim.
-fn city() -> Text {
+fn rows_of(roads: Int) -> Text {
   var rows = List<Text>()
   for road in 0..roads {
     rows.push(`{"name": "` + "T{road}.0" + `", "part": "OLT"}`)
@@ -25,7 +25,7 @@ fn city() -> Text {
     }
   }
 
-  `{"rows": [` + rows.join(",\n") + "]}"
+  "[" + rows.join(",\n") + "]"
 }
 
 fn row(name: Str, feeder: Str, leg: Str, part: Str, meters: Int) -> Text {
@@ -41,8 +41,8 @@ fn wait_for(terminal: net.Conn, edit screen: tui.Pane, text: Str) {
   }
 }
 
-fn main() {
-  io.save("city.json", city())
+fn open(plan: Str) -> exec.Child {
+  io.save("plan.json", plan)
   program = settings.program("PROGRAM") else panic("PROGRAM isn't set")
   options = exec.Start {
     input: :terminal,
@@ -52,7 +52,12 @@ fn main() {
     input_permit: exec.any_input(),
   }
 
-  :started(child) = exec.start("{program} city.json", options) else panic("it didn't start")
+  :started(child) = exec.start("{program} plan.json", options) else panic("it didn't start")
+  child
+}
+
+fn plan_a_city() {
+  child = open(`{"rows": ` + rows_of(roads: 100) + "}")
   terminal = Exec.stream(child, :input) else panic("it has no terminal")
   var screen = tui.Pane.new(80, 24, 0)
   wait_for(terminal, edit screen, "4800 of 7200 homes pass")
@@ -69,5 +74,34 @@ fn main() {
   // Read to the end, since it can't end while the terminal's buffer is full.
   while tasks.limit_waits(60s, () => terminal.next()) is not none {}
   if not exec.wait_for_end(child) is :exited(0) { panic("it didn't end cleanly") }
-  if not io.read_text("city.json").contains(`"reading": "dark"`) { panic("it didn't save") }
+  if not io.read_text("plan.json").contains(`"reading": "dark"`) { panic("it didn't save") }
+}
+
+// Eleven roads, in 1,067 rows, want more taps than there are. That's the slowest kind of search. It
+// takes about a second, and the limit here leaves time for a slow and busy machine.
+fn share_a_scarce_stock() {
+  items: List<Text> = [
+    `{"splitter": "20/80", "main_loss": 1.17, "tap_loss": 7.19}`,
+    `{"splitter": "1:8", "main_loss": 10.33}`,
+    `{"splitter": "5/95", "count": 6, "main_loss": 0.42, "tap_loss": 13.21}`,
+    `{"splitter": "10/90", "count": 9, "main_loss": 0.66, "tap_loss": 10.2}`,
+    `{"splitter": "15/85", "count": 9, "main_loss": 0.91, "tap_loss": 8.44}`,
+    `{"splitter": "30/70", "count": 5, "main_loss": 1.75, "tap_loss": 5.43}`,
+    `{"splitter": "50/50", "count": 3, "main_loss": 3.21, "tap_loss": 3.21}`,
+  ]
+  child =
+    open(`{"rows": ` + rows_of(roads: 11) + `, "stock": {"items": [` + items.join(",") + "]}}")
+  terminal = Exec.stream(child, :input) else panic("it has no terminal")
+  var screen = tui.Pane.new(80, 24, 0)
+  wait_for(terminal, edit screen, "528 of 792 homes pass")
+  start = Clock.monotonic()
+  terminal.add("s".bytes)
+  wait_for(terminal, edit screen, "The search was cut short, so there may be a better choice.")
+  took = Clock.monotonic() - start
+  if took > 5s { panic("the suggestion took {took}") }
+}
+
+fn main() {
+  plan_a_city()
+  share_a_scarce_stock()
 }
