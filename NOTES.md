@@ -1,16 +1,9 @@
 # Notes
 
 ## Open questions
-- **Which direction is budgeted?** The spec speaks of light reaching each home, so only the
-  downstream direction is worked out. Upstream light has another wavelength and other limits.
-- **What is room for more customers?** Here it's the number of free outputs at which one more home,
-  on a usual drop cable, would pass. A transmitter's own cap on customers isn't counted.
-- **Does stock include the splitters in the table?** Here it does. A count is all that the plan may
-  use of that splitter, so taking a suggestion doesn't change it.
-- **Is a home's light the prediction or the reading?** Here it has to pass on both. Suggestions and
-  room go by predictions alone, which the screen calls "on paper".
-- **Should a suggestion leave installed splitters alone?** The table doesn't say which are
-  installed, so any may be changed.
+- **May a box become a tap, or a tap a box?** A suggestion has to match any choice from stock, and
+  the table accepts any splitter with outputs enough. So here it may, as a last resort: a 1:8 with
+  two homes can become a 30/70 if more homes pass that way, though its room is lost.
 
 ## Rules that always hold
 1. A home passes only if its light lies between the receiver's lower and upper limits, with the
@@ -22,8 +15,18 @@
 5. A suggestion uses only splitters that are in stock, and never makes a passing home fail or a
    failing home worse.
 6. A saved plan is never lost: not to a crash, a refused edit or a second copy of the program.
+7. Unless it says that it was cut short, no harmless choice from stock lets more homes pass on paper
+   than the suggestion, or than the table when nothing is suggested.
 
 ## Other rules
+- Only the downstream direction is budgeted.
+- Room is the number of free outputs at which one more home, on a usual drop cable, would pass. A
+  transmitter's own cap on customers isn't counted.
+- A count in the stock is all that the plan may use of that splitter, including those in the table,
+  so taking a suggestion doesn't change it.
+- A home has to pass on both its prediction and its reading. Suggestions and room go by predictions
+  alone, which the screen calls "on paper".
+- A suggestion may change any splitter, installed or not.
 - Light exactly at a limit, after the margin, passes. Sums are exact, and are rounded down to two
   places only to be shown.
 - A splitter's loss leaves out its splices and connectors, which are counted on the cables.
@@ -36,11 +39,22 @@
   so that sums can't overflow. A name can't be blank or hold a colon.
 - `d` joins the cables on either side of the row, and refuses a row that feeds several. `D` deletes
   those too, after asking.
-- A suggestion aims for the fewest failing homes, then the most room, and then the most light to
-  spare at the tightest home, in steps of 0.1 dB. If some choice lets every home pass, it finds one,
-  unless it says that it was cut short. Beyond that it's the best of a few searches.
-- A 1:2 and an uneven splitter can replace each other. Larger splitters are resized only in a
-  suggestion that makes more homes pass that way, or if the stock leaves no other choice.
+- A choice from stock gives each splitter's row one that has outputs enough, either way round. No
+  cable is moved. Where an even splitter becomes uneven, its first branch takes the tap leg.
+- Among harmless choices, a suggestion prefers these, in order:
+  1. The most homes that pass.
+  2. No change of size, where a 1:2 and an uneven splitter are the same size. Failing that, only
+     boxes (1:3 and up) change size, and they stay even. Failing that, any splitter may go anywhere.
+  3. The least shortfall at the home that's furthest out, in steps of 0.1 dB.
+  4. The most room. No splitter is made larger just for that.
+  5. The most light to spare at the tightest home, in steps of 0.1 dB.
+  6. The table's own splitters: each one stays if putting it back does as well.
+- The search doesn't work for a home that no choice could make pass, and only keeps it from getting
+  worse. If the tightest home is one of those, or has no splitter on its way, 3 to 6 choose among a
+  few good candidates and not among all.
+- Only a limited stock can cut a search short, and that's said when more homes might have passed.
+  With a limited stock, 3 to 5 are the best that's found within a limit of effort.
+- A suggestion for 1,000 rows takes about a second at most.
 - A reading is weak or strong if it's off by more than the tolerance. `dark` is weak, unless the
   prediction is itself below the receiver's lower limit.
 - No stretch is blamed if a normal or strong reading lies beyond it. A weak reading that's
