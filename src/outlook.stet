@@ -1,6 +1,5 @@
 // Works back from the homes to the best score that each site could reach, for any light that it
 // might get, if the stock never ran out. A search can do no better, so this tells it where to look.
-import arrays
 import ./budget { Budget }
 import ./curve { Curve, Window, no_light, span_of }
 import ./decibels { MicroDb }
@@ -103,12 +102,9 @@ fn reaches_of(layout: Layout) -> List<[Window; 2]> {
       :linked(link) => reaches[link.site][Int(link.leg)].plus(-link.loss)
     }
 
-    reaches.push(
-      arrays.map(
-        [Leg.main, Leg.tap],
-        leg => span_of(site.choices.map(choice => entering.plus(-choice.loss(leg)))),
-      )
-    )
+    main = span_of(site.choices.map(choice => entering.plus(-choice.main_loss)))
+    tap = span_of(site.choices.map(choice => entering.plus(-choice.tap_loss)))
+    reaches.push([main, tap])
   }
 
   reaches

@@ -99,6 +99,7 @@ fn share_a_scarce_stock() {
   wait_for(terminal, edit screen, "The search was cut short, so there may be a better choice.")
   took = Clock.monotonic() - start
   if took > 5s { panic("the suggestion took {took}") }
+  _ = take child
 }
 
 fn main() {
