@@ -2,8 +2,8 @@
 import ./decibels { MicroDb }
 import ./layout { Layout, Scope }
 import ./light { Summary }
-import ./network { Network, Outlet, Row }
-import ./parts { Leg, Part }
+import ./network { Network }
+import ./parts { Part }
 import ./plan { Plan }
 import ./search { Fitting }
 

@@ -2,6 +2,7 @@ import ./budget { Budget }
 import ./helpers {
   Growth, example, grow, long_road, marginal_plan, ordinary_road, position, road, row, stock_of,
 }
+import ./network { Row }
 import ./parts { Splitter }
 import ./stock { Item, Stock }
 import ./edits
