@@ -118,18 +118,11 @@ fn choices_for(stock: Stock, fitted: Splitter, branches: [Int; 2], scope: Scope)
     fits = item.splitter.ways() >= branches.sum() and scope.allows(fitted, item.splitter)
     if not fits or item.count == 0 { continue }
     for splitter in Set.of([item.splitter, item.splitter.swapped()]) {
-      main_loss = stock.loss(:splitter(splitter), :main)
-      tap_loss = if splitter is :even(_) {
-        main_loss
-      } else {
-        stock.loss(:splitter(splitter), :tap)
-      }
-
       choices.push(Choice {
         splitter,
         item: at,
-        main_loss,
-        tap_loss,
+        main_loss: stock.loss(:splitter(splitter), :main),
+        tap_loss: stock.loss(:splitter(splitter), :tap),
         main_free: min(splitter.ways(), fitted.ways()) - 1 - branches[Int(Leg.main)],
         tap_free: 1 - branches[Int(Leg.tap)],
       })

@@ -17,7 +17,7 @@ pub spec fn reaching(network: Network, budget: Budget, stock: Stock, at: Int) ->
     + 1000 * cable.connectors * budget.connector_loss.units
   feed = network.feeds[at] else return 1000 * budget.launch.units - lost
   reaching(network, budget, stock, feed.row)
-    - stock.loss(network.rows[feed.row].part, feed.leg)
+    - 1000 * stock.datasheet_loss(network.rows[feed.row].part, feed.leg).units
     - lost
 }
 

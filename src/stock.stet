@@ -63,10 +63,33 @@ pub fn Stock.find(self, splitter: Splitter) -> Size? {
 // What a part loses between its input and an output on this leg. A splitter that isn't listed has
 // its typical loss.
 pub fn Stock.loss(self, part: Part, leg: Leg) -> MicroDb {
+  claim result == 1000 * @datasheet_loss(part, leg).units
+
   :splitter(splitter) = part else return 0
   item = if @find(splitter) is some(at) { @items[at] } else { Item.typical(splitter) }
+  if splitter is :even(_) { return micro(item.main_loss) }
   is_swapped = item.splitter != splitter
   micro(if (leg is :tap) != is_swapped { item.tap_loss } else { item.main_loss })
+}
+
+// Goes by the share of the light that an output gets, as a planner would. It calls none of the code
+// that finds an item or turns it round, so that a slip there can't change both.
+pub spec fn Stock.datasheet_loss(self, part: Part, leg: Leg) -> Loss {
+  :splitter(splitter) = part else return 0
+  listed = @items.first_where(item => is_same_model(item.splitter, splitter))
+  match splitter {
+    :even(ways) => listed?.main_loss else even_losses[ways - 2]
+    :uneven(percent) => {
+      share = if leg is :tap { percent } else { 100 - percent }
+      item = listed else return uneven_losses[share - 1]
+      if share < 50 or (share == 50 and leg is :tap) { item.tap_loss } else { item.main_loss }
+    }
+  }
+}
+
+// One could be fitted in place of the other, perhaps the other way round.
+pub spec fn is_same_model(one: Splitter, other: Splitter) -> Bool {
+  one == other or (one is :uneven(percent) and other is :uneven(rest) and percent + rest == 100)
 }
 
 // Counts the splitters among these parts, as the stock lists them.

@@ -5,7 +5,7 @@ fn losses(stock: Stock, splitter: Splitter) -> (MicroDb, MicroDb) {
 test "the common splitters have typical losses" {
   expect losses(Stock.common(), :uneven(10)) == (micro(10.2), micro(0.66))
   expect losses(Stock.common(), :uneven(50)) == (micro(3.21), micro(3.21))
-  expect losses(Stock.common(), :even(8)).1 == micro(10.33)
+  expect losses(Stock.common(), :even(8)) == (micro(10.33), micro(10.33))
   expect Stock.common().loss(each(Part.olt, Part.joint), :main) == 0
 }
 
@@ -30,4 +30,21 @@ test "a splitter counts against the same stock whichever way round it's fitted" 
   expect stock.has_all([Part.olt, tap, swapped, Part.home])
   expect not stock.has_all([tap, swapped, tap])
   expect not stock.has_all([Part.splitter(:even(8))])
+}
+
+// What a perfect splitter would lose on the way to this share, in dB.
+fn ideal_loss(share: F64) -> F64 { -10.0 * share.log10() }
+
+test "every typical loss is what its share costs, and a small excess" {
+  unlisted = Stock { items: [] }
+  for percent in 1..=99 {
+    (tap, _) = losses(unlisted, :uneven(percent))
+    expect (F64(tap) / 1e6 - ideal_loss(F64(percent) / 100.0) - 0.2).abs() <= 0.005
+  }
+
+  for ways in 2..=1024 {
+    (_, main) = losses(unlisted, :even(ways))
+    excess = 0.1 + 0.4 * F64(ways).log2()
+    expect (F64(main) / 1e6 - ideal_loss(1.0 / F64(ways)) - excess).abs() <= 0.005
+  }
 }
