@@ -13,7 +13,7 @@ pub data Advice { suggestion: Network?, is_cut_short: Bool }
 
 pub fn advise(plan: Plan) -> Advice {
   claim if result.suggestion is some(network) {
-    plan.stock.has_all(network.parts()) and is_harmless(plan, network)
+    plan.stock.covers(network.parts()) and is_harmless(plan, network)
   }
 
   var contest = Contest { best: none }
@@ -66,7 +66,7 @@ spec fn shortfall(plan: Plan, level: Int) -> Int {
 
 fn is_allowed(plan: Plan, network: Network) -> Bool {
   claim if result {
-    plan.stock.has_all(network.parts()) and is_harmless(plan, network)
+    plan.stock.covers(network.parts()) and is_harmless(plan, network)
   }
 
   if network.rows.size != plan.network.rows.size or not plan.stock.has_all(network.parts()) {

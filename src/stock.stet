@@ -94,6 +94,13 @@ pub spec fn is_same_model(one: Splitter, other: Splitter) -> Bool {
 
 // Counts the splitters among these parts, as the stock lists them.
 pub fn tally(parts: [Part]) -> Map<Splitter, Int> {
+  claim every splitter: Splitter {
+    (result.get(splitter) else 0)
+      == if splitter == listed_as(splitter) { uses_of(parts, splitter) } else { 0 }
+  }
+
+  claim every _, count in result { count > 0 }
+
   var counts = Map<Splitter, Int>()
   for part in parts {
     if part is :splitter(splitter) { counts.increment(listed_as(splitter)) }
@@ -104,7 +111,25 @@ pub fn tally(parts: [Part]) -> Map<Splitter, Int> {
 
 // Whether every splitter among these parts is listed, and there are enough of each.
 pub fn Stock.has_all(self, parts: [Part]) -> Bool {
+  claim result == @covers(parts)
+
   tally(parts).all((splitter, needed) => {
     @find(splitter) is some(at) and needed <= (@items[at].count else needed)
   })
+}
+
+// Each splitter among these parts is listed, and no item is used more often than its count allows.
+pub spec fn Stock.covers(self, parts: [Part]) -> Bool {
+  (every part in parts {
+    if part is :splitter(splitter) {
+      any item in @items { is_same_model(item.splitter, splitter) }
+    }
+  })
+    and every item in @items {
+      if item.count is some(count) { uses_of(parts, item.splitter) <= count }
+    }
+}
+
+pub spec fn uses_of(parts: [Part], model: Splitter) -> Int {
+  parts.count(part => part is :splitter(splitter) and is_same_model(model, splitter))
 }
