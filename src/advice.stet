@@ -16,29 +16,12 @@ pub fn advise(plan: Plan) -> Advice {
     plan.stock.covers(network.parts()) and is_harmless(plan, network)
   }
 
-  var contest = Contest { best: none }
-  contest.enter(plan, plan.network.parts())
-
-  // Splitters of another size have less room or lose more, which is worth it only if more homes
-  // pass.
-  var most: (Layout, Fitting)? = none, is_cut_short = false
-  for scope in Scope.all {
-    sites = layout.of(plan, scope)
-    at_least = if most is some((_, fitting)) { fitting.score + 1 } else { 0 }
-    outcome = search.most_homes(sites, plan.budget, plan.stock, at_least)
-    if outcome.is_cut_short { is_cut_short = true }
-    if outcome.fitting is some(fitting) { most = (sites, fitting) }
+  claim if result.suggestion is some(network) {
+    layout.differs_only_in_splitters(plan.network, network)
   }
 
-  if most is some((sites, start)) {
-    for fitting in search.improvements(sites, plan.budget, plan.stock, start, worthwhile_gain) {
-      var fitted = plan.network.parts()
-      for at, splitter in fitting.splitters { fitted[sites.sites[at].row] = :splitter(splitter) }
-      contest.enter(plan, fitted)
-    }
-  }
-
-  best = contest.best else return Advice { suggestion: none, is_cut_short }
+  (most, is_cut_short) = light_most_homes(plan)
+  best = best_entry(plan, most) else return Advice { suggestion: none, is_cut_short }
   network = layout.refit(plan.network, without_needless_changes(plan, best))
   if not is_allowed(plan, network) {
     panic("a suggestion is made only of entries that were allowed")
@@ -46,6 +29,43 @@ pub fn advise(plan: Plan) -> Advice {
 
   is_new = network.parts() != plan.network.parts()
   Advice { suggestion: if is_new { network } else { none }, is_cut_short }
+}
+
+// The fitting that lets the most homes pass, and the layout that it fits.
+data Most { layout: Layout, fitting: Fitting }
+
+// Splitters of another size have less room or lose more, which is worth it only if more homes pass.
+// Also returns whether a search was cut short.
+fn light_most_homes(plan: Plan) -> (Most?, Bool) {
+  claim if result.0 is some(most) { most.layout.sits_on(plan.network) }
+
+  var most: Most? = none, is_cut_short = false
+  for scope in Scope.all {
+    sites = layout.of(plan, scope)
+    at_least = if most is some(found) { found.fitting.score + 1 } else { 0 }
+    outcome = search.most_homes(sites, plan.budget, plan.stock, at_least)
+    if outcome.is_cut_short { is_cut_short = true }
+    if outcome.fitting is some(fitting) { most = Most { layout: sites, fitting } }
+  }
+
+  (most, is_cut_short)
+}
+
+// The best of the table as it stands, and of the fittings that let the most homes pass.
+fn best_entry(plan: Plan, most: Most?) -> Entry? {
+  proved require if most is some(start) { start.layout.sits_on(plan.network) }
+  claim if result is some(best) { layout.swaps_only_splitters(plan.network, best.fitted) }
+
+  var contest = Contest { best: none }
+  contest.enter(plan, plan.network.parts())
+  start = most else return contest.best
+  fittings =
+    search.improvements(start.layout, plan.budget, plan.stock, start.fitting, worthwhile_gain)
+  for fitting in fittings {
+    contest.enter(plan, start.layout.parts_with(plan.network, fitting.splitters))
+  }
+
+  contest.best
 }
 
 // No home that passes on paper would fail, and none that fails would be further out.
@@ -113,6 +133,9 @@ fn Contest.enter(edit self, plan: Plan, take fitted: List<Part>) {
 // A search doesn't count its changes. So this puts back each of the plan's own splitters that does
 // as well as the one that was found, and lets one that was shrunk grow as far as the homes allow.
 fn without_needless_changes(plan: Plan, take best: Entry) -> List<Part> {
+  proved require layout.swaps_only_splitters(plan.network, best.fitted)
+  claim layout.swaps_only_splitters(plan.network, result)
+
   for at, row in plan.network.rows {
     found = best.fitted[at]
     if found == row.part { continue }

@@ -39,6 +39,22 @@ pub data Home { link: Link, level: MicroDb }
 // are left out, since no choice affects them.
 pub data Layout { sites: List<Site>, homes: List<Home>, open_ends: List<Link> }
 
+// Each site is a row of this network that has a splitter.
+pub spec fn Layout.sits_on(self, network: Network) -> Bool {
+  every site in @sites {
+    site.row < network.rows.size and network.rows[site.row].part is :splitter(_)
+  }
+}
+
+// The network's parts, with one of these splitters at each site.
+pub fn Layout.parts_with(self, network: Network, splitters: [Splitter]) -> List<Part> {
+  claim if @sits_on(network) { swaps_only_splitters(network, result) }
+
+  var fitted = network.parts()
+  for at, site in @sites { fitted[site.row] = :splitter(splitters[at]) }
+  fitted
+}
+
 // Leaves each site its fitted splitter, and those that the stock has any number of.
 pub fn Layout.without_scarce(self, stock: Stock) -> Layout {
   sites = @sites.map(site => Site {
@@ -66,6 +82,8 @@ fn Scope.allows(self, fitted: Splitter, other: Splitter) -> Bool {
 }
 
 pub fn of(plan: Plan, scope: Scope) -> Layout {
+  claim result.sits_on(plan.network)
+
   network = plan.network
   (levels, legs) = (plan.survey().levels, two_way_legs(network))
   var layout = Layout { sites: [], homes: [], open_ends: [] }
@@ -136,6 +154,13 @@ fn choices_for(stock: Stock, fitted: Splitter, branches: [Int; 2], scope: Scope)
 // The leg that each row would be on if its feeder were uneven. An even splitter's first branch
 // takes the tap, so that every splitter has one output there, and the rest on its main leg.
 fn two_way_legs(network: Network) -> List<Leg> {
+  claim result.size == network.rows.size
+  claim every at, feed in network.feeds {
+    if feed is some(outlet) and network.rows[outlet.row].part is :splitter(:uneven(_)) {
+      result[at] == outlet.leg
+    }
+  }
+
   var legs = List<Leg>(), has_tap = Set<Size>()
   for feed in network.feeds {
     if feed is some(outlet)
@@ -151,17 +176,51 @@ fn two_way_legs(network: Network) -> List<Leg> {
   legs
 }
 
+// These parts are the network's own, except that one splitter may stand for another.
+pub spec fn swaps_only_splitters(network: Network, fitted: [Part]) -> Bool {
+  fitted.size == network.rows.size and every at, row in network.rows {
+    fitted[at] == row.part or (fitted[at] is :splitter(_) and row.part is :splitter(_))
+  }
+}
+
+// Both have the same rows in the same order, with the same names, feeders, cables and readings. A
+// row changes legs only if its feeder gains or loses a tap leg.
+pub spec fn differs_only_in_splitters(before: Network, after: Network) -> Bool {
+  after.rows.size == before.rows.size and every at, was in before.rows {
+    now = after.rows[at]
+    Row { ..now, part: was.part, leg: was.leg } == was
+      and (now.part == was.part or (now.part is :splitter(_) and was.part is :splitter(_)))
+      and (now.leg == was.leg
+        or (before.feeds[at] is some(feed)
+          and is_uneven(before.rows[feed.row].part) != is_uneven(after.rows[feed.row].part)))
+  }
+}
+
+spec fn is_uneven(part: Part) -> Bool { part is :splitter(:uneven(_)) }
+
 // Returns the network with these parts in place of its own, and its rows in the same order.
 pub fn refit(network: Network, fitted: [Part]) -> Network {
+  claim if swaps_only_splitters(network, fitted) { differs_only_in_splitters(network, result) }
+
   legs = two_way_legs(network)
   var refitted = Network.empty()
   for at, row in network.rows {
-    has_tap = network.feeds[at] is some(feed) and fitted[feed.row] is :splitter(:uneven(_))
-    refitted.push(Row {
-      ..row,
-      part: fitted[at],
-      leg: if has_tap { legs[at] } else { :main },
-    }) catch refusal {
+    invariant refitted.rows.size == at
+    invariant every done, now in refitted.rows {
+      was = network.rows[done]
+      now == Row { ..was, part: fitted[done], leg: now.leg }
+        and (now.leg == was.leg
+          or (network.feeds[done] is some(feed)
+            and is_uneven(network.rows[feed.row].part) != is_uneven(fitted[feed.row])))
+    }
+
+    leg = match network.feeds[at] {
+      some(feed) if fitted[feed.row] is :splitter(:uneven(_)) => legs[at]
+      some(_) => :main
+      none => row.leg
+    }
+
+    refitted.push(Row { ..row, part: fitted[at], leg }) catch refusal {
       panic("every choice fits its site, but: {refusal.message()}")
     }
   }

@@ -53,3 +53,8 @@ fn level_after(outputs: [(MicroDb, Choice)], link: Link) -> MicroDb {
   (level, choice) = outputs[link.site]
   level - choice.loss(link.leg) - link.loss
 }
+
+test "refitting leaves an OLT as it is, even if an edited file gave it a leg" {
+  network = Network.of([Row { name: "OLT", leg: :tap, part: :olt }])
+  expect refit(network, network.parts()).rows == network.rows
+}

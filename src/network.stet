@@ -77,6 +77,10 @@ pub type Network {
       branches(@feeds, Outlet { row: at, leg }) <= outputs(row.part, leg)
     }
   }
+  // No row hangs on a leg that its feeder doesn't have.
+  claim every feed in @feeds {
+    if feed is some(outlet) { outputs(@rows[outlet.row].part, outlet.leg) > 0 }
+  }
   claim every outlet: Outlet {
     (@branch_counts.get(outlet) else 0) == branches(@feeds, outlet)
   }
