@@ -3,6 +3,8 @@
 // A fault dims every reading beyond it alike. So the most that can have been lost on the way to a
 // spot is the least shortfall of any reading beyond it, and a fault lies wherever that amount rises
 // by more than the tolerance.
+part proofs/faults
+
 import ./budget { Budget }
 import ./decibels { MicroDb, micro }
 import ./network { Network }
@@ -42,10 +44,31 @@ pub spec fn is_sound(network: Network, suspect: Suspect) -> Bool {
   }
 }
 
+// It explains all the readings beyond any of its spots, and each falls short by more than this.
+pub spec fn fits_readings(
+  network: Network,
+  shortfalls: [MicroDb?],
+  tolerance: Int,
+  suspect: Suspect,
+) -> Bool {
+  not suspect.explains.is_empty()
+    and (every row in suspect.explains {
+      row < shortfalls.size and shortfalls[row] is some(found) and found > tolerance
+    })
+    and every spot in suspect.stretch {
+      every row, shortfall in shortfalls {
+        if shortfall is not none and is_upstream(network, spot, row) { suspect.explains.has(row) }
+      }
+    }
+}
+
 // `shortfalls` says how far each row's reading is below its prediction, if it has one.
 pub fn find_suspects(network: Network, budget: Budget, shortfalls: [MicroDb?]) -> List<Suspect> {
   require shortfalls.size == network.rows.size
   claim every suspect in result { is_sound(network, suspect) }
+  claim every suspect in result {
+    fits_readings(network, shortfalls, 1000 * budget.tolerance.units, suspect)
+  }
 
   evidence = gather_evidence(network, shortfalls)
   faults = place_faults(network, evidence, micro(budget.tolerance))
@@ -54,7 +77,13 @@ pub fn find_suspects(network: Network, budget: Budget, shortfalls: [MicroDb?]) -
   for last, loss in faults {
     explains =
       explained.get(last) else panic("a fault is placed only where there's a reading beyond")
-    suspects.push(Suspect { stretch: stretch_to(network, evidence, last), loss, explains })
+    suspect = Suspect { stretch: stretch_to(network, evidence, last), loss, explains }
+    prove fits_readings(network, shortfalls, 1000 * budget.tolerance.units, suspect) by {
+      least_covers_readings(network, shortfalls, evidence, last)
+      stretch_covers_readings(network, shortfalls, evidence, last)
+    }
+
+    suspects.push(suspect)
   }
 
   suspects
@@ -73,24 +102,39 @@ data Evidence { least: MicroDb, is_landmark: Bool }
 
 // A spot with no reading beyond it is left out.
 fn gather_evidence(network: Network, shortfalls: [MicroDb?]) -> Map<Spot, Evidence> {
+  require shortfalls.size == network.rows.size
+  claim is_passed_back(network, result, from: 0) and has_readings(shortfalls, result, from: 0)
+
   var evidence = Map<Spot, Evidence>()
   for row in reverse 0..network.rows.size {
+    invariant is_passed_back(network, evidence, from: 2 * row)
+    invariant has_readings(shortfalls, evidence, from: row)
+    invariant every spot, _ in evidence { spot is :part(_) or spot.row_of() >= row }
+
     if shortfalls[row] is some(least) {
       evidence[:cable(row)] = Evidence { least, is_landmark: true }
     }
 
-    for spot in [Spot.part(row), Spot.cable(row)] {
-      least = evidence.get(spot)?.least else continue
-      earlier = before(network, spot) else continue
-      evidence[earlier] = if evidence.get(earlier) is some(other) {
-        Evidence { least: min(least, other.least), is_landmark: true }
-      } else {
-        Evidence { least, is_landmark: false }
-      }
-    }
+    pass_back(edit evidence, network, :part(row))
+    pass_back(edit evidence, network, :cable(row))
   }
 
   evidence
+}
+
+// What lies beyond a spot lies beyond the one before it too.
+fn pass_back(edit evidence: Map<Spot, Evidence>, network: Network, spot: Spot) {
+  claim if is_passed_back(network, old evidence, from: order(spot) + 1) {
+    is_passed_back(network, evidence, from: order(spot))
+  }
+
+  least = evidence.get(spot)?.least else return
+  earlier = before(network, spot) else return
+  evidence[earlier] = if evidence.get(earlier) is some(other) {
+    Evidence { least: min(least, other.least), is_landmark: true }
+  } else {
+    Evidence { least, is_landmark: false }
+  }
 }
 
 // Returns the landmark at which each suspect stretch ends, with its loss, in the table's order.
@@ -99,9 +143,16 @@ fn place_faults(
   evidence: Map<Spot, Evidence>,
   tolerance: MicroDb,
 ) -> Map<Spot, MicroDb?> {
+  proved require tolerance >= 0
+  claim every spot, _ in result { evidence.get(spot) is some(here) and here.least > tolerance }
+
   var faults = Map<Spot, MicroDb?>(), blamed = Map<Spot, MicroDb>()
   for row in 0..network.rows.size {
+    invariant every _, amount in blamed { amount >= 0 }
+
     for spot in [Spot.cable(row), Spot.part(row)] {
+      invariant every _, amount in blamed { amount >= 0 }
+
       here = evidence.get(spot) else continue
       so_far = if before(network, spot) is some(earlier) { blamed[earlier] } else { 0 }
       is_fault = here.is_landmark and here.least - so_far > tolerance
@@ -126,12 +177,27 @@ fn readings_beyond(
     every row in rows { is_upstream(network, spot, row) }
   }
 
+  claim every _, rows in result {
+    not rows.is_empty()
+      and every row in rows { row < shortfalls.size and shortfalls[row] is not none }
+  }
+
+  claim every row in 0..shortfalls.size { lists_reading(network, faults, shortfalls, result, row) }
+
   var beyond = Map<Spot, List<Size>>()
   for row, shortfall in shortfalls {
+    invariant every done in 0..row { lists_reading(network, faults, shortfalls, beyond, done) }
+
     if shortfall is none { continue }
     var spot = Spot.cable(row)
     loop {
       invariant is_upstream(network, spot, row)
+      invariant every done in 0..row { lists_reading(network, faults, shortfalls, beyond, done) }
+      invariant every fault, _ in faults {
+        if is_upstream(network, fault, row) {
+          leads_to(network, fault, spot) or (beyond.get(fault) is some(rows) and rows.has(row))
+        }
+      }
 
       if faults.has(spot) { beyond.get_or_insert(spot, []).push(row) }
       proof step_back(network, spot, row)
@@ -151,9 +217,18 @@ fn stretch_to(network: Network, evidence: Map<Spot, Evidence>, last: Spot) -> Li
     }
   }
 
+  claim every spot in result { is_in_stretch(network, evidence, spot, last) }
+
   var stretch: List<Spot> = [last], spot = last
   while before(network, spot) is some(earlier) and not evidence[earlier].is_landmark {
     invariant stretch.has(spot)
+    invariant every other: Spot {
+      if is_in_stretch(network, evidence, other, spot) {
+        is_in_stretch(network, evidence, other, last)
+      }
+    }
+
+    invariant every each_spot in stretch { is_in_stretch(network, evidence, each_spot, last) }
     invariant every row: Size {
       if is_upstream(network, last, row) {
         every each_spot in stretch { is_upstream(network, each_spot, row) }
@@ -171,16 +246,4 @@ fn stretch_to(network: Network, evidence: Map<Spot, Evidence>, last: Spot) -> Li
   }
 
   stretch.reversed()
-}
-
-// Whatever comes before an upstream spot is upstream too.
-proof fn step_back(network: Network, spot: Spot, row: Size) {
-  decreases row
-  claim if is_upstream(network, spot, row) and before(network, spot) is some(earlier) {
-    is_upstream(network, earlier, row)
-  }
-
-  if row < network.rows.size and network.feeds[row] is some(feed) {
-    step_back(network, spot, feed.row)
-  }
 }

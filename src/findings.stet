@@ -1,6 +1,7 @@
 // What the field readings show: the suspect stretches, and then the readings that are in doubt.
 import ./decibels { MicroDb }
-import ./faults { Suspect }
+import ./faults { Spot, Suspect }
+import ./light
 import ./plan { Plan }
 import ./readings
 
@@ -11,10 +12,33 @@ pub type Finding =
   | too_strong(row: Size)
 
 pub spec fn is_sound(plan: Plan, finding: Finding) -> Bool {
-  if finding is :suspect(suspect) { faults.is_sound(plan.network, suspect) } else { true }
+  :suspect(suspect) = finding else return true
+  faults.is_sound(plan.network, suspect)
+    and not suspect.explains.is_empty()
+    and (every row in suspect.explains { reads_weak(plan, row) })
+    and every spot in suspect.stretch { not is_cleared(plan, spot) }
+}
+
+spec fn reads_weak(plan: Plan, row: Size) -> Bool {
+  row < plan.network.rows.size
+    and readings.is_weak(plan.budget, plan.network.rows[row].reading, predicted(plan, row))
+}
+
+// A normal or strong reading lies beyond this spot.
+spec fn is_cleared(plan: Plan, spot: Spot) -> Bool {
+  any at, row in plan.network.rows {
+    faults.is_upstream(plan.network, spot, at)
+      and readings.is_normal_or_strong(plan.budget, row.reading, predicted(plan, at))
+  }
+}
+
+spec fn predicted(plan: Plan, row: Int) -> Int {
+  light.reaching(plan.network, plan.budget, plan.stock, row)
 }
 
 pub fn gather(plan: Plan, levels: [MicroDb]) -> List<Finding> {
+  proved require levels.size == plan.network.rows.size
+  proved require every at, level in levels { level == predicted(plan, at) }
   claim every finding in result { is_sound(plan, finding) }
 
   shortfalls = List.filled_by(plan.network.rows.size, at => {

@@ -6,9 +6,28 @@ import ./network { Reading }
 // Stands for the loss of all of the light, as at a break. It's more than any real shortfall.
 pub const total_loss: MicroDb = 1 << 60
 
+// The meter showed less than this prediction, by more than the tolerance. Or it showed nothing
+// where a receiver should have had light.
+pub spec fn is_weak(budget: Budget, reading: Reading?, predicted: Int) -> Bool {
+  match reading {
+    :dbm(measured) => 1000 * (measured.units + budget.tolerance.units) < predicted
+    :dark => predicted >= 1000 * budget.lower_limit.units
+    none => false
+  }
+}
+
+pub spec fn is_normal_or_strong(budget: Budget, reading: Reading?, predicted: Int) -> Bool {
+  reading is :dbm(measured) and 1000 * (measured.units + budget.tolerance.units) >= predicted
+}
+
 // How far a reading is below its prediction. Darkness says nothing where a receiver wouldn't have
 // seen the predicted light either.
 pub fn shortfall(budget: Budget, reading: Reading?, predicted: MicroDb) -> MicroDb? {
+  claim is_weak(budget, reading, predicted)
+    == (result is some(found) and found > 1000 * budget.tolerance.units)
+  claim is_normal_or_strong(budget, reading, predicted)
+    == (result is some(found) and found <= 1000 * budget.tolerance.units)
+
   match try reading {
     :dbm(measured) => predicted - micro(measured)
     :dark => if predicted >= micro(budget.lower_limit) { total_loss } else { none }
