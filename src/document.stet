@@ -24,8 +24,9 @@ pub type Document {
   }
   claim @survey.summary.passing
     == light.passing_among(@plan.network, @plan.budget, @survey.levels, @survey.levels.size)
-  // Each suspect that's shown is upstream of the readings that it explains.
+  // What's shown about the readings is true of this plan, and no odd reading is left out.
   claim every finding in @findings.value { findings.is_sound(@plan.value, finding) }
+  claim findings.is_complete(@plan.value, @findings.value)
 
 pub fn Document.new(take plan: Plan) -> Document {
   survey = plan.survey()

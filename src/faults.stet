@@ -62,12 +62,30 @@ pub spec fn fits_readings(
     }
 }
 
+// The reading at this row, or one beyond it, falls short by no more than the tolerance.
+pub spec fn is_in_order(
+  network: Network,
+  shortfalls: [MicroDb?],
+  tolerance: Int,
+  row: Size,
+) -> Bool {
+  any other, shortfall in shortfalls {
+    shortfall is some(found) and found <= tolerance and is_upstream(network, :cable(row), other)
+  }
+}
+
 // `shortfalls` says how far each row's reading is below its prediction, if it has one.
 pub fn find_suspects(network: Network, budget: Budget, shortfalls: [MicroDb?]) -> List<Suspect> {
   require shortfalls.size == network.rows.size
   claim every suspect in result { is_sound(network, suspect) }
   claim every suspect in result {
     fits_readings(network, shortfalls, 1000 * budget.tolerance.units, suspect)
+  }
+
+  claim every row, shortfall in shortfalls {
+    shortfall is none
+      or is_in_order(network, shortfalls, 1000 * budget.tolerance.units, row)
+      or any suspect in result { suspect.explains.has(row) }
   }
 
   evidence = gather_evidence(network, shortfalls)
@@ -104,11 +122,13 @@ data Evidence { least: MicroDb, is_landmark: Bool }
 fn gather_evidence(network: Network, shortfalls: [MicroDb?]) -> Map<Spot, Evidence> {
   require shortfalls.size == network.rows.size
   claim is_passed_back(network, result, from: 0) and has_readings(shortfalls, result, from: 0)
+  claim is_measured(network, shortfalls, result)
 
   var evidence = Map<Spot, Evidence>()
   for row in reverse 0..network.rows.size {
     invariant is_passed_back(network, evidence, from: 2 * row)
     invariant has_readings(shortfalls, evidence, from: row)
+    invariant is_measured(network, shortfalls, evidence)
     invariant every spot, _ in evidence { spot is :part(_) or spot.row_of() >= row }
 
     if shortfalls[row] is some(least) {
@@ -145,13 +165,30 @@ fn place_faults(
 ) -> Map<Spot, MicroDb?> {
   proved require tolerance >= 0
   claim every spot, _ in result { evidence.get(spot) is some(here) and here.least > tolerance }
+  claim every row in 0..network.rows.size {
+    is_blamed(network, evidence, tolerance, result, :cable(row))
+  }
 
   var faults = Map<Spot, MicroDb?>(), blamed = Map<Spot, MicroDb>()
   for row in 0..network.rows.size {
     invariant every _, amount in blamed { amount >= 0 }
+    invariant every done, amount in blamed {
+      amount == 0 or has_fault_on_way(network, faults, done)
+    }
 
-    for spot in [Spot.cable(row), Spot.part(row)] {
+    invariant every done in 0..row {
+      is_blamed(network, evidence, tolerance, faults, :cable(done))
+    }
+
+    for index, spot in [Spot.cable(row), Spot.part(row)] {
       invariant every _, amount in blamed { amount >= 0 }
+      invariant every done, amount in blamed {
+        amount == 0 or has_fault_on_way(network, faults, done)
+      }
+
+      invariant every done in 0..row + index {
+        done > row or is_blamed(network, evidence, tolerance, faults, :cable(done))
+      }
 
       here = evidence.get(spot) else continue
       so_far = if before(network, spot) is some(earlier) { blamed[earlier] } else { 0 }

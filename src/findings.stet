@@ -12,16 +12,38 @@ pub type Finding =
   | too_strong(row: Size)
 
 pub spec fn is_sound(plan: Plan, finding: Finding) -> Bool {
-  :suspect(suspect) = finding else return true
-  faults.is_sound(plan.network, suspect)
-    and not suspect.explains.is_empty()
-    and (every row in suspect.explains { reads_weak(plan, row) })
-    and every spot in suspect.stretch { not is_cleared(plan, spot) }
+  match finding {
+    :suspect(suspect) => faults.is_sound(plan.network, suspect)
+      and not suspect.explains.is_empty()
+      and (every row in suspect.explains { reads_weak(plan, row) })
+      and every spot in suspect.stretch { not is_cleared(plan, spot) }
+    :contradicted(row) => reads_weak(plan, row) and is_cleared(plan, :cable(row))
+    :too_strong(row) => reads_strong(plan, row)
+  }
+}
+
+// Each weak reading is explained or listed to be measured again, and each strong one is listed.
+pub spec fn is_complete(plan: Plan, found: [Finding]) -> Bool {
+  every row in 0..plan.network.rows.size { is_listed(plan, found, row) }
+}
+
+spec fn is_listed(plan: Plan, found: [Finding], row: Size) -> Bool {
+  (not reads_weak(plan, row) or found.has(:contradicted(row)) or is_explained(found, row))
+    and (not reads_strong(plan, row) or found.has(:too_strong(row)))
+}
+
+spec fn is_explained(found: [Finding], row: Size) -> Bool {
+  any finding in found { finding is :suspect(suspect) and suspect.explains.has(row) }
 }
 
 spec fn reads_weak(plan: Plan, row: Size) -> Bool {
   row < plan.network.rows.size
     and readings.is_weak(plan.budget, plan.network.rows[row].reading, predicted(plan, row))
+}
+
+spec fn reads_strong(plan: Plan, row: Size) -> Bool {
+  row < plan.network.rows.size
+    and readings.is_strong(plan.budget, plan.network.rows[row].reading, predicted(plan, row))
 }
 
 // A normal or strong reading lies beyond this spot.
@@ -40,18 +62,38 @@ pub fn gather(plan: Plan, levels: [MicroDb]) -> List<Finding> {
   proved require levels.size == plan.network.rows.size
   proved require every at, level in levels { level == predicted(plan, at) }
   claim every finding in result { is_sound(plan, finding) }
+  claim is_complete(plan, result)
 
   shortfalls = List.filled_by(plan.network.rows.size, at => {
     readings.shortfall(plan.budget, plan.network.rows[at].reading, levels[at])
   })
 
+  prove describes(plan, shortfalls)
+  suspects = faults.find_suspects(plan.network, plan.budget, shortfalls)
+  prove every suspect in suspects { is_sound(plan, :suspect(suspect)) }
+  prove every row in 0..shortfalls.size {
+    if reads_weak(plan, row) and not is_cleared(plan, :cable(row)) {
+      any suspect in suspects { suspect.explains.has(row) }
+    }
+  }
+
   var findings = List<Finding>(), explained = Set<Size>()
-  for suspect in faults.find_suspects(plan.network, plan.budget, shortfalls) {
+  for at, suspect in suspects {
+    invariant every finding in findings { is_sound(plan, finding) }
+    invariant every row in explained { is_explained(findings, row) }
+    invariant every done in suspects[..at] {
+      every row in done.explains { explained.has(row) }
+    }
+
     explained.extend(suspect.explains)
     findings.push(:suspect(suspect))
   }
 
   for row, shortfall in shortfalls {
+    invariant every finding in findings { is_sound(plan, finding) }
+    invariant every other in explained { is_explained(findings, other) }
+    invariant every done in 0..row { is_listed(plan, findings, done) }
+
     match readings.compare(plan.budget, shortfall else continue) {
       :weak => if not explained.has(row) { findings.push(:contradicted(row)) }
       :strong => findings.push(:too_strong(row))
@@ -60,6 +102,17 @@ pub fn gather(plan: Plan, levels: [MicroDb]) -> List<Finding> {
   }
 
   findings
+}
+
+// These shortfalls tell which of the plan's readings are weak, and which are strong.
+spec fn describes(plan: Plan, shortfalls: [MicroDb?]) -> Bool {
+  tolerance = 1000 * plan.budget.tolerance.units
+  shortfalls.size == plan.network.rows.size and every at, row in plan.network.rows {
+    reads_weak(plan, at) == (shortfalls[at] is some(found) and found > tolerance)
+      and reads_strong(plan, at) == (shortfalls[at] is some(found) and found < -tolerance)
+      and readings.is_normal_or_strong(plan.budget, row.reading, predicted(plan, at))
+        == (shortfalls[at] is some(found) and found <= tolerance)
+  }
 }
 
 // The row at which to start looking.

@@ -20,6 +20,10 @@ pub spec fn is_normal_or_strong(budget: Budget, reading: Reading?, predicted: In
   reading is :dbm(measured) and 1000 * (measured.units + budget.tolerance.units) >= predicted
 }
 
+pub spec fn is_strong(budget: Budget, reading: Reading?, predicted: Int) -> Bool {
+  reading is :dbm(measured) and 1000 * (measured.units - budget.tolerance.units) > predicted
+}
+
 // How far a reading is below its prediction. Darkness says nothing where a receiver wouldn't have
 // seen the predicted light either.
 pub fn shortfall(budget: Budget, reading: Reading?, predicted: MicroDb) -> MicroDb? {

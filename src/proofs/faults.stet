@@ -51,6 +51,33 @@ spec fn has_readings(shortfalls: [MicroDb?], evidence: Map<Spot, Evidence>, from
   }
 }
 
+// The evidence at each spot is the shortfall of some reading beyond it.
+spec fn is_measured(
+  network: Network,
+  shortfalls: [MicroDb?],
+  evidence: Map<Spot, Evidence>,
+) -> Bool {
+  every spot, here in evidence {
+    any row, shortfall in shortfalls { shortfall == here.least and is_upstream(network, spot, row) }
+  }
+}
+
+spec fn has_fault_on_way(network: Network, faults: Map<Spot, MicroDb?>, spot: Spot) -> Bool {
+  any fault, _ in faults { leads_to(network, fault, spot) }
+}
+
+// If this is a landmark with only weak readings beyond it, a fault lies on the way to it.
+spec fn is_blamed(
+  network: Network,
+  evidence: Map<Spot, Evidence>,
+  tolerance: Int,
+  faults: Map<Spot, MicroDb?>,
+  spot: Spot,
+) -> Bool {
+  here = evidence.get(spot) else return true
+  not here.is_landmark or here.least <= tolerance or has_fault_on_way(network, faults, spot)
+}
+
 // If the row has a reading, it's listed under each fault on its way.
 spec fn lists_reading(
   network: Network,
@@ -188,7 +215,10 @@ proof fn stretch_covers_readings(
 
 // Whatever comes before an upstream spot is upstream too.
 proof fn step_back(network: Network, spot: Spot, row: Size) {
+  about is_upstream(network, spot, row)
+
   decreases row
+
   claim if is_upstream(network, spot, row) and before(network, spot) is some(earlier) {
     is_upstream(network, earlier, row)
   }
