@@ -94,7 +94,9 @@ spec fn is_linked(rows: [Row], at: Int, feed: Outlet?) -> Bool {
     and row.leg == outlet.leg
 }
 
-spec fn branches(feeds: [Outlet?], outlet: Outlet) -> Int { feeds.count(feed => feed == outlet) }
+pub spec fn branches(feeds: [Outlet?], outlet: Outlet) -> Int {
+  feeds.count(feed => feed == outlet)
+}
 
 pub fn Network.empty() -> Network { Network {} }
 
