@@ -140,9 +140,18 @@ pub fn Network.push(edit self, take row: Row) {
   @rows.push(row)
 }
 
+// It has each of these rows once, exactly as it's given, and no other.
+pub spec fn Network.has_just(self, rows: [Row]) -> Bool {
+  (every row in rows { @rows.has(row) })
+    and (every row in @rows { rows.has(row) })
+    and rows.all_distinct(row => row.name)
+}
+
 // Takes rows in any order, and lists them as one would walk the road: each row is followed by all
 // that its tap leg feeds, and then by the rest. Rows on the same leg keep their order.
 pub fn Network.of(rows: [Row]) -> Network {
+  claim if succeeds { result.has_just(rows) }
+
   check_names(rows)
   var fed_from = Map<(Text, Leg), List<Size>>(), waiting = List<Size>()
   for at, row in reverse rows {
@@ -155,6 +164,8 @@ pub fn Network.of(rows: [Row]) -> Network {
 
   var network = Network.empty()
   while waiting.pop() is some(at) {
+    invariant every row in network.rows { rows.has(row) }
+
     network.push(rows[at])
     for leg in [Leg.main, Leg.tap] {
       if fed_from.get((rows[at].name, leg)) is some(fed) { waiting.extend(fed) }
@@ -170,8 +181,13 @@ pub fn Network.of(rows: [Row]) -> Network {
 
 // The walk would refuse these rows too, but for a reason that hides the real mistake.
 fn check_names(rows: [Row]) {
+  claim if succeeds { rows.all_distinct(row => row.name) }
+
   var names = Set<Text>()
-  for row in rows {
+  for at, row in rows {
+    invariant every earlier in rows[..at] { names.has(earlier.name) }
+    invariant rows[..at].all_distinct(earlier => earlier.name)
+
     if names.has(row.name) { fail Refusal.name_taken(row.name) }
     names.add(row.name)
   }

@@ -29,7 +29,17 @@ pub Unreadable is Shown {
   fn text(self) -> LogLine { system.unquoted_line(@reason) }
 }
 
+// It has just the rows, the budget and the stock that this file does.
+pub spec fn Plan.is_read_from(self, contents: [u8]) -> Bool {
+  json.decode_strict<Saved>(contents) returns saved
+    and @network.has_just(saved.rows)
+    and @budget == saved.budget
+    and @stock == saved.stock
+}
+
 pub fn Plan.from_json(contents: [u8]) -> Plan {
+  claim if succeeds { result.is_read_from(contents) }
+
   saved = json.decode_strict<Saved>(contents) catch e { fail Unreadable { reason: "{e}" } }
   network = Network.of(saved.rows) catch refusal { fail Unreadable { reason: refusal.message() } }
   Plan { network, budget: saved.budget, stock: saved.stock }

@@ -1,4 +1,7 @@
+import random
 import ./helpers { Growth, grow, names, road }
+import ./network { Cable, Name, Reading }
+import ./stock { Item }
 
 test "a plan is the same after it's saved and read back" (steps: List<Growth>, budget: Budget) {
   plan = Plan { network: grow(steps), budget }
@@ -6,6 +9,48 @@ test "a plan is the same after it's saved and read back" (steps: List<Growth>, b
   expect read.network.rows == plan.network.rows
     and read.budget == budget
     and read.stock == plan.stock
+}
+
+// All of a row that doesn't affect the network's shape.
+data Details { name: Name, cable: Cable, reading: Reading? }
+
+// A network of this shape, whose rows take these details in turn.
+fn with_details(shape: Network, details: [Details]) -> Network {
+  names = List.filled_by(shape.rows.size, at => "{at} {details[at % details.size].name}")
+  Network.of(List.filled_by(shape.rows.size, at => Row {
+    ..shape.rows[at],
+    name: names[at],
+    fed_by: if shape.feeds[at] is some(feed) { names[feed.row] } else { none },
+    cable: details[at % details.size].cable,
+    reading: details[at % details.size].reading,
+  }))
+}
+
+test "a plan with any names, cables, readings and stock opens again as it was saved" (
+  steps: List<Growth>,
+  details: [Details; 4],
+  items: List<Item>,
+) {
+  stock = Stock { items: Map.of(items, item => (item.splitter, item)).values() }
+  plan = Plan { network: with_details(grow(steps), details), stock }
+  expect Plan.from_json(plan.to_json()) == plan
+}
+
+test "a file opens whatever order its rows are in" (steps: List<Growth>, seed: u64) {
+  network = grow(steps, fills_homes: true)
+  var rows = network.rows, rng = random.new(seed)
+  rng.shuffle(edit rows)
+  opened = Plan.from_json(json.encode(Saved { rows })).network
+  expect Set.of(opened.rows) == Set.of(network.rows)
+}
+
+test "a file that gives its rows, or a row's cable, twice is refused and not half read" {
+  expect Plan.from_json(
+    each(
+      `{"rows": [{"name": "A", "part": "OLT"}], "rows": []}`,
+      `{"rows": [{"name": "A", "part": "OLT", "cable": {"meters": 1}, "cable": {}}]}`,
+    )
+  ) fails Unreadable { .. }
 }
 
 test "a file written by hand can leave out what's usual, and list rows in any order" {

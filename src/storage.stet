@@ -15,6 +15,15 @@ pub ChangedElsewhere is Shown {
 
 // A missing file gives a new plan, and is created by the first save.
 pub fn open(path: Path) -> (PlanFile, Plan) {
+  claim never uses files except [files.read]
+  claim if succeeds {
+    every io.read(from, _) returned contents { from == path and result.1.is_read_from(contents) }
+  }
+
+  claim if succeeds {
+    io.read returned _ or io.read failed io.Error { reason: :missing, .. }
+  }
+
   contents = io.read(path) catch io.Error { reason: :missing, .. } {
     return (PlanFile {}, Plan.new())
   }
