@@ -25,6 +25,9 @@ pub type Document {
   claim @survey.summary.passing
     == light.passing_among(@plan.network, @plan.budget, @survey.levels, @survey.levels.size)
   claim light.counts_room(@plan.network, @plan.budget, @plan.stock, @survey.value)
+  claim light.counts_homes(
+    @plan.network, @plan.budget, @plan.stock, @survey.summary, @plan.network.rows.size,
+  )
   // What's shown about the readings is true of this plan, and no odd reading is left out.
   claim every finding in @findings.value { findings.is_sound(@plan.value, finding) }
   claim findings.is_complete(@plan.value, @findings.value)

@@ -171,16 +171,57 @@ pub spec fn counts_room(network: Network, budget: Budget, stock: Stock, found: S
     and found.summary.room == range_list(0, size).sum(at => room_at(network, budget, stock, at))
 }
 
+// How many of the first `count` rows are homes whose predicted light passes.
+pub spec fn passing_on_paper(network: Network, budget: Budget, stock: Stock, count: Int) -> Int {
+  range_list(0, count).count(
+    at => network.rows.get(at)?.part == :home
+      and budget.accepts(reaching(network, budget, stock, at))
+  )
+}
+
+// The summary counts every home, and those that fail on paper, and names one with the least to
+// spare.
+pub spec fn counts_homes(
+  network: Network,
+  budget: Budget,
+  stock: Stock,
+  summary: Summary,
+  count: Int,
+) -> Bool {
+  summary.homes == range_list(0, count).count(at => network.rows.get(at)?.part == :home)
+    and summary.homes - summary.failing_on_paper == passing_on_paper(network, budget, stock, count)
+    and (if summary.tightest is some((at, least)) {
+      spare_at(network, budget, stock, at) == least
+    } else {
+      true
+    })
+    and every at in 0..count {
+      if spare_at(network, budget, stock, at) is some(spare) {
+        summary.tightest is some((_, least)) and least <= spare
+      }
+    }
+}
+
+// How far a home's light is inside the nearer limit and its margin. It's none for any other row.
+spec fn spare_at(network: Network, budget: Budget, stock: Stock, at: Int) -> Int? {
+  if network.rows.get(at)?.part != :home { return none }
+  level = reaching(network, budget, stock, at)
+  min(level - 1000 * budget.lower_limit.units, 1000 * budget.upper_limit.units - level)
+    - 1000 * budget.margin.units
+}
+
 pub fn survey(network: Network, budget: Budget, stock: Stock) -> Survey {
   claim result.levels.size == network.rows.size
   claim every at, level in result.levels { level == reaching(network, budget, stock, at) }
   claim result.summary.passing == passing_among(network, budget, result.levels, network.rows.size)
   claim counts_room(network, budget, stock, result)
+  claim counts_homes(network, budget, stock, result.summary, network.rows.size)
 
   levels = trace_levels(network, budget, stock)
   room_by_row = room(network, budget, stock, levels)
   var summary = Summary {}
   for at, row in network.rows {
+    invariant counts_homes(network, budget, stock, summary, at)
     invariant summary.room == room_of_olts(network, budget, stock, at, network.rows.size)
 
     if row.part is :olt { summary.room += room_by_row[at] }
