@@ -20,15 +20,79 @@ pub fn advise(plan: Plan) -> Advice {
     layout.differs_only_in_splitters(plan.network, network)
   }
 
+  claim result.is_cut_short
+    == any search.most_homes(_, _, _, _, _) returned outcome { outcome.is_cut_short }
+
+  // The suggestion, or else the table, is in stock and lights as many homes as any search counted
+  // on.
+  claim every search.most_homes(_, _, _, _, _) returned outcome {
+    if outcome.fitting is some(fitting) {
+      delivers(plan, result.suggestion else plan.network, fitting.score)
+    }
+  }
+
   (most, is_cut_short) = light_most_homes(plan)
-  best = best_entry(plan, most) else return Advice { suggestion: none, is_cut_short }
-  network = layout.refit(plan.network, without_needless_changes(plan, best))
+  suggestion = suggestion_from(plan, most)
+  if most is some(promise)
+      and not does_deliver(plan, suggestion else plan.network, promise.fitting.score) {
+    panic("a suggestion lets as many homes pass as the search counted on")
+  }
+
+  Advice { suggestion, is_cut_short }
+}
+
+fn suggestion_from(plan: Plan, most: Most?) -> Network? {
+  proved require if most is some(start) { start.layout.sits_on(plan.network) }
+
+  network = layout.refit(plan.network, without_needless_changes(plan, try best_entry(plan, most)))
   if not is_allowed(plan, network) {
     panic("a suggestion is made only of entries that were allowed")
   }
 
-  is_new = network.parts() != plan.network.parts()
-  Advice { suggestion: if is_new { network } else { none }, is_cut_short }
+  if network.parts() != plan.network.parts() { network } else { none }
+}
+
+// The network is in stock, and at least this many of its homes pass on paper. Like the search, this
+// leaves out homes with no splitter on their way.
+pub spec fn delivers(plan: Plan, network: Network, homes: Int) -> Bool {
+  plan.stock.covers(network.parts())
+    and homes
+      <= range_list(0, network.rows.size).count(at => is_lit_through_splitter(plan, network, at))
+}
+
+spec fn is_lit_through_splitter(plan: Plan, network: Network, at: Int) -> Bool {
+  network.rows.get(at)?.part == :home
+    and has_splitter_on_way(network, at)
+    and plan.budget.accepts(light.reaching(network, plan.budget, plan.stock, at))
+}
+
+spec fn has_splitter_on_way(network: Network, at: Int) -> Bool {
+  decreases at
+
+  network.feeds.get(at) is some(some(feed))
+    and (network.rows[feed.row].part is :splitter(_) or has_splitter_on_way(network, feed.row))
+}
+
+// The search works on a layout and its curves. This follows the light through the network itself.
+fn does_deliver(plan: Plan, network: Network, homes: Int) -> Bool {
+  claim result == delivers(plan, network, homes)
+
+  levels = light.trace_levels(network, plan.budget, plan.stock)
+  var is_split = List<Bool>(), passing = 0
+  for at, row in network.rows {
+    invariant is_split.size == at
+      and every done, found in is_split { found == has_splitter_on_way(network, done) }
+    invariant passing
+      == range_list(0, at).count(done => is_lit_through_splitter(plan, network, done))
+
+    is_split.push(
+      network.feeds[at] is some(feed)
+        and (network.rows[feed.row].part is :splitter(_) or is_split[feed.row])
+    )
+    if row.part is :home and is_split[at] and plan.budget.spare(levels[at]) >= 0 { passing += 1 }
+  }
+
+  plan.stock.has_all(network.parts()) and passing >= homes
 }
 
 // The fitting that lets the most homes pass, and the layout that it fits.
@@ -39,8 +103,25 @@ data Most { layout: Layout, fitting: Fitting }
 fn light_most_homes(plan: Plan) -> (Most?, Bool) {
   claim if result.0 is some(most) { most.layout.sits_on(plan.network) }
 
+  claim every search.most_homes(_, _, _, _, _) returned outcome {
+    if outcome.fitting is some(fitting) {
+      result.0 is some(most) and most.fitting.score >= fitting.score
+    }
+  }
+
+  // However large the plan is, every splitter is tried everywhere.
+  claim last layout.of(_, :anything) returned sites
+    and last search.most_homes(layout: searched) returned _
+    and identical(searched, sites)
+
   var most: Most? = none, is_cut_short = false
   for scope in Scope.all {
+    invariant every search.most_homes(_, _, _, _, _) returned outcome {
+      if outcome.fitting is some(fitting) {
+        most is some(kept) and kept.fitting.score >= fitting.score
+      }
+    }
+
     sites = layout.of(plan, scope)
     at_least = if most is some(found) { found.fitting.score + 1 } else { 0 }
     outcome = search.most_homes(sites, plan.budget, plan.stock, at_least)

@@ -97,6 +97,14 @@ test "the check refuses a change that harms a home, or that isn't in stock" {
   expect not is_allowed(plan, layout.refit(road(), fitted))
 }
 
+test "the check counts the homes that a splitter lights, and wants them in stock" {
+  direct = [row("OLT 2", "", "olt"), row("Direct", "OLT 2", "home", 80_000)]
+  plan = Plan { network: Network.of(road().rows + direct) }
+  expect plan.survey().summary.passing == 4
+  expect does_deliver(plan, plan.network, 3) and not does_deliver(plan, plan.network, 4)
+  expect not does_deliver(Plan { ..plan, stock: stock_of([]) }, plan.network, 0)
+}
+
 test "a suggestion changes only splitters, within the stock, and costs no passing home" (
   steps: [Growth; 8],
   counts: [u8; 17],

@@ -208,6 +208,20 @@ fn App.select(edit self, name: Str) {
 }
 
 pub fn App.suggest(edit self) {
+  claim identical(@document, old @document)
+
+  // What's offered is the advice on this plan, and the planner is told if that was cut short.
+  claim any advice.advise(asked) returned answer {
+    identical(asked, @document.plan.value)
+      and if answer.suggestion is some(network) {
+        @dialog is :proposal(offer)
+          and identical(offer.plan.value, Plan { ..asked, network })
+          and offer.is_cut_short == answer.is_cut_short
+      } else {
+        (@notice == :problem(cut_short_notice)) == answer.is_cut_short
+      }
+  }
+
   plan = @document.plan
   answer = advice.advise(plan.value)
   network = answer.suggestion else {
@@ -230,10 +244,12 @@ pub fn App.suggest(edit self) {
   })
 }
 
+const cut_short_notice = "The search was cut short before it found anything better."
+
 fn App.why_no_suggestion(self, is_cut_short: Bool) -> Notice {
   plan = @document.plan
   if is_cut_short {
-    :problem("The search was cut short before it found anything better.")
+    :problem(cut_short_notice)
   } else if not plan.stock.has_all(plan.network.parts()) {
     :problem("The stock can't fill the table without harming a home. See the Stock page.")
   } else if @document.survey.summary.failing_on_paper > 0 {

@@ -15,6 +15,11 @@ pub data Fitting { splitters: List<Splitter>, aim: Aim, score: Int }
 // If the search was cut short, another fitting may let more homes pass.
 pub data Outcome { fitting: Fitting?, is_cut_short: Bool = false }
 
+spec fn Outcome.has_no_more_than(self, best: Fitting?) -> Bool {
+  found = @fitting else return true
+  best is some(kept) and found.score <= kept.score
+}
+
 // How many dead ends a search may meet. A scarce stock can make their number grow exponentially.
 pub const usual_effort = 200_000
 
@@ -27,6 +32,16 @@ pub fn most_homes(
   at_least: Int = 0,
   effort: Size = usual_effort,
 ) -> Outcome {
+  // The last search has every choice, so it alone says whether more homes might pass.
+  claim last Search.highest_score(self: full) returned outcome
+    and identical(full.layout, layout)
+    and result.is_cut_short == outcome.is_cut_short
+  claim every Search.highest_score(_, _, _) returned outcome {
+    outcome.has_no_more_than(result.fitting)
+  }
+
+  claim if result.fitting is some(found) { found.score >= at_least }
+
   // At this aim, no home needs more than it has now.
   aim = Aim { spare: min(layout.homes.map(home => budget.spare(home.level)).min() else 0, 0) }
 
@@ -34,12 +49,17 @@ pub fn most_homes(
   // if the full search is cut short.
   plentiful = layout.without_scarce(stock)
   var quick = Search { layout: plentiful, budget, stock, effort }
-  fallback = quick.highest_score(aim, at_least)
+  fallback = quick.highest_score(aim, at_least).fitting
 
   var search = Search { layout, budget, stock, effort }
   better =
     search.highest_score(aim, if fallback is some(found) { found.score + 1 } else { at_least })
-  Outcome { fitting: better else fallback, is_cut_short: search.is_cut_short }
+  Outcome { fitting: better.fitting else fallback, is_cut_short: better.is_cut_short }
+}
+
+// The least score that would improve on this fitting.
+spec fn score_after(best: Fitting?, at_least: Int) -> Int {
+  if best is some(found) { found.score + 1 } else { at_least }
 }
 
 // Returns fittings that let as many homes pass as `start`, but have more room or leave the tightest
@@ -53,18 +73,19 @@ pub fn improvements(
 ) -> List<Fitting> {
   var search = Search { layout, budget, stock, effort: usual_effort }
   mid_window = (budget.ceiling() - budget.floor()) / 2
-  brightest = search.with_most_spare(start, mid_window)
+  (brightest, is_cut_short) = search.with_most_spare(start, mid_window)
 
   // A fitting that has to keep its room as well can't leave more, unless some were missed.
-  most_spare = if search.is_cut_short { mid_window } else { brightest.aim.spare }
+  most_spare = if is_cut_short { mid_window } else { brightest.aim.spare }
 
   // The least shortfall comes before room. But the home that's furthest out may be one that an aim
   // leaves out, and then room is worth more than the shortfall of the others.
   var fittings = List<Fitting>(), at_least = start.score * outlook.home_worth(layout)
   for spare in [min(brightest.aim.spare, 0).floor_div(step) * step, start.aim.spare] {
     search.effort = usual_effort / 2
-    roomiest = search.highest_score(Aim { spare, counts_room: true }, at_least) else continue
-    fittings.push(search.with_most_spare(roomiest, most_spare))
+    roomiest =
+      search.highest_score(Aim { spare, counts_room: true }, at_least).fitting else continue
+    fittings.push(search.with_most_spare(roomiest, most_spare).0)
     at_least = roomiest.score + 1
   }
 
@@ -85,57 +106,74 @@ fn has_enough(layout: Layout, stock: Stock) -> Bool {
 }
 
 // `effort` is the number of dead ends that it may still meet.
-type Search {
-  layout: read Layout,
-  budget: Budget,
-  stock: read Stock,
-  effort: Size,
-  is_cut_short: Bool = false,
-}
+type Search { layout: read Layout, budget: Budget, stock: read Stock, effort: Size }
+
+// What came of trying for a score. One that's out of reach isn't worth trying for again.
+type Attempt = reached(Fitting) | out_of_reach | gave_up
 
 // Bisects on the score. The outlook's own comes first, since only the stock can keep it from that.
-fn Search.highest_score(edit self, aim: Aim, at_least: Int) -> Fitting? {
-  if not has_enough(@layout, @stock) { return none }
+fn Search.highest_score(edit self, aim: Aim, at_least: Int) -> Outcome {
+  claim result.is_cut_short == Search.reach returned :gave_up
+  claim if result.fitting is some(found) { found.score >= at_least }
+
+  // It stops short of a higher score only for one of these reasons.
+  claim result.is_cut_short
+    or has_enough returned false
+    or (any Outlook.best_score(_, _) returned top {
+      not (top is some(score) and score >= score_after(result.fitting, at_least))
+    })
+    or any Search.reach(goal: missed) returned :out_of_reach {
+      missed <= score_after(result.fitting, at_least)
+    }
+
+  var outcome = Outcome { fitting: none }
+  if not has_enough(@layout, @stock) { return outcome }
   outlook = outlook.of(@layout, @budget, aim)
-  var best: Fitting? = none, low = at_least, high = try outlook.best_score(@layout)
-  var goal = high
+  most = outlook.best_score(@layout) else return outcome
+  var low = at_least, high = most, goal = most
   while low <= high {
-    if @reach(aim, outlook, goal) is some(found) {
-      low = found.score + 1
-      best = found
-    } else {
-      high = goal - 1
+    invariant low == score_after(outcome.fitting, at_least) and low >= at_least
+    invariant low > high or low <= goal <= high
+    invariant outcome.is_cut_short
+      or high == most
+      or any Search.reach(goal: missed) returned :out_of_reach { missed == high + 1 }
+
+    match @reach(aim, outlook, goal) {
+      :reached(found) => (low, outcome.fitting) = (found.score + 1, found)
+      :out_of_reach => high = goal - 1
+      :gave_up => (high, outcome.is_cut_short) = (goal - 1, true)
     }
 
     goal = (low + high).floor_div(2)
   }
 
-  best
+  outcome
 }
 
-// Keeps the score, and bisects on what the tightest home has to spare, in hundredths of a dB.
-fn Search.with_most_spare(edit self, take best: Fitting, at_most: MicroDb) -> Fitting {
+// Keeps the score, and bisects on what the tightest home has to spare, in hundredths of a dB. Also
+// returns whether it gave up on any amount.
+fn Search.with_most_spare(edit self, take best: Fitting, at_most: MicroDb) -> (Fitting, Bool) {
   var low = best.aim.spare.floor_div(hundredth) + 1
-  var high = at_most.floor_div(hundredth)
+  var high = at_most.floor_div(hundredth), is_cut_short = false
   while low <= high {
     target = (low + high).floor_div(2)
     aim = Aim { ..best.aim, spare: target * hundredth }
-    if @reach(aim, outlook.of(@layout, @budget, aim), best.score) is some(found) {
-      best = found
-      low = target + 1
-    } else {
-      high = target - 1
+    match @reach(aim, outlook.of(@layout, @budget, aim), best.score) {
+      :reached(found) => (low, best) = (target + 1, found)
+      :out_of_reach => high = target - 1
+      :gave_up => (high, is_cut_short) = (target - 1, true)
     }
   }
 
-  best
+  (best, is_cut_short)
 }
 
 // A choice's position at its site, and how much less it can score than the best one there.
 data Option { position: Size, regret: Size }
 
 // A site that's been given a choice. `slack` is how much score could still be given up before that.
-data Placed { level: MicroDb, slack: Int, chosen: Option, untried: List<Option> }
+type Placed { level: MicroDb, slack: Int, chosen: Option, untried: List<Option> }
+  claim @slack >= 0 and every option in @untried { option.regret <= @slack }
 
 // The sites before the next one, and the stock that they leave.
 type Partial { placed: List<Placed> = [], left: List<Size?> }
@@ -156,6 +194,15 @@ fn Partial.restock(edit self, choice: Choice, change: Int) {
   if edit @left[choice.item] is some(count) { count += change }
 }
 
+// Puts the last site's splitter back in stock. Returns none if no site has one.
+fn Partial.take_back(edit self, layout: Layout) -> Placed? {
+  claim (result is none) == (old @placed).is_empty()
+
+  last = try @placed.pop()
+  @restock(layout.sites[@placed.size].choices[last.chosen.position], 1)
+  last
+}
+
 // All that the remaining sites depend on. The same splitters in another order often lead to the
 // same situation, so remembering the dead ends saves most of the work.
 fn Partial.situation(self, layout: Layout, open_sites: [Size]) -> List<Int> {
@@ -168,6 +215,8 @@ fn Partial.situation(self, layout: Layout, open_sites: [Size]) -> List<Int> {
 // The choices at the next site that are in stock and give up no more than `slack`. The best is
 // last.
 fn Partial.options(self, layout: Layout, outlook: Outlook, slack: Int) -> List<Option> {
+  claim every option in result { option.regret <= slack }
+
   at = @placed.size
   (choices, level) = (layout.sites[at].choices[..], @level_at(layout, at))
   scores = choices.map(choice => outlook.score(at, level, choice))
@@ -197,10 +246,18 @@ fn open_sites_of(layout: Layout) -> List<List<Size>> {
 
 // Finds a fitting that scores at least `goal`. It may use only part of the effort that's left, so
 // that an easier goal can still be tried after it.
-fn Search.reach(edit self, aim: Aim, outlook: Outlook, goal: Int) -> Fitting? {
+fn Search.reach(edit self, aim: Aim, outlook: Outlook, goal: Int) -> Attempt {
+  claim if result is :reached(found) { found.score >= goal }
+
+  // A goal is out of reach only if the outlook rules it out, or no choice is left to take back.
+  claim if result is :out_of_reach {
+    (any Outlook.best_score(_, _) returned top { not (top is some(score) and score >= goal) })
+      or last Partial.take_back returned none
+  }
+
   layout = @layout
-  var slack = (try outlook.best_score(layout)) - goal
-  if slack < 0 { return none }
+  var slack = (outlook.best_score(layout) else return :out_of_reach) - goal
+  if slack < 0 { return :out_of_reach }
   open_sites = open_sites_of(layout)
   reserve = @effort / 2
   var partial = Partial { left: @stock.items.map(item => item.count) }
@@ -219,14 +276,9 @@ fn Search.reach(edit self, aim: Aim, outlook: Outlook, goal: Int) -> Fitting? {
       at = partial.placed.size
       edit failed = dead_ends.get_or_insert(partial.situation(layout, open_sites[at]), slack)
       failed = max(failed, slack)
-      last = try partial.placed.pop()
-      if @effort == reserve {
-        @is_cut_short = true
-        return none
-      }
-
+      last = partial.take_back(layout) else return :out_of_reach
+      if @effort == reserve { return :gave_up }
       @effort -= 1
-      partial.restock(layout.sites[at - 1].choices[last.chosen.position], 1)
       slack = last.slack
       options = take last.untried
     }
@@ -248,5 +300,5 @@ fn Search.reach(edit self, aim: Aim, outlook: Outlook, goal: Int) -> Fitting? {
     layout.sites.size,
     at => layout.sites[at].choices[partial.placed[at].chosen.position].splitter,
   )
-  Fitting { splitters, aim, score: goal + slack }
+  :reached(Fitting { splitters, aim, score: goal + slack })
 }

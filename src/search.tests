@@ -133,3 +133,18 @@ test "a search that gives up has still made the most of the plentiful splitters"
   expect passing > plan.survey().summary.passing
   expect fitted_with(plan, outcome.splitters else []).survey().summary.passing >= passing
 }
+
+test "however soon its effort runs out, a search that lights fewer homes says that it was cut short" {
+  stock = stock_of([("20/80", none), ("1:8", none), ("10/90", 4), ("30/70", 1), ("50/50", 1)])
+  network = Network.of(ordinary_road(12, "A") + ordinary_road(each(3, 7), "B"))
+  sites = layout.of(Plan { network, stock }, :same_size)
+  full = most_homes(sites, Budget {}, stock)
+  expect not full.is_cut_short
+
+  outcomes =
+    List.filled_by(16, power => most_homes(sites, Budget {}, stock, effort: (1 << power) - 1))
+  expect outcomes.all(
+    outcome => outcome.is_cut_short or outcome.fitting?.score == full.fitting?.score
+  )
+  expect outcomes.any(outcome => outcome.fitting?.score != full.fitting?.score)
+}

@@ -327,6 +327,29 @@ test "it says why there's no suggestion" {
   expect hopeless.text.contains("No choice from stock lets every home pass")
 }
 
+test "a search that was cut short says so, whether or not it found anything" {
+  stock = stock_of([
+    ("20/80", none),
+    ("1:8", none),
+    ("5/95", 6),
+    ("10/90", 9),
+    ("15/85", 9),
+    ("30/70", 5),
+  ])
+  network = Network.of(List.filled_by(8, at => ordinary_road(9, "R{at} ")).join([]))
+  var screen = Screen.new(Plan { network, stock })
+  screen.press("s")
+  expect screen.has_words("The search was cut short, so there may be a better choice.")
+
+  // From a better table, the same effort may get further.
+  while screen.app.dialog is not none {
+    screen.press("\r")
+    screen.press("s")
+  }
+
+  expect screen.has_words("The search was cut short before it found anything better.")
+}
+
 test "the help fits a small terminal" {
   var screen = road_screen()
   screen.press("?")
