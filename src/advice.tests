@@ -1,11 +1,14 @@
 import ./budget { Budget }
+import ./decibels { Db }
 import ./helpers {
-  Growth, example, grow, long_road, marginal_plan, ordinary_road, position, road, row, stock_of,
+  Growth, district, example, grow, long_road, marginal_plan, ordinary_road, position, road, row,
+  stock_of,
 }
 import ./network { Row }
 import ./parts { Splitter }
 import ./stock { Item, Stock }
 import ./edits
+import ./plain_search { most_passing }
 
 fn following_advice(plan: Plan) -> Plan {
   Plan { ..plan, network: advise(plan).suggestion else panic("there's no suggestion") }
@@ -208,6 +211,68 @@ test "a few taps that many sites want go where the most homes pass" (seed: u64) 
   set_time_limit(120s)
   plan = marginal_plan(seed, splitters: 6, fitted: ["1:2"])
   expect_most_homes(Plan { ..plan, stock: stock_of([("1:2", none), ("10/90", 2), ("30/70", 1)]) })
+}
+
+test "the plain search finds as many homes as typing in every choice" (seed: u64) {
+  set_time_limit(120s)
+  plan = marginal_plan(seed)
+  typed = harmless_among(plan, typed_choices(plan)).map(network => passing(plan, network))
+  expect most_passing(plan) == typed.max()
+}
+
+// The advice lights as many homes as the plain search, unless a limited stock cut it short. Returns
+// whether it was cut short.
+fn compare_with_plain_search(plan: Plan) -> Bool {
+  advice = advise(plan)
+  lit = passing(plan, advice.suggestion else plan.network)
+  most = most_passing(plan) else panic("the table's own splitters are in stock")
+  expect lit == most or (advice.is_cut_short and passing(plan, plan.network) <= lit < most)
+  expect not advice.is_cut_short or plan.stock.items.any(item => item.count is not none)
+  advice.is_cut_short
+}
+
+test "on long roads that share a few good taps, the advice agrees with the plain search" (
+  seed: u64,
+) {
+  set_time_limit(120s)
+  _ = compare_with_plain_search(district(seed, roads: 3, taps_per_road: 8))
+}
+
+// Twenty splitters on one or two OLTs, with homes that may be too dim or too bright.
+fn tangle(seed: u64, launch: u8) -> Plan {
+  plan = marginal_plan(seed, splitters: 20, fitted: ["1:2", "1:2", "30/70", "1:4"])
+  Plan {
+    ..plan,
+    budget: Budget { ..plan.budget, launch: Db.units(Int(launch) * 50) },
+    stock: stock_of([("1:2", none), ("30/70", none), ("1:4", 20), ("10/90", 2), ("1:8", 1)]),
+  }
+}
+
+test "on a tangle of forks, the advice agrees with the plain search" (seed: u64, launch: u8) {
+  set_time_limit(120s)
+  _ = compare_with_plain_search(tangle(seed, launch))
+}
+
+// A search that always gave up would pass the last two tests.
+test "such roads and tangles are usually searched to the end" {
+  seed = u64(each(0..10))
+  expect not compare_with_plain_search(district(seed, roads: 3, taps_per_road: 8))
+  expect not compare_with_plain_search(tangle(seed, launch: 100))
+}
+
+fn town(seed: Int) -> Plan { district(u64(seed), roads: 28, taps_per_road: 8) }
+
+test "on 1,000 rows with no limit on the stock, the advice agrees with the plain search" {
+  set_time_limit(120s)
+  plan = town(each(0..4))
+  stock = Stock { items: plan.stock.items.map(item => Item { ..item, count: none }) }
+  expect plan.network.rows.size >= 1000 and not compare_with_plain_search(Plan { ..plan, stock })
+}
+
+test "on 1,000 rows with a scarce stock, it agrees too, though some searches give up" {
+  set_time_limit(120s)
+  were_cut_short = List.filled_by(6, seed => compare_with_plain_search(town(seed)))
+  expect were_cut_short.has(true) and were_cut_short.has(false)
 }
 
 // Each splitter in the table, and the one that this network has in its place.

@@ -154,3 +154,34 @@ pub fn marginal_plan(seed: u64, splitters: Int = 4, fitted: [Text] = assorted) -
 
   Plan { network: Network.of(rows), budget, stock }
 }
+
+// Roads of 20/80 taps and uneven lengths, some with side roads, whose far homes are too dim. They
+// have about five rows for each tap, and compete for a few better taps.
+pub fn district(seed: u64, roads: Int, taps_per_road: Int) -> Plan {
+  var rng = random.new(seed), rows = List<Row>()
+  for _ in 0..roads {
+    var ends: List<Text> = ["R{rows.size}"]
+    rows.push(row("R{rows.size}", "", "olt"))
+    for _ in 0..taps_per_road {
+      (tap, box) = ("R{rows.size}", "R{rows.size + 1}")
+      rows.push(row(tap, ends.remove(rng.below(ends.size)), "20/80", rng.between(200, 4000)))
+      ends.push(tap)
+      if rng.chance(0.15) {
+        ends.push("{tap}:tap")
+        continue
+      }
+
+      rows.push(row(box, "{tap}:tap", "1:8", 20))
+      for _ in 0..rng.between(1, 6) { rows.push(row("R{rows.size}", box, "home", rng.below(3000))) }
+    }
+  }
+
+  stock = stock_of([
+    ("20/80", none),
+    ("1:8", none),
+    ("10/90", rng.below(5)),
+    ("40/60", rng.below(3)),
+    ("1:4", rng.below(3)),
+  ])
+  Plan { network: Network.of(rows), stock }
+}
