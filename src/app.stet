@@ -112,6 +112,8 @@ pub fn App.begin_entry(edit self, start: Str?) {
 
 // An entry that's refused stays open, to be corrected.
 pub fn App.submit_entry(edit self) {
+  claim if @entry is not none { identical(@document, old @document) }
+
   entry: Text = unicode.trim(@entry else return)
   @set_cell(entry) catch e {
     @notice = :problem(match e {
@@ -156,6 +158,8 @@ fn App.set_row_cell(edit self, entry: Str) {
 pub type Reshape = add_home | add_joint | add_olt | insert | delete | delete_with_branches
 
 pub fn App.reshape(edit self, how: Reshape) {
+  claim if App.try_reshape failed _ { identical(@document, old @document) }
+
   @try_reshape(how) catch e {
     @notice = :problem(match e {
       Obstacle(obstacle) => obstacle.message()
@@ -260,6 +264,8 @@ fn App.why_no_suggestion(self, is_cut_short: Bool) -> Notice {
 }
 
 pub fn App.take_proposal(edit self) {
+  claim if old @dialog is :proposal(offer) { @document.plan.value == offer.plan.value }
+
   :proposal(proposal) = @dialog.take() else return
   @document.change(proposal.plan.value)
   @notice =

@@ -31,8 +31,14 @@ pub type Document {
   // What's shown about the readings is true of this plan, and no odd reading is left out.
   claim every finding in @findings.value { findings.is_sound(@plan.value, finding) }
   claim findings.is_complete(@plan.value, @findings.value)
+  // Saving goes by the revision, so a change that left it alone would be lost.
+  claim every method {
+    @revision >= old @revision and (@revision > old @revision or identical(@plan, old @plan))
+  }
 
 pub fn Document.new(take plan: Plan) -> Document {
+  claim identical(result.plan.value, old plan)
+
   survey = plan.survey()
   found = findings.gather(plan, survey.levels)
   Document { plan: Frozen.of(plan), survey: Frozen.of(survey), findings: Frozen.of(found) }
@@ -51,6 +57,8 @@ fn Document.switch_to(edit self, take plan: Frozen<Plan>) -> Frozen<Plan> {
 }
 
 pub fn Document.change(edit self, take plan: Plan) {
+  claim @plan.value == old plan
+
   if plan == @plan.value { return }
   earlier = @switch_to(Frozen.of(plan))
   @past.push(earlier)

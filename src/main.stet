@@ -26,6 +26,13 @@ data State { app: App, file: PlanFile, saved_revision: Int = 0 }
 fn State.has_changes(self) -> Bool { @app.document.revision != @saved_revision }
 
 fn State.save(edit self, path: Path) {
+  // A plan counts as saved only once it has been.
+  claim if succeeds {
+    any PlanFile.save(plan: saved) returned _ { identical(saved, @app.document.plan.value) }
+  } else {
+    @has_changes() == (old self).has_changes()
+  }
+
   @file.save(path, @app.document.plan.value)
   @saved_revision = @app.document.revision
   @app.save_failure = none

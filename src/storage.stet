@@ -35,6 +35,10 @@ pub fn open(path: Path) -> (PlanFile, Plan) {
 const patience = 2s
 
 pub fn PlanFile.save(edit self, path: Path, plan: Plan) {
+  // Any other way to write could leave half a file, or overwrite another program's work unseen.
+  claim never uses files except [io.update]
+  claim if succeeds { io.update returned _ }
+
   contents = plan.to_json().into_bytes()
   digest = sha256.sha256(contents)
   @versions.push_unique(digest)

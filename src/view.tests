@@ -1,4 +1,5 @@
 // A Session runs the view with no terminal.
+import ./advice
 import ./helpers { example, ordinary_road, road, stock_of }
 import ./network { Network }
 import ./plan { Plan }
@@ -348,6 +349,23 @@ test "a search that was cut short says so, whether or not it found anything" {
   }
 
   expect screen.has_words("The search was cut short before it found anything better.")
+}
+
+test "no key changes the plan behind a suggestion, so taking it can't undo an edit" {
+  var screen = Screen.new(example())
+  screen.press(right.repeat(3) + "9\r")
+  edited = screen.app.document.plan.value
+  key = each("a", "h", "i", "o", "d", "Dy", "u", "r", "c", "5", backspace, "\t\td")
+  if each(true, false) {
+    screen.press("s" + key)
+  } else {
+    screen.press("s")
+    screen.press(key)
+  }
+
+  expect screen.app.document.plan.value == edited and screen.app.entry is none
+  screen.press("\r")
+  expect screen.app.document.plan.network == advice.advise(edited).suggestion
 }
 
 test "the help fits a small terminal" {
