@@ -233,19 +233,27 @@ pub fn App.suggest(edit self) {
     return
   }
 
-  var changed = List<Size>()
-  for at, row in network.rows {
-    if row.part != plan.network.rows[at].part { changed.push(at) }
-  }
-
   suggested = Plan { network, budget: plan.budget, stock: plan.stock }
   summary = suggested.survey().summary
   @dialog = :proposal(Proposal {
     plan: Frozen.of(suggested),
-    changed,
+    changed: changed_rows(plan.network, network),
     summary,
     is_cut_short: answer.is_cut_short,
   })
+}
+
+// The planner takes a suggestion on this list, so it mustn't leave out a change.
+fn changed_rows(before: Network, after: Network) -> List<Size> {
+  require before.rows.size == after.rows.size
+  claim every at, row in after.rows { result.has(at) == (row.part != before.rows[at].part) }
+
+  var changed = List<Size>()
+  for at, row in after.rows {
+    if row.part != before.rows[at].part { changed.push(at) }
+  }
+
+  changed
 }
 
 const cut_short_notice = "The search was cut short before it found anything better."

@@ -100,6 +100,8 @@ fn joined(first: Cable, second: Cable) -> Cable? {
 }
 
 pub fn without_readings(network: Network) -> Network {
+  claim result.has_just(network.rows.map(row => Row { ..row, reading: none }))
+
   Network.of(network.rows.map(row => Row { ..row, reading: none })) catch _ {
     panic("readings don't affect a network's shape")
   }

@@ -46,6 +46,25 @@ test "a removed row leaves its place and its cable to its only branch" {
   expect remove_row(road(), at("OLT")) fails :needs_feeder("T1")
 }
 
+test "a joint that's removed leaves the home beyond it the same light" (
+  first: Cable,
+  second: Cable,
+) {
+  network = Network.of([
+    row("O", "", "olt"),
+    Row { ..row("J", "O", "joint"), cable: first },
+    Row { ..row("H", "J", "home"), cable: second },
+  ])
+  removed = remove_row(network, 1) catch Obstacle(_) {
+    expect first.meters + second.meters > 1_000_000
+      or max(first.splices + second.splices, first.connectors + second.connectors) > 10_000
+    return
+  }
+
+  expect light.trace_levels(removed, Budget {}, Stock.common())[1]
+    == light.trace_levels(network, Budget {}, Stock.common())[2]
+}
+
 test "cables aren't joined if the sum is out of range" {
   long =
     Network.of([row("O", "", "olt"), row("J", "O", "joint", 1_000_000), row("H", "J", "home", 1)])

@@ -62,3 +62,11 @@ fn read_reading(entry: Str) -> Reading? {
     else => :dbm(typed.dbm(entry))
   }
 }
+
+test "each cell changes its own field, and no other" (row: Row, changed: Field) {
+  entry = if changed is :part { "1:7" } else { "7" }
+  edited = with_text(row, changed, entry)
+  for field in Field.all {
+    expect text(edited, field) == if field == changed { entry } else { text(row, field) }
+  }
+}

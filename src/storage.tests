@@ -17,3 +17,12 @@ test "a failing disk leaves a whole plan, and a failed save isn't mistaken for s
   file.save("road.json", third)
   expect open("road.json").1 == third
 }
+
+test "a file that someone has put back to an earlier save isn't overwritten" {
+  var file = PlanFile {}
+  file.save("road.json", Plan.new())
+  file.save("road.json", Plan { network: road() })
+  io.save("road.json", Plan.new().to_json())
+  expect file.save("road.json", helpers.example()) fails ChangedElsewhere {}
+  expect open("road.json").1 == Plan.new()
+}

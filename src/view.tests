@@ -61,6 +61,13 @@ test "the details show the light on each leg of the selected row" {
   expect screen.line("Outputs") == "Outputs: -18.03 dBm, 6 of 8 free. A new home would pass."
 }
 
+test "the details allow for a new home's own cable, as the room does" {
+  var screen = Screen.new(Plan { network: road(), budget: Budget { launch: -2.5 } })
+  screen.press(down + down)
+  expect screen.line("Outputs") == "Outputs: -23.53 dBm, 6 of 8 free. Too dim for a new home."
+  expect screen.line("A ").ends_with("room 0")
+}
+
 test "the example has a road whose far end is too dim" {
   expect Screen.new(example()).line("10 of")
     == "10 of 12 homes pass · room for 26 more · tightest: Akinyi, out by 1.01 dB"
@@ -83,6 +90,13 @@ test "an edit updates the light at every home beyond it, and can be undone and r
   expect screen.text.contains("There's nothing to undo.")
   screen.press("r")
   expect screen.line("A1").ends_with("-25.06 -1.06 LOW")
+}
+
+test "redo can't replace an edit that was made after the undo" {
+  var screen = road_screen()
+  screen.press("ou" + right.repeat(3) + "7\rr")
+  expect screen.text.contains("There's nothing to redo.")
+  expect screen.line("End").starts_with("End T2 joint 7 ")
 }
 
 test "an entry that's refused stays open with the reason, and Esc leaves the plan alone" {
