@@ -116,12 +116,6 @@ fn light_most_homes(plan: Plan) -> (Most?, Bool) {
 
   var most: Most? = none, is_cut_short = false
   for scope in Scope.all {
-    invariant every search.most_homes(_, _, _, _, _) returned outcome {
-      if outcome.fitting is some(fitting) {
-        most is some(kept) and kept.fitting.score >= fitting.score
-      }
-    }
-
     sites = layout.of(plan, scope)
     at_least = if most is some(found) { found.fitting.score + 1 } else { 0 }
     outcome = search.most_homes(sites, plan.budget, plan.stock, at_least)

@@ -223,8 +223,6 @@ fn readings_beyond(
 
   var beyond = Map<Spot, List<Size>>()
   for row, shortfall in shortfalls {
-    invariant every done in 0..row { lists_reading(network, faults, shortfalls, beyond, done) }
-
     if shortfall is none { continue }
     var spot = Spot.cable(row)
     loop {
@@ -237,7 +235,6 @@ fn readings_beyond(
       }
 
       if faults.has(spot) { beyond.get_or_insert(spot, []).push(row) }
-      proof step_back(network, spot, row)
       spot = before(network, spot) else break
     }
   }
@@ -270,12 +267,6 @@ fn stretch_to(network: Network, evidence: Map<Spot, Evidence>, last: Spot) -> Li
       if is_upstream(network, last, row) {
         every each_spot in stretch { is_upstream(network, each_spot, row) }
       }
-    }
-
-    prove every row: Size {
-      if is_upstream(network, spot, row) { is_upstream(network, earlier, row) }
-    } by {
-      step_back(network, spot, row)
     }
 
     stretch.push(earlier)

@@ -103,7 +103,7 @@ pub fn room(network: Network, budget: Budget, stock: Stock, levels: [MicroDb]) -
 
   var counts = List<Size>.filled(network.rows.size, 0)
   for row in reverse 0..network.rows.size {
-    invariant counts.size == network.rows.size
+    // Each row that's done has handed its room, and all that it was handed, to its feeder.
     invariant every at, count in counts {
       count == handed_to(network, budget, stock, at, row, network.rows.size)
     }

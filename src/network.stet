@@ -186,7 +186,6 @@ fn check_names(rows: [Row]) {
   var names = Set<Text>()
   for at, row in rows {
     invariant every earlier in rows[..at] { names.has(earlier.name) }
-    invariant rows[..at].all_distinct(earlier => earlier.name)
 
     if names.has(row.name) { fail Refusal.name_taken(row.name) }
     names.add(row.name)

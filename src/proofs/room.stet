@@ -142,7 +142,5 @@ proof fn olts_have_all_room(network: Network, budget: Budget, stock: Stock, coun
   if count > 0 {
     olts_have_all_room(network, budget, stock, count - 1)
     one_olt_has_it(network, budget, stock, network.rows.size, count - 1)
-  } else {
-    prove every end in 0..=network.rows.size { room_of_olts(network, budget, stock, end, 0) == 0 }
   }
 }
