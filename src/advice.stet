@@ -20,6 +20,11 @@ pub fn advise(plan: Plan) -> Advice {
     layout.differs_only_in_splitters(plan.network, network)
   }
 
+  // However large the plan is, every splitter is tried everywhere.
+  claim last layout.of(_, :anything) returned sites
+    and last search.most_homes(layout: searched) returned _
+    and identical(searched, sites)
+
   claim result.is_cut_short
     == any search.most_homes(_, _, _, _, _) returned outcome { outcome.is_cut_short }
 
@@ -108,11 +113,6 @@ fn light_most_homes(plan: Plan) -> (Most?, Bool) {
       result.0 is some(most) and most.fitting.score >= fitting.score
     }
   }
-
-  // However large the plan is, every splitter is tried everywhere.
-  claim last layout.of(_, :anything) returned sites
-    and last search.most_homes(layout: searched) returned _
-    and identical(searched, sites)
 
   var most: Most? = none, is_cut_short = false
   for scope in Scope.all {

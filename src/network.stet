@@ -100,7 +100,11 @@ pub spec fn branches(feeds: [Outlet?], outlet: Outlet) -> Int {
 
 pub fn Network.empty() -> Network { Network {} }
 
-pub fn Network.parts(self) -> List<Part> { @rows.map(row => row.part) }
+pub fn Network.parts(self) -> List<Part> {
+  claim result.size == @rows.size and every at, row in @rows { result[at] == row.part }
+
+  @rows.map(row => row.part)
+}
 
 pub fn Network.find(self, name: Str) -> Size? { @positions.get(name) }
 

@@ -21,6 +21,18 @@ pub table outputs(part: Part, leg: Leg) -> Size {
   :olt or :joint         | :main => 1
 }
 
+// The claims about branches and room go by this table. A 1:8 has eight outputs in all, an uneven
+// splitter has two, and no other part splits the light.
+claim every part: Part {
+  total = outputs(part, :main) + outputs(part, :tap)
+  match part {
+    :splitter(:even(ways)) => total == ways
+    :splitter(:uneven(_)) => total == 2
+    :olt | :joint => total == 1
+    :home => total == 0
+  }
+}
+
 pub fn Splitter.is_two_way(self) -> Bool { self is :uneven(_) | :even(2) }
 
 pub fn Splitter.ways(self) -> Ways {
