@@ -11,10 +11,12 @@
 2. The light shown for a row is what was launched, less every loss on the way to it, as the table
    stands now.
 3. No splitter feeds more branches than it has outputs, and every row leads back to a transmitter.
-4. A suspect stretch is upstream of every weak reading that it's said to explain.
-5. A suggestion uses only splitters that are in stock, and never makes a passing home fail or a
-   failing home worse.
-6. A saved plan is never lost: not to a crash, a refused edit or a second copy of the program.
+4. A suspect stretch is upstream of every weak reading that it's said to explain, and of no
+   normal or strong reading.
+5. A suggestion changes only splitters and their legs, uses only splitters that are in stock, and
+   never makes a passing home fail or a failing home worse.
+6. A saved plan is never lost: not to a crash, a refused edit or a second copy of the program. It
+   opens with just the rows that its file has.
 7. Unless it says that it was cut short, no harmless choice from stock lets more homes pass on paper
    than the suggestion, or than the table when nothing is suggested.
 
@@ -30,7 +32,8 @@
 - Light exactly at a limit, after the margin, passes. Sums are exact, and are rounded down to two
   places only to be shown.
 - A splitter's loss leaves out its splices and connectors, which are counted on the cables.
-- A 90/10 is a 10/90 with its legs swapped, and comes from the same stock.
+- A 90/10 is a 10/90 with its legs swapped, and comes from the same stock. A 50/50 can't be
+  turned round, even if its two losses differ: its tap leg always has the tap loss.
 - A splitter that isn't in the stock list has typical losses, and a suggestion replaces it.
 - The table may use more splitters than are in stock. The Stock page shows what's short.
 - Rows are listed along the road, with what a tap leg feeds before what the main leg does.
@@ -57,8 +60,7 @@
 - A suggestion for 1,000 rows takes about a second at most.
 - A reading is weak or strong if it's off by more than the tolerance. `dark` is weak, unless the
   prediction is itself below the receiver's lower limit.
-- No stretch is blamed if a normal or strong reading lies beyond it. A weak reading that's
-  contradicted in that way is listed to be measured again.
+- A weak reading with a normal or strong one beyond it is listed to be measured again.
 - Readings stay when the table changes, until they're edited or cleared with `c` on the Suspects page.
 - A change is saved within about 200 ms. A save that fails is shown and tried again. If another
   program has changed the file, it isn't overwritten. A plan that's still unsaved at the end is
