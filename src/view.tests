@@ -393,3 +393,9 @@ test "a name that's typed without Enter doesn't delete a branch" {
   screen.press(down + "Dairy\r")
   expect road().rows.all(row => screen.app.document.plan.network.find(row.name) is not none)
 }
+
+test "dark can be typed straight into a reading, as a number can" {
+  var screen = road_screen()
+  screen.press(down.repeat(3) + right.repeat(6) + "-18\r" + down + "dark\r")
+  expect screen.line("A2") == "A2 ? A home 200 0 0 ▼dark -18.08 reads LOW"
+}
