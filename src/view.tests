@@ -1,7 +1,7 @@
 // A Session runs the view with no terminal.
 import ./advice
 import ./helpers { example, ordinary_road, road, stock_of }
-import ./network { Network }
+import ./network { Network, Reading, Row }
 import ./plan { Plan }
 
 const down = "\x1b[B"
@@ -398,4 +398,24 @@ test "dark can be typed straight into a reading, as a number can" {
   var screen = road_screen()
   screen.press(down.repeat(3) + right.repeat(6) + "-18\r" + down + "dark\r")
   expect screen.line("A2") == "A2 ? A home 200 0 0 ▼dark -18.08 reads LOW"
+}
+
+// After `way` has led to a cell, typing the entry straight in does just what it does once Backspace
+// has opened that cell.
+fn expect_typed_straight_in(way: Str, entry: Str) {
+  var straight = road_screen(), opened = road_screen()
+  straight.press(way + entry + "\r")
+  opened.press(way + backspace + entry + "\r")
+  expect straight.app.document.plan.value == opened.app.document.plan.value
+  expect straight.text == opened.text
+}
+
+test "any reading can be typed straight in, at any row" (reading: Reading, downs: u8) {
+  shown = row_cells.text(Row { name: "A", part: :home, reading }, :reading)
+  expect_typed_straight_in(down.repeat(downs % 9) + right.repeat(6), shown)
+}
+
+test "so can each word for no light, however it's capitalized" {
+  word = each("dark", "Dark", "DARK", "los", "Los", "LOS")
+  expect_typed_straight_in(down.repeat(each(2, 3)) + right.repeat(6), word)
 }
