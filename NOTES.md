@@ -41,7 +41,8 @@
 - Numbers are refused beyond 1,000 km, 10,000 splices or connectors in a cable, and 100 dB or dBm,
   so that sums can't overflow. A name can't be blank or hold a colon.
 - `d` joins the cables on either side of the row, and refuses a row that feeds several. `D` deletes
-  those too, after asking.
+  those too, after asking. In the Reading column neither deletes, since `dark` is typed straight in
+  there, as is `LOS`, which means the same.
 - A choice from stock gives each splitter's row one that has outputs enough, either way round. No
   cable is moved. Where an even splitter becomes uneven, its first branch takes the tap leg.
 - Among harmless choices, a suggestion prefers these, in order:

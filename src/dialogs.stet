@@ -90,6 +90,7 @@ const key_guide: List<(Str, Str)> = [
   ("o", "Add another OLT"),
   ("d", "Delete this row, and join the cables on either side"),
   ("D", "Delete this row and all that it feeds"),
+  ("dark", "No light. In the Reading column, d and D don't delete"),
   ("s", "Suggest splitters from stock"),
   ("u, r", "Undo, redo"),
   ("q", "Quit. The plan is saved as you go"),

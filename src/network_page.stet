@@ -40,9 +40,16 @@ fn network_page(edit app: App) {
   if ui.is_pressed(:char('h')) { app.reshape(:add_home) }
   if ui.is_pressed(:char('i')) { app.reshape(:insert) }
   if ui.is_pressed(:char('o')) { app.reshape(:add_olt) }
-  if ui.is_pressed(:char('d')) { app.reshape(:delete) }
-  if count > 0 and ui.is_pressed(:char('D')) { app.dialog = :confirm_deletion }
+  if is_on_reading(app) {
+    // Readings are typed straight in, and "dark" and "LOS" are readings too.
+    entry_keys(edit app, "dDlL")
+  } else {
+    if ui.is_pressed(:char('d')) { app.reshape(:delete) }
+    if count > 0 and ui.is_pressed(:char('D')) { app.dialog = :confirm_deletion }
+  }
 }
+
+fn is_on_reading(app: App) -> Bool { app.page is :network and Field.all[app.column] is :reading }
 
 fn field_cell(app: App, at: Size, field: Field) {
   network = app.document.plan.network

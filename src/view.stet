@@ -63,7 +63,8 @@ pub fn show(edit app: App) {
   if ui.is_pressed(:char('r')) { app.redo() }
   if ui.is_pressed(:char('q')) { ui.quit() }
   notice_line(app.notice, otherwise: "")
-  ui.label("{page_keys(app.page)}  s suggest  u undo  ? help  q quit", style: muted)
+  keys = page_keys(app.page, is_on_reading(app))
+  ui.label("{keys}  s suggest  u undo  ? help  q quit", style: muted)
   match app.dialog {
     :help => help_dialog(edit app)
     :confirm_deletion => deletion_dialog(edit app)
@@ -72,11 +73,12 @@ pub fn show(edit app: App) {
   }
 }
 
-table page_keys(page: Page) -> Str {
-  :network  => "Enter edit  a add  h home  d delete"
-  :suspects => "Enter go to row  c clear all readings"
-  :stock    => "Enter edit  d delete"
-  :budget   => "Enter edit"
+table page_keys(page: Page, on_reading: Bool) -> Str {
+  :network  | true  => "Enter edit  a add  h home  dark no light"
+  :network  | false => "Enter edit  a add  h home  d delete"
+  :suspects | _     => "Enter go to row  c clear all readings"
+  :stock    | _     => "Enter edit  d delete"
+  :budget   | _     => "Enter edit"
 }
 
 fn page_titles(current: Page, finding_count: Size) {
@@ -105,7 +107,12 @@ fn cell_keys(edit app: App) {
   if ui.is_pressed(:backspace) { app.begin_entry("") }
 
   // As in a spreadsheet, a number replaces what's in the cell.
-  for char in "-0123456789".chars {
+  entry_keys(edit app, "-0123456789")
+}
+
+// Each of these keys begins an entry with its own character.
+fn entry_keys(edit app: App, keys: Str) {
+  for char in keys.chars {
     if ui.is_pressed(:char(char)) { app.begin_entry("{char}") }
   }
 }

@@ -398,6 +398,7 @@ test "dark can be typed straight into a reading, as a number can" {
   var screen = road_screen()
   screen.press(down.repeat(3) + right.repeat(6) + "-18\r" + down + "dark\r")
   expect screen.line("A2") == "A2 ? A home 200 0 0 ▼dark -18.08 reads LOW"
+  expect screen.text.contains("dark no light") and not screen.text.contains("d delete")
 }
 
 // After `way` has led to a cell, typing the entry straight in does just what it does once Backspace
