@@ -420,3 +420,9 @@ test "so can each word for no light, however it's capitalized" {
   word = each("dark", "Dark", "DARK", "los", "Los", "LOS")
   expect_typed_straight_in(down.repeat(each(2, 3)) + right.repeat(6), word)
 }
+
+test "a number that's typed straight in keeps its leading point" {
+  var screen = road_screen()
+  screen.press(back_tab + down.repeat(7) + ".5\r")
+  expect screen.line("Reading tolerance").starts_with("Reading tolerance 0.5 dB")
+}
