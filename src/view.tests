@@ -426,3 +426,13 @@ test "a number that's typed straight in keeps its leading point" {
   screen.press(back_tab + down.repeat(7) + ".5\r")
   expect screen.line("Reading tolerance").starts_with("Reading tolerance 0.5 dB")
 }
+
+test "anything that's written like a number means the same typed straight in, on every page" (
+  picks: [u8; 3],
+) {
+  set_time_limit(120s)
+  signs = "+-.,059"
+  entry = picks[..].map(pick => "{Char(signs[pick % signs.size])}").join("")
+  way = each(right.repeat(3), right.repeat(6), "\t\t" + right, back_tab + down.repeat(4))
+  expect_typed_straight_in(way, entry)
+}
