@@ -83,7 +83,7 @@ const key_guide: List<(Str, Str)> = [
   ("Tab, Shift-Tab", "Turn the page"),
   ("Arrows", "Move from cell to cell"),
   ("Enter", "Edit the cell. Enter again keeps it, and Esc doesn't"),
-  ("0-9, -, Backspace", "Replace what's in the cell"),
+  ("Number, Backspace", "Replace what's in the cell"),
   ("a", "Add a row that this one feeds. Then set its Part"),
   ("h", "Add a home here, on a usual cable"),
   ("i", "Insert a row between this one and its feeder"),

@@ -106,8 +106,9 @@ fn cell_keys(edit app: App) {
   if ui.is_pressed(:enter) { app.begin_entry(none) }
   if ui.is_pressed(:backspace) { app.begin_entry("") }
 
-  // As in a spreadsheet, a number replaces what's in the cell.
-  entry_keys(edit app, "-0123456789")
+  // As in a spreadsheet, a number replaces what's in the cell. No number has a comma, but ",5" has
+  // to be refused and not read as 5.
+  entry_keys(edit app, "+-.,0123456789")
 }
 
 // Each of these keys begins an entry with its own character.
