@@ -436,3 +436,11 @@ test "anything that's written like a number means the same typed straight in, on
   way = each(right.repeat(3), right.repeat(6), "\t\t" + right, back_tab + down.repeat(4))
   expect_typed_straight_in(way, entry)
 }
+
+test "a home that one fault leaves too dim to see isn't blamed on a break as well" {
+  // B1 loses 12 dB, and that leaves A1 about -30 dBm, which its receiver shows as LOS.
+  var screen = road_with_readings(["", "", "", "LOS", "", "", "", "-24.55"])
+  screen.press("\t")
+  expect screen.line("12.00") == "12.00 dB lost between OLT and T1 (2 weak readings)"
+  expect not screen.text.contains("All light lost")
+}
