@@ -60,7 +60,8 @@
   With a limited stock, 3 to 5 are the best that's found within a limit of effort.
 - A suggestion for 1,000 rows takes about a second at most.
 - A reading is weak or strong if it's off by more than the tolerance. `dark` is weak, unless the
-  prediction is itself below the receiver's lower limit.
+  prediction is itself below the receiver's lower limit. It's put down to the suspects
+  upstream, and to no break, if what they lose takes the prediction below that limit.
 - A weak reading with a normal or strong one beyond it is listed to be measured again.
 - Readings stay when the table changes, until they're edited or cleared with `c` on the Suspects page.
 - A change is saved within about 200 ms. A save that fails is shown and tried again. If another

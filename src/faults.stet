@@ -2,7 +2,8 @@
 //
 // A fault dims every reading beyond it alike. So the most that can have been lost on the way to a
 // spot is the least shortfall of any reading beyond it, and a fault lies wherever that amount rises
-// by more than the tolerance.
+// by more than the tolerance. But darkness shows no further fault where those upstream already
+// leave too little light to see.
 part proofs/faults
 
 import ./budget { Budget }
@@ -74,9 +75,15 @@ pub spec fn is_in_order(
   }
 }
 
-// `shortfalls` says how far each row's reading is below its prediction, if it has one.
-pub fn find_suspects(network: Network, budget: Budget, shortfalls: [MicroDb?]) -> List<Suspect> {
-  require shortfalls.size == network.rows.size
+// `levels` has each row's prediction, and `shortfalls` how far its reading is below that, if it has
+// one.
+pub fn find_suspects(
+  network: Network,
+  budget: Budget,
+  levels: [MicroDb],
+  shortfalls: [MicroDb?],
+) -> List<Suspect> {
+  require levels.size == network.rows.size, shortfalls.size == network.rows.size
   claim every suspect in result { is_sound(network, suspect) }
   claim every suspect in result {
     fits_readings(network, shortfalls, 1000 * budget.tolerance.units, suspect)
@@ -88,8 +95,8 @@ pub fn find_suspects(network: Network, budget: Budget, shortfalls: [MicroDb?]) -
       or any suspect in result { suspect.explains.has(row) }
   }
 
-  evidence = gather_evidence(network, shortfalls)
-  faults = place_faults(network, evidence, micro(budget.tolerance))
+  evidence = gather_evidence(network, levels, shortfalls)
+  faults = place_faults(network, evidence, micro(budget.tolerance), micro(budget.lower_limit))
   explained = readings_beyond(network, faults, shortfalls)
   var suspects = List<Suspect>()
   for last, loss in faults {
@@ -114,13 +121,23 @@ fn before(network: Network, spot: Spot) -> Spot? {
   }
 }
 
-// The least shortfall of the readings beyond a spot. The spot is a landmark if it ends at a reading
-// or if readings lie on several of its branches, since a fault just after it would look different.
-data Evidence { least: MicroDb, is_landmark: Bool }
+// The least shortfall of the readings beyond a spot, and the most light that's predicted for any of
+// them. The spot is a landmark if it ends at a reading or if readings lie on several of its
+// branches, since a fault just after it would look different.
+data Evidence { least: MicroDb, brightest: MicroDb, is_landmark: Bool }
+
+// Every reading is dark, as it would be anyway once this much has been lost on the way.
+fn Evidence.is_darkened_by(self, lost: MicroDb, lower_limit: MicroDb) -> Bool {
+  lost > 0 and @least == readings.total_loss and @brightest - lost < lower_limit
+}
 
 // A spot with no reading beyond it is left out.
-fn gather_evidence(network: Network, shortfalls: [MicroDb?]) -> Map<Spot, Evidence> {
-  require shortfalls.size == network.rows.size
+fn gather_evidence(
+  network: Network,
+  levels: [MicroDb],
+  shortfalls: [MicroDb?],
+) -> Map<Spot, Evidence> {
+  require levels.size == network.rows.size, shortfalls.size == network.rows.size
   claim is_passed_back(network, result, from: 0) and has_readings(shortfalls, result, from: 0)
   claim is_measured(network, shortfalls, result)
 
@@ -132,7 +149,7 @@ fn gather_evidence(network: Network, shortfalls: [MicroDb?]) -> Map<Spot, Eviden
     invariant every spot, _ in evidence { spot is :part(_) or spot.row_of() >= row }
 
     if shortfalls[row] is some(least) {
-      evidence[:cable(row)] = Evidence { least, is_landmark: true }
+      evidence[:cable(row)] = Evidence { least, brightest: levels[row], is_landmark: true }
     }
 
     pass_back(edit evidence, network, :part(row))
@@ -148,12 +165,16 @@ fn pass_back(edit evidence: Map<Spot, Evidence>, network: Network, spot: Spot) {
     is_passed_back(network, evidence, from: order(spot))
   }
 
-  least = evidence.get(spot)?.least else return
+  here = evidence.get(spot) else return
   earlier = before(network, spot) else return
   evidence[earlier] = if evidence.get(earlier) is some(other) {
-    Evidence { least: min(least, other.least), is_landmark: true }
+    Evidence {
+      least: min(here.least, other.least),
+      brightest: max(here.brightest, other.brightest),
+      is_landmark: true,
+    }
   } else {
-    Evidence { least, is_landmark: false }
+    Evidence { ..here, is_landmark: false }
   }
 }
 
@@ -162,6 +183,7 @@ fn place_faults(
   network: Network,
   evidence: Map<Spot, Evidence>,
   tolerance: MicroDb,
+  lower_limit: MicroDb,
 ) -> Map<Spot, MicroDb?> {
   proved require tolerance >= 0
   claim every spot, _ in result { evidence.get(spot) is some(here) and here.least > tolerance }
@@ -192,7 +214,9 @@ fn place_faults(
 
       here = evidence.get(spot) else continue
       so_far = if before(network, spot) is some(earlier) { blamed[earlier] } else { 0 }
-      is_fault = here.is_landmark and here.least - so_far > tolerance
+      is_fault = here.is_landmark
+        and here.least - so_far > tolerance
+        and not here.is_darkened_by(so_far, lower_limit)
       blamed[spot] = if is_fault { here.least } else { so_far }
       if is_fault {
         faults[spot] = if here.least == readings.total_loss { none } else { here.least - so_far }

@@ -1,5 +1,10 @@
 import ./helpers { Growth, grow, position, road }
 
+// Every row is predicted to get 0 dBm, so only a break leaves one dark.
+fn suspects_in(network: Network, shortfalls: [MicroDb?]) -> List<Suspect> {
+  find_suspects(network, Budget {}, List.filled(network.rows.size, 0), shortfalls)
+}
+
 // Describes the suspects on the road, given some rows' shortfalls in whole dB.
 fn suspects_for(found: [(Str, Int)]) -> List<Text> {
   network = road()
@@ -12,7 +17,7 @@ fn suspects_for(found: [(Str, Int)]) -> List<Text> {
     }
   }
 
-  find_suspects(network, Budget {}, shortfalls).map(suspect => {
+  suspects_in(network, shortfalls).map(suspect => {
     spots = suspect.stretch.map(spot => match spot {
       :cable(row) => "-{network.rows[row].name}"
       :part(row) => "[{network.rows[row].name}]"
@@ -88,7 +93,7 @@ test "a planted fault is found, with its loss, if any reading lies beyond it" (
     shortfalls.push(if is_dimmed { 4_000_000 } else if is_read { 0 } else { none })
   }
 
-  suspects = find_suspects(network, Budget {}, shortfalls)
+  suspects = suspects_in(network, shortfalls)
   expect suspects.size == min(dimmed.size, 1)
   for suspect in suspects {
     expect suspect.stretch.has(planted) and suspect.loss == 4_000_000 and suspect.explains == dimmed
@@ -109,7 +114,7 @@ test "a suspect explains every reading beyond it, and a weak reading is left out
   read = List.filled_by(network.rows.size, row => row).filter(row => shortfalls[row] is not none)
   weak = read.filter(row => shortfalls[row] is some(found) and found > 1_000_000)
 
-  suspects = find_suspects(network, Budget {}, shortfalls)
+  suspects = suspects_in(network, shortfalls)
   for suspect in suspects {
     expect not suspect.explains.is_empty() and suspect.explains.all(row => weak.has(row))
     for spot in suspect.stretch {

@@ -69,7 +69,7 @@ pub fn gather(plan: Plan, levels: [MicroDb]) -> List<Finding> {
   })
 
   prove describes(plan, shortfalls)
-  suspects = faults.find_suspects(plan.network, plan.budget, shortfalls)
+  suspects = faults.find_suspects(plan.network, plan.budget, levels, shortfalls)
   prove every suspect in suspects { is_sound(plan, :suspect(suspect)) }
   prove every row in 0..shortfalls.size {
     if reads_weak(plan, row) and not is_cleared(plan, :cable(row)) {

@@ -57,7 +57,20 @@ test "a break beyond a fault is found just when a receiver would otherwise have 
   cut = 1 + pick % (network.rows.size - 1)
   loss = (2 + Int(size % 28)) * 1_000_000
   suspects = suspects_with(network, [(:cable(0), loss), (:cable(cut), 200_000_000)], skipped: 0)
-  had_light = received(Plan { network }.survey().levels[cut] - loss) is not :dark
-  expect suspects.filter(suspect => suspect.loss is none).map(suspect => suspect.stretch.last())
-    == if had_light { [some(Spot.cable(cut))] } else { [] }
+  levels = Plan { network }.survey().levels
+  ends =
+    suspects.filter(suspect => suspect.loss is none).filter_map(suspect => suspect.stretch.last())
+  if received(levels[cut] - loss) is :dark {
+    expect ends.is_empty()
+    return
+  }
+
+  // If the fault has darkened the feeder's other branches, a break in the feeder looks the same.
+  feeder = network.feeds[cut]?.row else panic("only the first row is an OLT")
+  beside = List
+    .filled_by(network.rows.size, row => row)
+    .filter(row => row != cut and network.feeds[row]?.row == feeder)
+  is_shared = beside.any(row => received(levels[row]) is not :dark)
+    and beside.all(row => received(levels[row] - loss) is :dark)
+  expect ends == [if is_shared { Spot.part(feeder) } else { Spot.cable(cut) }]
 }
