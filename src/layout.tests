@@ -1,3 +1,4 @@
+import ./edits
 import ./helpers { Growth, grow, road, row, stock_of }
 
 fn offered(layout: Layout) -> List<Text> {
@@ -57,4 +58,17 @@ fn level_after(outputs: [(MicroDb, Choice)], link: Link) -> MicroDb {
 test "refitting leaves an OLT as it is, even if an edited file gave it a leg" {
   network = Network.of([Row { name: "OLT", leg: :tap, part: :olt }])
   expect refit(network, network.parts()).rows == network.rows
+}
+
+test "typing in any choice gives the same network as having it suggested" (steps: [Growth; 8]) {
+  network = grow(steps)
+  plan = Plan { network, stock: stock_of([("10/90", none), ("1:2", none), ("1:4", none)]) }
+  for site in of(plan, :anything).sites {
+    for choice in site.choices {
+      var fitted = network.parts()
+      fitted[site.row] = :splitter(choice.splitter)
+      typed = Row { ..network.rows[site.row], part: fitted[site.row] }
+      expect edits.replace_row(network, site.row, typed).rows == refit(network, fitted).rows
+    }
+  }
 }
