@@ -44,7 +44,9 @@
   those too, after asking. In the Reading column neither deletes, since `dark` is typed straight in
   there, as is `LOS`, which means the same.
 - A choice from stock gives each splitter's row one that has outputs enough, either way round. No
-  cable is moved. Where an even splitter becomes uneven, its first branch takes the tap leg.
+  cable is moved.
+- Where an even splitter becomes uneven, by typing or by a suggestion, its first branch takes the
+  tap leg. Where a joint does, its branch stays on the main leg.
 - Among harmless choices, a suggestion prefers these, in order:
   1. The most homes that pass.
   2. No change of size, where a 1:2 and an uneven splitter are the same size. Failing that, only

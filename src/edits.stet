@@ -39,8 +39,11 @@ pub fn replace_row(network: Network, at: Size, changed: Row) -> Network {
     if not has_tap { rows[branch].leg = :main }
   }
 
-  // Branches are listed with the one on a tap leg first.
-  if has_tap and branches.size == 2 { rows[branches[0]].leg = :tap }
+  // An even splitter's first branch takes the tap leg. What a joint fed stays on the main one.
+  if has_tap and network.rows[at].part is :splitter(:even(_)) and branches.first() is some(first) {
+    rows[first].leg = :tap
+  }
+
   Network.of(rows)
 }
 

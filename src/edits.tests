@@ -94,3 +94,8 @@ test "a tap whose road ends there gets its cluster back on the tap leg too" {
   even = replace_row(ended, at("T2"), row("T2", "T1", "1:2", 1000))
   expect replace_row(even, at("T2"), row("T2", "T1", "20/80", 1000)).rows == ended.rows
 }
+
+test "a joint that becomes a tap keeps the road on its main leg" {
+  inserted = insert_joint(road(), at("T2"), "New")
+  expect named(replace_row(inserted, at("T2"), row("New", "T1", "10/90")), "T2").leg == :main
+}
