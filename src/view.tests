@@ -8,6 +8,7 @@ const down = "\x1b[B"
 const right = "\x1b[C"
 const left = "\x1b[D"
 const back_tab = "\x1b[Z"
+const home = "\x1b[H"
 const end = "\x1b[F"
 const escape = "\x1b"
 const backspace = "\x7f"
@@ -443,4 +444,10 @@ test "a home that one fault leaves too dim to see isn't blamed on a break as wel
   screen.press("\t")
   expect screen.line("12.00") == "12.00 dB lost between OLT and T1 (2 weak readings)"
   expect not screen.text.contains("All light lost")
+}
+
+test "a long name doesn't hide the mark of a suspect row" {
+  var screen = road_with_readings(["3", "-5"])
+  screen.press(home + down + left.repeat(6) + backspace + "Kiambu Road junction\r")
+  expect screen.line("Kiambu").contains(" ? OLT 10/90")
 }
