@@ -1,7 +1,7 @@
 // A Session runs the view with no terminal.
 import ./advice
 import ./helpers { example, ordinary_road, road, stock_of }
-import ./network { Network, Reading, Row }
+import ./network { Name, Network, Reading, Row }
 import ./plan { Plan }
 
 const down = "\x1b[B"
@@ -450,4 +450,16 @@ test "a long name doesn't hide the mark of a suspect row" {
   var screen = road_with_readings(["3", "-5"])
   screen.press(home + down + left.repeat(6) + backspace + "Kiambu Road junction\r")
   expect screen.line("Kiambu").contains(" ? OLT 10/90")
+}
+
+test "a row's marks and verdict show whatever its name and the screen's width" (
+  letters: u8,
+  extra_columns: u8,
+) {
+  name = Name.of("N".repeat(1 + Int(letters))) else panic("letters are a name")
+  weak = Row { name, fed_by: "OLT", part: :home, reading: :dbm(-30) }
+  network = Network.of([Row { name: "OLT", part: :olt }, weak])
+  screen =
+    Screen.new(Plan { network, budget: Budget { launch: -20 } }, (80 + Int(extra_columns), 24))
+  expect screen.has_words("? OLT home 0 0 0 ▼-30 -20.00 reads LOW")
 }
