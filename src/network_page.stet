@@ -57,8 +57,10 @@ fn field_cell(app: App, at: Size, field: Field) {
   is_current = at == app.row and Int(field) == app.column
   margin = " ".repeat(indent(network, at))
   match field {
-    :row_name if is_suspected(app.document, at) =>
-      ui.row(style: warning, () => cell("{margin}{text} ?", is_current, :left))
+    :row_name if is_suspected(app.document, at) => ui.row(style: warning, () => {
+      cell("{margin}{text}", is_current, :left)
+      ui.label(" ?", width: :fixed(2))
+    })
     :row_name => cell("{margin}{text}", is_current, :left)
     :fed_by | :part => cell(text, is_current, :left)
     :meters | :splices | :connectors => cell(text, is_current, :right)
