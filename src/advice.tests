@@ -351,3 +351,8 @@ test "an ordinary road of any length is lit as far as its ninth tap, and isn't c
   expect not advice.is_cut_short
   expect passing(plan, advice.suggestion else plan.network) == 5 * min(taps, 9)
 }
+
+test "a splitter stays if it's only needed to suit a later change that's dropped" {
+  plan = tangle(seed: 57, launch: 57)
+  expect part_of(following_advice(plan), "R5") == part_of(plan, "R5")
+}
