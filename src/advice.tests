@@ -356,3 +356,30 @@ test "a splitter stays if it's only needed to suit a later change that's dropped
   plan = tangle(seed: 57, launch: 57)
   expect part_of(following_advice(plan), "R5") == part_of(plan, "R5")
 }
+
+// For each splitter that the advice changes, how the plan would do with all but that change. It
+// leaves out those that would be short of stock or harm a home.
+fn without_each_change(plan: Plan, advised: Network) -> List<(Size, List<Int>)> {
+  var outcomes = List<(Size, List<Int>)>()
+  for at, was in plan.network.rows {
+    if advised.rows[at].part == was.part { continue }
+    var fitted = advised.parts()
+    fitted[at] = was.part
+    if not plan.stock.has_all(fitted) { continue }
+    for network in harmless_among(plan, [layout.refit(plan.network, fitted)]) {
+      outcomes.push((at, preference(plan, network)))
+    }
+  }
+
+  outcomes
+}
+
+test "every change in a suggestion gains something" {
+  set_time_limit(120s)
+  seed = each(0..120)
+  plan = tangle(u64(seed), launch: u8(seed))
+  advised = advise(plan).suggestion else return
+  for (_, without) in without_each_change(plan, advised) {
+    expect without < preference(plan, advised)
+  }
+}
