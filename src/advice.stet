@@ -211,13 +211,19 @@ fn without_needless_changes(plan: Plan, take best: Entry) -> List<Part> {
   proved require layout.swaps_only_splitters(plan.network, best.fitted)
   claim layout.swaps_only_splitters(plan.network, result)
 
-  for at, row in plan.network.rows {
-    found = best.fitted[at]
-    if found == row.part { continue }
-    for part in sizes_between(plan, found, row.part) + [row.part] {
-      var fitted = best.fitted
-      fitted[at] = part
-      if Entry.of(plan, fitted) is some(entry) and entry.rank() >= best.rank() { best = entry }
+  // Putting one back can make another change needless.
+  var is_settled = false
+  while not is_settled {
+    is_settled = true
+    for at, row in plan.network.rows {
+      found = best.fitted[at]
+      if found == row.part { continue }
+      for part in sizes_between(plan, found, row.part) + [row.part] {
+        var fitted = best.fitted
+        fitted[at] = part
+        entry = Entry.of(plan, fitted) else continue
+        if entry.rank() >= best.rank() { (best, is_settled) = (entry, false) }
+      }
     }
   }
 
