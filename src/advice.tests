@@ -383,3 +383,8 @@ test "every change in a suggestion gains something" {
     expect without < preference(plan, advised)
   }
 }
+
+test "a tap isn't swapped for a 1:8 just for its outputs" {
+  plan = district(seed: 69, roads: 3, taps_per_road: 10)
+  expect part_of(following_advice(plan), "R75") != "1:8"
+}
