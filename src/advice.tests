@@ -374,13 +374,19 @@ fn without_each_change(plan: Plan, advised: Network) -> List<(Size, List<Int>)> 
   outcomes
 }
 
-test "every change in a suggestion gains something" {
+fn apart_from_room(liked: [Int]) -> List<Int> { [liked[0], liked[1], liked[2], liked[4]] }
+
+test "every change in a suggestion gains something, and a larger splitter more than room" {
   set_time_limit(120s)
   seed = each(0..120)
   plan = tangle(u64(seed), launch: u8(seed))
   advised = advise(plan).suggestion else return
-  for (_, without) in without_each_change(plan, advised) {
-    expect without < preference(plan, advised)
+  found = preference(plan, advised)
+  for (at, without) in without_each_change(plan, advised) {
+    expect without < found
+    (:splitter(was), :splitter(now)) =
+      (plan.network.rows[at].part, advised.rows[at].part) else panic("only splitters change")
+    if now.ways() > was.ways() { expect apart_from_room(without) < apart_from_room(found) }
   }
 }
 
