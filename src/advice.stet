@@ -49,7 +49,7 @@ pub fn advise(plan: Plan) -> Advice {
 fn suggestion_from(plan: Plan, most: Most?) -> Network? {
   proved require if most is some(start) { start.layout.sits_on(plan.network) }
 
-  network = layout.refit(plan.network, without_needless_changes(plan, try best_entry(plan, most)))
+  network = layout.refit(plan.network, try best_parts(plan, most))
   if not is_allowed(plan, network) {
     panic("a suggestion is made only of entries that were allowed")
   }
@@ -126,6 +126,34 @@ fn light_most_homes(plan: Plan) -> (Most?, Bool) {
   (most, is_cut_short)
 }
 
+// The best entry, less its needless changes. If one of those was a larger splitter, the others were
+// chosen to suit it, so they're chosen again without it.
+fn best_parts(plan: Plan, most: Most?) -> List<Part>? {
+  proved require if most is some(start) { start.layout.sits_on(plan.network) }
+  claim if result is some(fitted) { layout.swaps_only_splitters(plan.network, fitted) }
+
+  best = try best_entry(plan, most)
+  kept = without_needless_changes(plan, best)
+  start = most else return kept
+  if not has_larger(best.fitted, kept) { return kept }
+  best_parts(plan, Most {
+    layout: start.layout.no_larger_than(kept),
+    fitting: Fitting { ..start.fitting, splitters: start.layout.splitters_in(kept) },
+  })
+}
+
+fn has_larger(parts: [Part], than: [Part]) -> Bool {
+  for at, part in parts {
+    if is_larger(part, than[at]) { return true }
+  }
+
+  false
+}
+
+fn is_larger(part: Part, than: Part) -> Bool {
+  (part, than) is (:splitter(one), :splitter(other)) and one.ways() > other.ways()
+}
+
 // The best of the table as it stands, and of the fittings that let the most homes pass.
 fn best_entry(plan: Plan, most: Most?) -> Entry? {
   proved require if most is some(start) { start.layout.sits_on(plan.network) }
@@ -136,7 +164,7 @@ fn best_entry(plan: Plan, most: Most?) -> Entry? {
   start = most else return contest.best
   fittings =
     search.improvements(start.layout, plan.budget, plan.stock, start.fitting, worthwhile_gain)
-  for fitting in fittings {
+  for fitting in fittings + [start.fitting] {
     contest.enter(plan, start.layout.parts_with(plan.network, fitting.splitters))
   }
 
@@ -197,6 +225,11 @@ fn Entry.rank(self) -> (Int, Int, Int, Int) {
   (-@summary.failing_on_paper, min(spare, 0), @summary.room, spare)
 }
 
+fn Entry.rank_without_room(self) -> (Int, Int) {
+  (homes, _, _, spare) = @rank()
+  (homes, spare)
+}
+
 // The earlier entry wins a tie.
 data Contest { best: Entry? }
 
@@ -207,6 +240,7 @@ fn Contest.enter(edit self, plan: Plan, take fitted: List<Part>) {
 
 // A search doesn't count its changes. So this puts back each of the plan's own splitters that does
 // as well as the one that was found, and lets one that was shrunk grow as far as the homes allow.
+// A larger splitter has to gain more than room.
 fn without_needless_changes(plan: Plan, take best: Entry) -> List<Part> {
   proved require layout.swaps_only_splitters(plan.network, best.fitted)
   claim layout.swaps_only_splitters(plan.network, result)
@@ -222,7 +256,13 @@ fn without_needless_changes(plan: Plan, take best: Entry) -> List<Part> {
         var fitted = best.fitted
         fitted[at] = part
         entry = Entry.of(plan, fitted) else continue
-        if entry.rank() >= best.rank() { (best, is_settled) = (entry, false) }
+        does_as_well = if is_larger(found, row.part) {
+          entry.rank_without_room() >= best.rank_without_room()
+        } else {
+          entry.rank() >= best.rank()
+        }
+
+        if does_as_well { (best, is_settled) = (entry, false) }
       }
     }
   }

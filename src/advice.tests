@@ -305,7 +305,14 @@ test "among choices that pass as many homes, the advice follows the order of pre
   seed: u64,
 ) {
   set_time_limit(120s)
-  plan = marginal_plan(seed)
+  expect_order_of_preference(marginal_plan(seed))
+}
+
+test "it still does once a larger splitter has been put back" {
+  expect_order_of_preference(marginal_plan(each(845, 20_619, 21_084, 22_367)))
+}
+
+fn expect_order_of_preference(plan: Plan) {
   typed = typed_choices(plan)
   advised = advise(plan).suggestion else plan.network
 

@@ -55,6 +55,29 @@ pub fn Layout.parts_with(self, network: Network, splitters: [Splitter]) -> List<
   fitted
 }
 
+// The splitter that these parts have at each site.
+pub fn Layout.splitters_in(self, parts: [Part]) -> List<Splitter> {
+  @sites.map(site => {
+    :splitter(splitter) = parts[site.row] else panic("a site has a splitter")
+    splitter
+  })
+}
+
+// A site may go beyond its fitted splitter's size only as far as these parts do.
+pub fn Layout.no_larger_than(self, parts: [Part]) -> Layout {
+  claim every network: Network {
+    if @sits_on(network) { result.sits_on(network) }
+  }
+
+  var sites = @sites
+  for at, splitter in @splitters_in(parts) {
+    most_ways = max(splitter.ways(), sites[at].fitted.ways())
+    sites[at].choices.retain(choice => choice.splitter.ways() <= most_ways)
+  }
+
+  Layout { ..self, sites }
+}
+
 // Leaves each site its fitted splitter, and those that the stock has any number of.
 pub fn Layout.without_scarce(self, stock: Stock) -> Layout {
   sites = @sites.map(site => Site {
