@@ -4,6 +4,16 @@
 - **May a box become a tap, or a tap a box?** A suggestion has to match any choice from stock, and
   the table accepts any splitter with outputs enough. So here it may, as a last resort: a 1:8 with
   two homes can become a 30/70 if more homes pass that way, though its room is lost.
+- **Should a reading be measured again if one beyond it is much less weak?** Today only a normal or
+  strong one beyond it does that. So if a tap reads dark, and a home beyond it has an old reading
+  that's 2 dB weak, both are put down to a loss of 2 dB, and no break is reported.
+- **Should `d` ask first, as `D` does?** It doesn't. So a name like "Odhiambo", typed without Enter,
+  deletes the row, and the next letter wipes the notice. `u` brings it back.
+- **Should a plan that can't be saved go to a second file?** It's printed to the terminal, and the
+  program won't start if its output is redirected. 1,000 rows print as some 11,000 lines, which is
+  more than many terminals keep.
+- **Should impossible losses be refused?** A splitter may be given any loss from 0 up, and an edited
+  file that leaves out `tap_loss` gives it 0. Homes on that tap can then pass when they shouldn't.
 
 ## Rules that always hold
 1. A home passes only if its light lies between the receiver's lower and upper limits, with the
@@ -60,7 +70,10 @@
   few good candidates and not among all.
 - Only a limited stock can cut a search short, and that's said when more homes might have passed.
   With a limited stock, 3 to 5 are the best that's found within a limit of effort.
-- A suggestion for 1,000 rows takes about a second at most.
+- A suggestion for 1,000 rows takes about a second at most, unless the margins leave a home almost
+  no range to pass in.
+- Once a suggestion is taken, another may follow it, since sizes and harm are judged against the
+  table as it stands.
 - A reading is weak or strong if it's off by more than the tolerance. `dark` is weak, unless the
   prediction is itself below the receiver's lower limit. It's put down to the suspects
   upstream, and to no break, if what they lose takes the prediction below that limit.
