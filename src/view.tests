@@ -463,3 +463,39 @@ test "a row's marks and verdict show whatever its name and the screen's width" (
     Screen.new(Plan { network, budget: Budget { launch: -20 } }, (80 + Int(extra_columns), 24))
   expect screen.has_words("? OLT home 0 0 0 ▼-30 -20.00 reads LOW")
 }
+
+// Moves to a cell of the Network page.
+fn Screen.go_to(edit self, name: Str, field: Field) {
+  row = helpers.position(@app.document.plan.network, name)
+  @press(home + down.repeat(row) + left.repeat(Field.all.size) + right.repeat(Int(field)))
+}
+
+// The Suspects page, once these readings have been typed into the plan.
+fn suspects_screen(plan: Plan, typed: [(Str, Str)]) -> Screen {
+  var screen = Screen.new(plan)
+  for (name, reading) in typed {
+    screen.go_to(name, :reading)
+    screen.press(reading + "\r")
+  }
+
+  screen.press("\t")
+  screen
+}
+
+test "a break isn't passed off as the small loss that an old reading beyond it shows" {
+  church = each("dark", "-14.27", "-6.28")
+  var screen = suspects_screen(example(), [("Mutua", "-22.92"), ("Church", church)])
+  expect screen.line("2.00") == "2.00 dB lost between OLT and Mutua (1 weak reading)"
+  expect screen.line("Measure") == "Measure Church again (Mutua disagrees)"
+  expect screen.text.contains("Suspects (2)")
+  screen.press(down)
+  expect screen.has_words("Church reads weak, but Mutua is beyond it")
+}
+
+test "weak readings that agree are put down to one loss" {
+  near = suspects_screen(example(), [("Mutua", "-22.92"), ("Church", "-6.27")])
+  expect near.line("2.00") == "2.00 dB lost between OLT and Church (2 weak readings)"
+  dark = suspects_screen(example(), [("Dairy box", "dark"), ("Kiprop", "-39.94")])
+  expect dark.line("15.00") == "15.00 dB lost between OLT and Dairy box (2 weak readings)"
+  expect near.text.contains("Suspects (1)") and dark.text.contains("Suspects (1)")
+}
