@@ -15,9 +15,11 @@ pub spec fn is_sound(plan: Plan, finding: Finding) -> Bool {
   match finding {
     :suspect(suspect) => faults.is_sound(plan.network, suspect)
       and not suspect.explains.is_empty()
-      and (every row in suspect.explains { reads_weak(plan, row) })
+      and (every row in suspect.explains {
+        reads_weak(plan, row) and not is_contradicted(plan, row)
+      })
       and every spot in suspect.stretch { not is_cleared(plan, spot) }
-    :contradicted(row) => reads_weak(plan, row) and is_cleared(plan, :cable(row))
+    :contradicted(row) => is_contradicted(plan, row)
     :too_strong(row) => reads_strong(plan, row)
   }
 }
@@ -52,6 +54,24 @@ spec fn is_cleared(plan: Plan, spot: Spot) -> Bool {
     faults.is_upstream(plan.network, spot, at)
       and readings.is_normal_or_strong(plan.budget, row.reading, predicted(plan, at))
   }
+}
+
+// A fault would dim the reading beyond as much as the weak one at `row`, give or take the tolerance
+// of each. But it's less weak than that, or isn't weak at all.
+spec fn contradicts(plan: Plan, beyond: Size, row: Size) -> Bool {
+  if not (reads_weak(plan, row) and faults.is_upstream(plan.network, :cable(row), beyond)) {
+    return false
+  }
+
+  (budget, rows) = (plan.budget, plan.network.rows)
+  tolerance = 1000 * budget.tolerance.units
+  near = readings.short_by(budget, rows[row].reading, predicted(plan, row))
+  far = readings.short_by(budget, rows[beyond].reading, predicted(plan, beyond))
+  rows[beyond].reading is :dbm(_) and (far <= tolerance or near - far > 2 * tolerance)
+}
+
+spec fn is_contradicted(plan: Plan, row: Size) -> Bool {
+  any beyond in 0..plan.network.rows.size { contradicts(plan, beyond, row) }
 }
 
 spec fn predicted(plan: Plan, row: Int) -> Int {

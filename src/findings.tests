@@ -1,3 +1,4 @@
+import random
 import ./budget { Budget }
 import ./decibels { Db, Dbm, micro }
 import ./helpers { Growth, grow }
@@ -24,10 +25,7 @@ fn suspects_with(network: Network, planted: [(Spot, MicroDb)], skipped: u64) -> 
     if ((skipped >> (row % 64)) & 1) == 0 { rows[row].reading = received(level - lost) }
   }
 
-  plan = Plan { network: Network.of(rows) }
-  gather(plan, plan.survey().levels).filter_map(finding => {
-    if finding is :suspect(suspect) { suspect } else { none }
-  })
+  suspects_of(Plan { network: Network.of(rows) })
 }
 
 test "one fault of any size gives one suspect at most, which holds the fault" (
@@ -73,4 +71,62 @@ test "a break beyond a fault is found just when a receiver would otherwise have 
   is_shared = beside.any(row => received(levels[row]) is not :dark)
     and beside.all(row => received(levels[row] - loss) is :dark)
   expect ends == [if is_shared { Spot.part(feeder) } else { Spot.cable(cut) }]
+}
+
+fn findings_of(plan: Plan) -> List<Finding> { gather(plan, plan.survey().levels) }
+
+fn suspects_of(plan: Plan) -> List<Suspect> {
+  findings_of(plan).filter_map(finding => if finding is :suspect(suspect) { suspect } else { none })
+}
+
+// Each row has no reading, a dark one, or one that's short by a number of half dB. The predictions
+// are in whole thousandths, so readings often differ by exactly twice the tolerance.
+fn with_odd_readings(network: Network, seed: u64) -> Plan {
+  var rows = network.rows, rng = random.new(seed)
+  for row, level in Plan { network }.survey().levels {
+    if rng.chance(0.4) { continue }
+    shown = Dbm.of(Db.units(level / 1000 - 500 * rng.between(-3, 24)))
+    rows[row].reading = if shown is some(dbm) and rng.chance(0.75) { :dbm(dbm) } else { :dark }
+  }
+
+  budget = Budget {
+    tolerance: Db.units(500 * rng.below(4)),
+    lower_limit: Db.units(-500 * rng.below(55)),
+  }
+
+  Plan { network: Network.of(rows), budget }
+}
+
+// The rows whose readings disagree with a weak one at this row, by comparing it with each.
+fn disagreeing(plan: Plan, levels: [MicroDb], row: Size) -> List<Int> {
+  (rows, tolerance) = (plan.network.rows, micro(plan.budget.tolerance))
+  near = match rows[row].reading {
+    :dbm(shown) if levels[row] - micro(shown) > tolerance => levels[row] - micro(shown)
+    :dark if levels[row] >= micro(plan.budget.lower_limit) =>
+      levels[row] - micro(plan.budget.lower_limit)
+    else => return []
+  }
+
+  List.filled_by(rows.size, other => other).filter(other => {
+    :dbm(shown) = rows[other].reading else return false
+    far = levels[other] - micro(shown)
+    is_beyond = lost_to(plan.network, :part(row), 1, other) > 0
+    is_beyond and (far <= tolerance or near - far > 2 * tolerance)
+  })
+}
+
+test "a reading is listed just when one beyond it disagrees, and the others give the suspects" (
+  steps: List<Growth>,
+  seed: u64,
+) {
+  plan = with_odd_readings(grow(steps, fills_homes: true), seed)
+  (found, levels) = (findings_of(plan), plan.survey().levels)
+  var trusted = copy plan.network.rows
+  for row in 0..trusted.size {
+    others = disagreeing(plan, levels, row)
+    expect found.has(:contradicted(row)) == not others.is_empty()
+    if not others.is_empty() { trusted[row].reading = none }
+  }
+
+  expect suspects_of(plan) == suspects_of(Plan { ..plan, network: Network.of(trusted) })
 }

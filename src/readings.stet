@@ -24,6 +24,12 @@ pub spec fn is_strong(budget: Budget, reading: Reading?, predicted: Int) -> Bool
   reading is :dbm(measured) and 1000 * (measured.units - budget.tolerance.units) > predicted
 }
 
+// How far a reading is below its prediction, at the least. A dark one is below the lower limit.
+pub spec fn short_by(budget: Budget, reading: Reading?, predicted: Int) -> Int {
+  shown = if reading is :dbm(measured) { measured } else { budget.lower_limit }
+  predicted - 1000 * shown.units
+}
+
 // How far a reading is below its prediction. Darkness says nothing where a receiver wouldn't have
 // seen the predicted light either.
 pub fn shortfall(budget: Budget, reading: Reading?, predicted: MicroDb) -> MicroDb? {
