@@ -4,9 +4,6 @@
 - **May a box become a tap, or a tap a box?** A suggestion has to match any choice from stock, and
   the table accepts any splitter with outputs enough. So here it may, as a last resort: a 1:8 with
   two homes can become a 30/70 if more homes pass that way, though its room is lost.
-- **Should a reading be measured again if one beyond it is much less weak?** Today only a normal or
-  strong one beyond it does that. So if a tap reads dark, and a home beyond it has an old reading
-  that's 2 dB weak, both are put down to a loss of 2 dB, and no break is reported.
 - **Should `d` ask first, as `D` does?** It doesn't. So a name like "Odhiambo", typed without Enter,
   deletes the row, and the next letter wipes the notice. `u` brings it back.
 - **Should a plan that can't be saved go to a second file?** It's printed to the terminal, and the
@@ -29,6 +26,8 @@
    opens with just the rows that its file has.
 7. Unless it says that it was cut short, no harmless choice from stock lets more homes pass on paper
    than the suggestion, or than the table when nothing is suggested.
+8. No suspect is said to explain a reading that one beyond it contradicts. Every weak reading is
+   either explained or listed to be measured again.
 
 ## Other rules
 - Only the downstream direction is budgeted.
@@ -77,7 +76,11 @@
 - A reading is weak or strong if it's off by more than the tolerance. `dark` is weak, unless the
   prediction is itself below the receiver's lower limit. It's put down to the suspects
   upstream, and to no break, if what they lose takes the prediction below that limit.
-- A weak reading with a normal or strong one beyond it is listed to be measured again.
+- A weak reading is listed to be measured again if one beyond it is normal or strong, or falls short
+  by less than it does, by more than twice the tolerance. For this, `dark` falls short by as much as
+  its prediction is above the receiver's lower limit, and a `dark` beyond counts for nothing. The
+  listing names the reading beyond that falls least short, or the first of those in the table. The
+  suspects are those that the readings give without the ones to be measured again.
 - Readings stay when the table changes, until they're edited or cleared with `c` on the Suspects page.
 - A change is saved within about 200 ms. A save that fails is shown and tried again. If another
   program has changed the file, it isn't overwritten. A plan that's still unsaved at the end is

@@ -1,5 +1,5 @@
 // What the field readings show: the suspect stretches, and then the readings that are in doubt.
-import ./decibels { MicroDb }
+import ./decibels { MicroDb, micro }
 import ./faults { Spot, Suspect }
 import ./light
 import ./plan { Plan }
@@ -7,8 +7,8 @@ import ./readings
 
 pub type Finding =
   | suspect(Suspect)
-  // The row's reading is weak, but one beyond it isn't, so no fault could cause it.
-  | contradicted(row: Size)
+  // The row's reading is weak, but no fault could give both it and the one at `beyond`.
+  | contradicted(row: Size, beyond: Size)
   | too_strong(row: Size)
 
 pub spec fn is_sound(plan: Plan, finding: Finding) -> Bool {
@@ -19,7 +19,7 @@ pub spec fn is_sound(plan: Plan, finding: Finding) -> Bool {
         reads_weak(plan, row) and not is_contradicted(plan, row)
       })
       and every spot in suspect.stretch { not is_cleared(plan, spot) }
-    :contradicted(row) => is_contradicted(plan, row)
+    :contradicted(row, beyond) => contradicts(plan, beyond, row)
     :too_strong(row) => reads_strong(plan, row)
   }
 }
@@ -30,8 +30,12 @@ pub spec fn is_complete(plan: Plan, found: [Finding]) -> Bool {
 }
 
 spec fn is_listed(plan: Plan, found: [Finding], row: Size) -> Bool {
-  (not reads_weak(plan, row) or found.has(:contradicted(row)) or is_explained(found, row))
+  (not reads_weak(plan, row) or is_doubted(found, row) or is_explained(found, row))
     and (not reads_strong(plan, row) or found.has(:too_strong(row)))
+}
+
+spec fn is_doubted(found: [Finding], row: Size) -> Bool {
+  any finding in found { finding is :contradicted(doubted, _) and doubted == row }
 }
 
 spec fn is_explained(found: [Finding], row: Size) -> Bool {
@@ -84,61 +88,86 @@ pub fn gather(plan: Plan, levels: [MicroDb]) -> List<Finding> {
   claim every finding in result { is_sound(plan, finding) }
   claim is_complete(plan, result)
 
-  shortfalls = List.filled_by(plan.network.rows.size, at => {
+  // A reading that's contradicted is no evidence for a suspect.
+  contradictions = find_contradictions(plan, levels)
+  shortfalls = List<MicroDb?>.filled_by(plan.network.rows.size, at => {
+    if contradictions[at] is not none { return none }
     readings.shortfall(plan.budget, plan.network.rows[at].reading, levels[at])
   })
 
-  prove describes(plan, shortfalls)
+  prove describes(plan, contradictions, shortfalls)
   suspects = faults.find_suspects(plan.network, plan.budget, levels, shortfalls)
   prove every suspect in suspects { is_sound(plan, :suspect(suspect)) }
   prove every row in 0..shortfalls.size {
-    if reads_weak(plan, row) and not is_cleared(plan, :cable(row)) {
+    if reads_weak(plan, row) and contradictions[row] is none {
       any suspect in suspects { suspect.explains.has(row) }
     }
   }
 
-  var findings = List<Finding>(), explained = Set<Size>()
-  for at, suspect in suspects {
-    invariant every finding in findings { is_sound(plan, finding) }
-    invariant every row in explained { is_explained(findings, row) }
-    invariant every done in suspects[..at] {
-      every row in done.explains { explained.has(row) }
-    }
-
-    explained.extend(suspect.explains)
-    findings.push(:suspect(suspect))
-  }
-
+  var findings = suspects.map(suspect => Finding.suspect(suspect))
   for row, shortfall in shortfalls {
     invariant every finding in findings { is_sound(plan, finding) }
-    invariant every other in explained { is_explained(findings, other) }
+    invariant every suspect in suspects { findings.has(:suspect(suspect)) }
     invariant every done in 0..row { is_listed(plan, findings, done) }
 
-    match readings.compare(plan.budget, shortfall else continue) {
-      :weak => if not explained.has(row) { findings.push(:contradicted(row)) }
-      :strong => findings.push(:too_strong(row))
-      :normal => {}
+    if contradictions[row] is some(beyond) {
+      findings.push(:contradicted(row, beyond))
+    } else if shortfall is some(found) and readings.compare(plan.budget, found) is :strong {
+      findings.push(:too_strong(row))
     }
   }
 
   findings
 }
 
-// These shortfalls tell which of the plan's readings are weak, and which are strong.
-spec fn describes(plan: Plan, shortfalls: [MicroDb?]) -> Bool {
+// These shortfalls tell which readings are weak and not contradicted, and which are strong.
+spec fn describes(plan: Plan, contradictions: [Size?], shortfalls: [MicroDb?]) -> Bool {
   tolerance = 1000 * plan.budget.tolerance.units
-  shortfalls.size == plan.network.rows.size and every at, row in plan.network.rows {
-    reads_weak(plan, at) == (shortfalls[at] is some(found) and found > tolerance)
-      and reads_strong(plan, at) == (shortfalls[at] is some(found) and found < -tolerance)
-      and readings.is_normal_or_strong(plan.budget, row.reading, predicted(plan, at))
-        == (shortfalls[at] is some(found) and found <= tolerance)
+  shortfalls.size == plan.network.rows.size
+    and contradictions.size == shortfalls.size
+    and every at, row in plan.network.rows {
+      (reads_weak(plan, at) and contradictions[at] is none)
+          == (shortfalls[at] is some(found) and found > tolerance)
+        and reads_strong(plan, at) == (shortfalls[at] is some(found) and found < -tolerance)
+        and readings.is_normal_or_strong(plan.budget, row.reading, predicted(plan, at))
+          == (shortfalls[at] is some(found) and found <= tolerance)
+    }
+}
+
+// Returns, for each row whose reading is contradicted, the row beyond it that disagrees most.
+fn find_contradictions(plan: Plan, levels: [MicroDb]) -> List<Size?> {
+  proved require levels.size == plan.network.rows.size
+  proved require every at, level in levels { level == predicted(plan, at) }
+  claim result.size == levels.size
+  claim every row, found in result {
+    if found is some(beyond) {
+      contradicts(plan, beyond, row)
+    } else {
+      not is_contradicted(plan, row)
+    }
   }
+
+  // Darkness contradicts nothing, since any fault may be followed by a break.
+  rows = plan.network.rows
+  measured = List<MicroDb?>.filled_by(rows.size, at => {
+    if rows[at].reading is :dbm(shown) { levels[at] - micro(shown) } else { none }
+  })
+
+  least = faults.least_shortfalls(plan.network, measured)
+  List<Size?>.filled_by(rows.size, at => {
+    (beyond, shortfall) = try least[at]
+    if readings.disagrees(plan.budget, rows[at].reading, levels[at], shortfall) {
+      beyond
+    } else {
+      none
+    }
+  })
 }
 
 // The row at which to start looking.
 pub fn Finding.first_row(self) -> Size {
   match self {
     :suspect(suspect) => suspect.stretch[0].row_of()
-    :contradicted(row) | :too_strong(row) => row
+    :contradicted(row, _) | :too_strong(row) => row
   }
 }

@@ -124,7 +124,11 @@ test "a reading is listed just when one beyond it disagrees, and the others give
   var trusted = copy plan.network.rows
   for row in 0..trusted.size {
     others = disagreeing(plan, levels, row)
-    expect found.has(:contradicted(row)) == not others.is_empty()
+    named = found.filter_map(finding => {
+      if finding is :contradicted(listed, beyond) and listed == row { beyond } else { none }
+    })
+
+    expect named.size == min(others.size, 1) and named.all(beyond => others.has(beyond))
     if not others.is_empty() { trusted[row].reading = none }
   }
 

@@ -56,3 +56,19 @@ pub fn compare(budget: Budget, shortfall_found: MicroDb) -> Comparison {
     :normal
   }
 }
+
+// Whether this reading is weak, though one beyond it falls short by too little for a fault to have
+// caused that. Each may be off by the tolerance.
+pub fn disagrees(
+  budget: Budget,
+  reading: Reading?,
+  predicted: MicroDb,
+  shortfall_beyond: MicroDb,
+) -> Bool {
+  found = shortfall(budget, reading, predicted) else return false
+  if compare(budget, found) is not :weak { return false }
+
+  at_least = if reading is :dark { predicted - micro(budget.lower_limit) } else { found }
+  compare(budget, shortfall_beyond) is not :weak
+    or at_least - shortfall_beyond > 2 * micro(budget.tolerance)
+}

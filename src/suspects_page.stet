@@ -38,7 +38,8 @@ fn headline(network: Network, finding: Finding) -> Text {
       count = suspect.explains.size.with_noun("weak reading", "weak readings")
       "{loss} {whereabouts(network, suspect)} ({count})"
     }
-    :contradicted(row) => "Measure {network.rows[row].name} again"
+    :contradicted(row, beyond) =>
+      "Measure {network.rows[row].name} again ({network.rows[beyond].name} disagrees)"
     :too_strong(row) => "{network.rows[row].name} reads stronger than predicted"
   }
 }
@@ -62,7 +63,7 @@ fn explanation(network: Network, finding: Finding) -> Text {
       rows = suspect.explains.map(row => "{network.rows[row].name}").join(", ")
       "Check {places}.\nIt explains the weak readings at {rows}."
     }
-    :contradicted(_) => "This reading is weak, but one beyond it isn't, and a fault would dim both. One of them is wrong or out of date."
+    :contradicted(row, beyond) => "{network.rows[row].name} reads weak, but {network.rows[beyond].name} is beyond it and has lost less light. A fault would dim both alike, so one of the readings is wrong or out of date."
     :too_strong(_) => "No fault adds light. Check the meter, the launch power, and the splitters that the table lists on the way here."
   }
 }
