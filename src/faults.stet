@@ -128,6 +128,9 @@ data Evidence { least: MicroDb, brightest: MicroDb, is_landmark: Bool }
 
 // Every reading is dark, as it would be anyway once this much has been lost on the way.
 fn Evidence.is_darkened_by(self, lost: MicroDb, lower_limit: MicroDb) -> Bool {
+  // A break is never hidden where a receiver would still have had light.
+  claim if @brightest - lost >= lower_limit { not result }
+
   lost > 0 and @least == readings.total_loss and @brightest - lost < lower_limit
 }
 

@@ -499,3 +499,12 @@ test "weak readings that agree are put down to one loss" {
   expect dark.line("15.00") == "15.00 dB lost between OLT and Dairy box (2 weak readings)"
   expect near.text.contains("Suspects (1)") and dark.text.contains("Suspects (1)")
 }
+
+test "a home that a fault leaves exactly at its lower limit should see light, so darkness is a break" {
+  at_limit = suspects_screen(example(), [("Market", "-8.355"), ("Wanjiru", "dark")])
+  expect at_limit.line("9.65") == "9.65 dB lost between OLT and Market (2 weak readings)"
+  expect at_limit.line("All") == "All light lost between Market and Wanjiru (1 weak reading)"
+  below = suspects_screen(example(), [("Market", "-8.356"), ("Wanjiru", "dark")])
+  expect below.line("9.65") == "9.65 dB lost between OLT and Market (2 weak readings)"
+  expect at_limit.text.contains("Suspects (2)") and below.text.contains("Suspects (1)")
+}
