@@ -508,3 +508,49 @@ test "a home that a fault leaves exactly at its lower limit should see light, so
   expect below.line("9.65") == "9.65 dB lost between OLT and Market (2 weak readings)"
   expect at_limit.text.contains("Suspects (2)") and below.text.contains("Suspects (1)")
 }
+
+fn example_at(name: Str, field: Field) -> Screen {
+  var screen = Screen.new(example())
+  screen.go_to(name, field)
+  screen
+}
+
+test "a name that's typed straight in renames the row, and deletes none" {
+  var screen = example_at("Wanjiru", :row_name)
+  name = each("Odhiambo", "David")
+  screen.press(name + "\r")
+  expect screen.app.document.plan.network.rows.size == 24
+  expect screen.line(name).starts_with("{name} Market box home 80 ")
+}
+
+test "a feeder can be typed straight in" {
+  var screen = example_at("Mwangi", :fed_by)
+  screen.press("Dairy box\r")
+  expect screen.line("Mwangi").starts_with("Mwangi Dairy box home")
+}
+
+test "d asks before it deletes a row" {
+  var screen = example_at("Wanjiru", :row_name)
+  screen.press("d")
+  expect screen.text.contains("Delete Wanjiru?")
+  screen.press("h")
+  expect screen.app.dialog is none and screen.app.document.revision == 0
+  screen.press("dy")
+  expect screen.text.contains("Deleted 1 row.") and not screen.text.contains("Wanjiru")
+  screen.press("u")
+  expect screen.app.document.plan.value == example()
+}
+
+test "D asks about a row and all that it feeds" {
+  var screen = example_at("Market box", :meters)
+  screen.press("D")
+  expect screen.text.contains("Delete Market box and all that it feeds?")
+}
+
+test "d refuses a row that it can't delete, without asking" {
+  (name, reason) = each(("Market box", "feeds several rows"), ("OLT", "needs a row to feed it"))
+  var screen = example_at(name, :row_name)
+  screen.press("d")
+  expect screen.text.contains(reason)
+  expect screen.app.dialog is none and screen.app.document.revision == 0
+}
