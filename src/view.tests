@@ -554,3 +554,36 @@ test "d refuses a row that it can't delete, without asking" {
   expect screen.text.contains(reason)
   expect screen.app.dialog is none and screen.app.document.revision == 0
 }
+
+// Every command, some letters that aren't commands, and the ways to another cell or page.
+const stray_keys: List<Text> = "dddDDyyahiourscYO5 \r\t".char_list().map(char => "{char}")
+  + [escape, backspace, back_tab, down, down, left, right, home]
+
+test "whatever is typed, a row goes only by undo, redo or a yes to a question that names it" (
+  downs: u8,
+  field: Field,
+  picks: [u8; 16],
+) {
+  set_time_limit(120s)
+  var screen = road_screen()
+  screen.press(down.repeat(downs % 9) + right.repeat(Int(field)))
+  for pick in picks {
+    key = stray_keys[pick % stray_keys.size]
+    before = screen.app.document.plan.network.rows
+    asked_about = before.filter(row => {
+      screen.has_words("Delete {row.name}?") or screen.has_words("Delete {row.name} and all")
+    })
+
+    screen.press(key)
+    after = screen.app.document.plan.network
+    if after.rows.size < before.size and key != "u" and key != "r" {
+      expect key == "y" and asked_about.any(row => after.find(row.name) is none)
+    }
+  }
+}
+
+test "any capital begins a name or a feeder, whatever commands the rest would spell" {
+  set_time_limit(120s)
+  capital = each("ABCDEFGHIJKLMNOPQRSTUVWXYZĨŨÉ".char_list())
+  expect_typed_straight_in(down.repeat(3) + right.repeat(each(0, 1)), "{capital}dyahiousrq")
+}
