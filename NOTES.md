@@ -4,8 +4,8 @@
 - **May a box become a tap, or a tap a box?** A suggestion has to match any choice from stock, and
   the table accepts any splitter with outputs enough. So here it may, as a last resort: a 1:8 with
   two homes can become a 30/70 if more homes pass that way, though its room is lost.
-- **Should `d` ask first, as `D` does?** It doesn't. So a name like "Odhiambo", typed without Enter,
-  deletes the row, and the next letter wipes the notice. `u` brings it back.
+- **Should `d` ask on the Stock page too?** "Row" is taken to mean a row of the network, so a
+  splitter is still taken off the stock list at once, with a notice. `u` brings it back.
 - **Should a plan that can't be saved go to a second file?** It's printed to the terminal, and the
   program won't start if its output is redirected. 1,000 rows print as some 11,000 lines, which is
   more than many terminals keep.
@@ -28,6 +28,7 @@
    than the suggestion, or than the table when nothing is suggested.
 8. No suspect is said to explain a reading that one beyond it contradicts. Every weak reading is
    either explained or listed to be measured again.
+9. Undo and redo apart, no row is deleted unless the planner confirms it.
 
 ## Other rules
 - Only the downstream direction is budgeted.
@@ -50,8 +51,11 @@
 - Numbers are refused beyond 1,000 km, 10,000 splices or connectors in a cable, and 100 dB or dBm,
   so that sums can't overflow. A name can't be blank or hold a colon.
 - `d` joins the cables on either side of the row, and refuses a row that feeds several. `D` deletes
-  those too, after asking. In the Reading column neither deletes, since `dark` is typed straight in
-  there, as is `LOS`, which means the same.
+  those too. Both first ask, naming the row, and any key but `y` just closes the question. A row
+  that `d` can't delete is refused without asking. In the Reading column neither deletes, since
+  `dark` is typed straight in there, as is `LOS`, which means the same.
+- In the Name and Fed by columns, a capital of any alphabet, `D` included, begins an entry that
+  replaces the cell.
 - A choice from stock gives each splitter's row one that has outputs enough, either way round. No
   cable is moved.
 - Where an even splitter becomes uneven, by typing or by a suggestion, its first branch takes the

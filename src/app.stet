@@ -24,7 +24,10 @@ pub table Page | title: Str {
 // The plan as it would be with the suggested splitters. `changed` has the rows that differ.
 pub data Proposal { plan: Frozen<Plan>, changed: List<Size>, summary: Summary, is_cut_short: Bool }
 
-pub type Dialog = help | proposal(Proposal) | confirm_deletion
+// What would be left if the row with this name were deleted.
+pub data Deletion { name: Text, includes_branches: Bool, remaining: Frozen<Network> }
+
+pub type Dialog = help | proposal(Proposal) | deletion(Deletion)
 
 pub data App {
   document: Document,
@@ -157,8 +160,10 @@ fn App.set_row_cell(edit self, entry: Str) {
 
 pub type Reshape = add_home | add_joint | add_olt | insert | delete | delete_with_branches
 
+// A deletion is only offered here, and waits for `confirm_deletion`.
 pub fn App.reshape(edit self, how: Reshape) {
   claim if App.try_reshape failed _ { identical(@document, old @document) }
+  claim @document.plan.network.rows.size >= old @document.plan.network.rows.size
 
   @try_reshape(how) catch e {
     @notice = :problem(match e {
@@ -186,13 +191,23 @@ fn App.try_reshape(edit self, how: Reshape) {
     :delete_with_branches => edits.remove_with_branches(network, @row)
   }
 
-  deleted = network.rows.size - reshaped.rows.size
-  @set_network(reshaped)
-  if deleted > 0 {
-    @notice = :news("Deleted {deleted.with_noun("row", "rows")}. Press u to undo.")
+  if reshaped.rows.size < network.rows.size {
+    @dialog = :deletion(Deletion {
+      name: network.rows[@row].name,
+      includes_branches: how is :delete_with_branches,
+      remaining: Frozen.of(reshaped),
+    })
   } else {
+    @set_network(reshaped)
     @select(name)
   }
+}
+
+pub fn App.confirm_deletion(edit self) {
+  :deletion(deletion) = @dialog.take() else return
+  deleted = @document.plan.network.rows.size - deletion.remaining.rows.size
+  @set_network(deletion.remaining.value)
+  @notice = :news("Deleted {deleted.with_noun("row", "rows")}. Press u to undo.")
 }
 
 // What a new row is called until it's renamed.

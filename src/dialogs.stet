@@ -63,17 +63,17 @@ fn comparison(title: Str, before: Str, after: Str, style: Style = plain) {
   })
 }
 
-// D is also how a name like "Dairy" begins, if the planner forgets to press Enter first. So any key
-// but y cancels, before the rest of the name can confirm.
-fn deletion_dialog(edit app: App) {
+// The d may be part of a word, if the planner forgets to press Enter first. So any key but y
+// cancels, before the rest of the word can confirm.
+fn deletion_dialog(edit app: App, deletion: Deletion) {
+  branches = if deletion.includes_branches { " and all that it feeds" } else { "" }
   ui.dialog("delete", "Delete", () => {
-    ui.text("Delete {app.document.plan.network.rows[app.row].name} and all that it feeds?")
+    ui.text("Delete {deletion.name}{branches}?")
     ui.label("y delete  any other key keep", style: muted)
     ui.on_event(event => {
       :key(key, mods) = event else return false
       if mods.has_ctrl { return false }
-      app.dialog = none
-      if key == :char('y') { app.reshape(:delete_with_branches) }
+      if key == :char('y') { app.confirm_deletion() } else { app.dialog = none }
       true
     })
   })
@@ -84,12 +84,13 @@ const key_guide: List<(Str, Str)> = [
   ("Arrows", "Move from cell to cell"),
   ("Enter", "Edit the cell. Enter again keeps it, and Esc doesn't"),
   ("Number, Backspace", "Replace what's in the cell"),
+  ("Capital letter", "Replace what's in a Name or Fed by cell"),
   ("a", "Add a row that this one feeds. Then set its Part"),
   ("h", "Add a home here, on a usual cable"),
   ("i", "Insert a row between this one and its feeder"),
   ("o", "Add another OLT"),
   ("d", "Delete this row, and join the cables on either side"),
-  ("D", "Delete this row and all that it feeds"),
+  ("D", "Delete all that it feeds too. Not in Name or Fed by"),
   ("dark", "No light. In the Reading column, d and D don't delete"),
   ("s", "Suggest splitters from stock"),
   ("u, r", "Undo, redo"),

@@ -7,7 +7,7 @@ pub type Obstacle = is_full(name: Text) | has_branches(name: Text) | cable_too_l
 pub fn Obstacle.message(self) -> Text {
   match self {
     :is_full(name) => "{name} has no free output. Change its part, or insert a row with i."
-    :has_branches(name) => "{name} feeds several rows. D deletes it with all that it feeds."
+    :has_branches(name) => "{name} feeds several rows. D in the Part column deletes it with them."
     :cable_too_long(name) => "The joined cable to {name} would be out of range."
   }
 }

@@ -36,6 +36,8 @@ fn network_page(edit app: App) {
   app.move_to(selected)
   if app.entry is not none { return }
 
+  // This comes first, so that the D of a name isn't taken for a command.
+  if Field.all[app.column] is :row_name | :fed_by { capital_keys(edit app) }
   if ui.is_pressed(:char('a')) { app.reshape(:add_joint) }
   if ui.is_pressed(:char('h')) { app.reshape(:add_home) }
   if ui.is_pressed(:char('i')) { app.reshape(:insert) }
@@ -45,8 +47,18 @@ fn network_page(edit app: App) {
     entry_keys(edit app, "dDlL")
   } else {
     if ui.is_pressed(:char('d')) { app.reshape(:delete) }
-    if count > 0 and ui.is_pressed(:char('D')) { app.dialog = :confirm_deletion }
+    if count > 0 and ui.is_pressed(:char('D')) { app.reshape(:delete_with_branches) }
   }
+}
+
+// A capital of any alphabet begins an entry with that letter.
+fn capital_keys(edit app: App) {
+  ui.on_event(event => {
+    :key(:char(char), :plain) = event else return false
+    if not unicode.is_upper(char) { return false }
+    app.begin_entry("{char}")
+    true
+  })
 }
 
 fn is_on_reading(app: App) -> Bool { app.page is :network and Field.all[app.column] is :reading }

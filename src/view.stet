@@ -1,9 +1,10 @@
 // What the screen shows, and what each key does. Each page is in a part of its own.
 part budget_page, dialogs, network_page, stock_page, suspects_page
 
+import unicode
 import extra/term_ui as ui
 import extra/tui { Run, Style }
-import ./app { App, Notice, Page, Proposal }
+import ./app { App, Deletion, Notice, Page, Proposal }
 import ./budget { Budget }
 import ./budget_cells { Figure }
 import ./decibels { MicroDb }
@@ -67,7 +68,7 @@ pub fn show(edit app: App) {
   ui.label("{keys}  s suggest  u undo  ? help  q quit", style: muted)
   match app.dialog {
     :help => help_dialog(edit app)
-    :confirm_deletion => deletion_dialog(edit app)
+    :deletion(deletion) => deletion_dialog(edit app, deletion)
     :proposal(proposal) => suggestion_dialog(edit app, proposal)
     none => {}
   }

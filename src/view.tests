@@ -147,13 +147,13 @@ test "a row is inserted in the middle of the road, and deleted again" {
   var screen = road_screen()
   screen.press(down.repeat(5) + "i")
   expect screen.line("T2").starts_with("T2 Pole 1 20/80")
-  screen.press("d")
+  screen.press("dy")
   expect screen.app.document.plan.network.rows == road().rows
 }
 
 test "an empty table says how to begin again" {
   var screen = road_screen()
-  screen.press("Dy")
+  screen.press(right + right + "Dy")
   expect screen.text.contains("Deleted 9 rows. Press u to undo.")
   screen.press("\r1h")
   expect screen.text.contains("The table is empty. Press o to add an OLT.")
@@ -387,11 +387,12 @@ test "the help fits a small terminal" {
   var screen = road_screen()
   screen.press("?")
   expect screen.text.contains("Turn the page") and screen.text.contains("Esc close")
+  for (keys, action) in key_guide { expect screen.has_words("{keys} {action}") }
 }
 
 test "a name that's typed without Enter doesn't delete a branch" {
   var screen = road_screen()
-  screen.press(down + "Dairy\r")
+  screen.press(down + right.repeat(each(2..7)) + "Dairy\r")
   expect road().rows.all(row => screen.app.document.plan.network.find(row.name) is not none)
 }
 
@@ -586,4 +587,10 @@ test "any capital begins a name or a feeder, whatever commands the rest would sp
   set_time_limit(120s)
   capital = each("ABCDEFGHIJKLMNOPQRSTUVWXYZĨŨÉ".char_list())
   expect_typed_straight_in(down.repeat(3) + right.repeat(each(0, 1)), "{capital}dyahiousrq")
+}
+
+test "a capital begins no entry behind a dialog" {
+  var screen = example_at("Wanjiru", :row_name)
+  screen.press(each("s", "?", "d") + "Y")
+  expect screen.app.entry is none and screen.app.document.revision == 0
 }
