@@ -110,3 +110,14 @@ test "it says so if there's no terminal" with scenarios {
     expect read_file("road.json") is none
   })
 }
+
+test "a file whose tap loses nothing isn't opened, and is left alone" with scenarios {
+  scenarios.run(main, autostart: false, () => {
+    contents = `{"rows": [], "stock": {"items": [{"splitter": "20/80", "main_loss": 1.17}]}}`
+    write_file("road.json", contents)
+    result = run_command("road.json")
+    expect result.stderr
+      == "light: can't open the plan: The tap loss of 20/80 must be at least 5.99 dB.\n"
+    expect result.exit_code == 1 and read_file("road.json") == contents
+  })
+}

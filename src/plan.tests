@@ -74,3 +74,9 @@ test "a damaged file is refused with its reason" {
   expect reason_after(`"splitter": "1:4"`, `"splitter": "1:8"`).contains("lists a splitter twice")
   expect reason_after(`"splitter": "5/95"`, `"splitter": "95/5"`).contains("smaller share first")
 }
+
+test "an even splitter needs no tap loss" {
+  item = `{"splitter": "1:8", "main_loss": 10.33` + each("}", `, "tap_loss": 0}`)
+  plan = Plan.from_json(`{"rows": [], "stock": {"items": [` + item + "]}}")
+  expect plan.stock.items == [Item.typical(:even(8))]
+}

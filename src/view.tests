@@ -594,3 +594,25 @@ test "a capital begins no entry behind a dialog" {
   screen.press(each("s", "?", "d") + "Y")
   expect screen.app.entry is none and screen.app.document.revision == 0
 }
+
+// Types into a cell of the common stock.
+fn stock_after(ratio: Str, field: StockField, entry: Str) -> Screen {
+  row = stock.Stock.common().items.find_where(item => "{item.splitter}" == ratio)
+    else panic("{ratio} isn't a common splitter")
+  var screen = stock_screen()
+  screen.press(down.repeat(row) + right.repeat(Int(field)) + entry + "\r")
+  screen
+}
+
+test "a loss that no splitter could have is refused, with the least that's allowed" {
+  tap = stock_after("10/90", :tap_loss, each("8.999", ".72", "0", "-10.2"))
+  expect tap.text.contains("The tap loss of 10/90 must be at least 9 dB.")
+  main = stock_after("1:8", :main_loss, "8")
+  expect main.text.contains("The main loss of 1:8 must be at least 8.031 dB.")
+  expect tap.app.document.revision == 0 and main.app.document.revision == 0
+}
+
+test "a loss that's within 1 dB of what its share costs is accepted" {
+  expect stock_after("10/90", :tap_loss, "9").line("10/90") == "10/90 any 0.66 9 1"
+  expect stock_after("1:8", :main_loss, "9").line("1:8") == "1:8 any 9 1"
+}
