@@ -7,6 +7,7 @@ import ./network { Network, Row }
 import ./stock { Stock }
 
 pub data Plan { network: Network, budget: Budget = Budget {}, stock: Stock = Stock.common() }
+  where stock.items.all(item => item.impossible_leg() is none)
 
 pub fn Plan.new() -> Plan {
   network = Network.of([Row { name: "OLT", part: :olt }]) catch _ { panic("an OLT is a network") }

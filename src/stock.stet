@@ -47,6 +47,31 @@ fn loss_of(share: F64, excess: F64) -> Loss {
   Db.units(hundredths * 10)
 }
 
+// The least that an output may be said to lose. These lists also start at 1:2 and at 1%.
+const least_even_losses: List<Loss> = List.filled_by(1023, at => least_loss_of(F64(at + 2)))
+const least_uneven_losses: List<Loss> = List.filled_by(99, at => least_loss_of(100.0 / F64(at + 1)))
+
+// 1 dB less than it costs to get one part in this many of the light, rounded up.
+fn least_loss_of(one_in: F64) -> Loss {
+  thousandths =
+    (10_000.0 * one_in.log10()).ceil().to_int(0, 100_000) else panic("no splitter loses 100 dB")
+  Db.units(max(thousandths - 1000, 0))
+}
+
+pub fn least_loss(splitter: Splitter, leg: Leg) -> Loss {
+  match splitter {
+    :even(ways) => least_even_losses[ways - 2]
+    :uneven(percent) => least_uneven_losses[if leg is :tap { percent - 1 } else { 99 - percent }]
+  }
+}
+
+// Returns a leg that's said to lose less than it could.
+pub fn Item.impossible_leg(self) -> Leg? {
+  if @main_loss < least_loss(@splitter, :main) { return :main }
+  if @splitter is :uneven(_) and @tap_loss < least_loss(@splitter, :tap) { return :tap }
+  none
+}
+
 const common_taps: List<Percent> = [1, 2, 3, 5, 10, 15, 20, 25, 30, 40, 50]
 const common_ways: List<Ways> = [2, 4, 8, 16, 32, 64]
 
