@@ -9,8 +9,8 @@
 - **Should a plan that can't be saved go to a second file?** It's printed to the terminal, and the
   program won't start if its output is redirected. 1,000 rows print as some 11,000 lines, which is
   more than many terminals keep.
-- **Should impossible losses be refused?** A splitter may be given any loss from 0 up, and an edited
-  file that leaves out `tap_loss` gives it 0. Homes on that tap can then pass when they shouldn't.
+- **Should a splitter's outputs be checked together too?** Each is allowed 1 dB by itself, so a
+  50/50 that loses 2.1 dB on both legs is accepted, though it gives out 23% more light than it gets.
 
 ## Rules that always hold
 1. A home passes only if its light lies between the receiver's lower and upper limits, with the
@@ -29,6 +29,7 @@
 8. No suspect is said to explain a reading that one beyond it contradicts. Every weak reading is
    either explained or listed to be measured again.
 9. Undo and redo apart, no row is deleted unless the planner confirms it.
+10. No plan has a splitter with an impossible loss, however it was entered.
 
 ## Other rules
 - Only the downstream direction is budgeted.
@@ -42,6 +43,10 @@
 - Light exactly at a limit, after the margin, passes. Sums are exact, and are rounded down to two
   places only to be shown.
 - A splitter's loss leaves out its splices and connectors, which are counted on the cables.
+- A loss is impossible if it's more than 1 dB below what that output's share of the light alone
+  costs, which is 10 dB for a tenth. The refusal names the splitter and the least loss that's
+  allowed. A file with such a loss, or with no `tap_loss` for an uneven splitter, isn't opened and
+  is left alone, even if this program saved it. An even splitter's `tap_loss` isn't used.
 - A 90/10 is a 10/90 with its legs swapped, and comes from the same stock. A 50/50 can't be
   turned round, even if its two losses differ: its tap leg always has the tap loss.
 - A splitter that isn't in the stock list has typical losses, and a suggestion replaces it.

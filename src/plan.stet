@@ -4,7 +4,7 @@ import system
 import ./budget { Budget }
 import ./light { Survey }
 import ./network { Network, Row }
-import ./stock { Stock }
+import ./stock { Stock, least_loss_message }
 
 pub data Plan { network: Network, budget: Budget = Budget {}, stock: Stock = Stock.common() }
   where stock.items.all(item => item.impossible_leg() is none)
@@ -43,5 +43,11 @@ pub fn Plan.from_json(contents: [u8]) -> Plan {
 
   saved = json.decode_strict<Saved>(contents) catch e { fail Unreadable { reason: "{e}" } }
   network = Network.of(saved.rows) catch refusal { fail Unreadable { reason: refusal.message() } }
+  for item in saved.stock.items {
+    if item.impossible_leg() is some(leg) {
+      fail Unreadable { reason: least_loss_message(item.splitter, leg) }
+    }
+  }
+
   Plan { network, budget: saved.budget, stock: saved.stock }
 }

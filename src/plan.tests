@@ -26,12 +26,22 @@ fn with_details(shape: Network, details: [Details]) -> Network {
   }))
 }
 
+// Raises each loss that no plan may have to the least that's allowed.
+fn made_possible(take item: Item) -> Item {
+  while item.impossible_leg() is some(leg) {
+    least = stock.least_loss(item.splitter, leg)
+    if leg is :tap { item.tap_loss = least } else { item.main_loss = least }
+  }
+
+  item
+}
+
 test "a plan with any names, cables, readings and stock opens again as it was saved" (
   steps: List<Growth>,
   details: [Details; 4],
   items: List<Item>,
 ) {
-  stock = Stock { items: Map.of(items, item => (item.splitter, item)).values() }
+  stock = Stock { items: Map.of(items, item => (item.splitter, made_possible(item))).values() }
   plan = Plan { network: with_details(grow(steps), details), stock }
   expect Plan.from_json(plan.to_json()) == plan
 }

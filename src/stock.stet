@@ -65,6 +65,11 @@ pub fn least_loss(splitter: Splitter, leg: Leg) -> Loss {
   }
 }
 
+pub fn least_loss_message(splitter: Splitter, leg: Leg) -> Text {
+  least = decibels.typed_text(least_loss(splitter, leg))
+  "The {leg} loss of {splitter} must be at least {least} dB."
+}
+
 // Returns a leg that's said to lose less than it could.
 pub fn Item.impossible_leg(self) -> Leg? {
   if @main_loss < least_loss(@splitter, :main) { return :main }

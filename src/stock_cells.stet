@@ -1,7 +1,7 @@
 // The cells of the stock list, as text.
-import ./decibels { typed_text }
-import ./parts { Splitter }
-import ./stock { Item, Stock }
+import ./decibels { Db, Loss, typed_text }
+import ./parts { Leg, Splitter }
+import ./stock { Item, Stock, least_loss, least_loss_message }
 import ./typed { Invalid }
 
 pub table StockField | heading: Str | hint: Str {
@@ -22,14 +22,22 @@ pub fn with_text(stock: Stock, at: Size, field: StockField, entry: Str) -> Stock
   var items = stock.items
   match field {
     :count => items[at].count = read_count(entry)
-    :main_loss => items[at].main_loss = typed.loss(entry)
+    :main_loss => items[at].main_loss = read_loss(items[at].splitter, :main, entry)
     :tap_loss if items[at].splitter is :even(_) => fail Invalid {
       message: "An even splitter has no tap leg.",
     }
-    :tap_loss => items[at].tap_loss = typed.loss(entry)
+    :tap_loss => items[at].tap_loss = read_loss(items[at].splitter, :tap, entry)
   }
 
   Stock { items }
+}
+
+fn read_loss(splitter: Splitter, leg: Leg, entry: Str) -> Loss {
+  if Db.read(entry) is some(number) and number < least_loss(splitter, leg) {
+    fail Invalid { message: least_loss_message(splitter, leg) }
+  }
+
+  typed.loss(entry)
 }
 
 fn read_count(entry: Str) -> Size? {
