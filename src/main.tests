@@ -121,3 +121,26 @@ test "a file whose tap loses nothing isn't opened, and is left alone" with scena
     expect result.exit_code == 1 and read_file("road.json") == contents
   })
 }
+
+fn market_meters(file: Str) -> Int? {
+  network = Plan.from_json(try read_file(file)).network
+  network.rows[helpers.position(network, "Market")].cable.meters
+}
+
+test "a plan that can't be saved goes to a new file, each time" with scenarios {
+  scenarios.run(main, autostart: false, () => {
+    var theirs = helpers.example().to_json()
+    write_file("road.json", theirs)
+    for (meters, spare) in [(777, "road.json.unsaved-1"), (888, "road.json.unsaved-2")] {
+      app = start()
+      theirs += "\n"
+      write_file("road.json", theirs)
+      app.type_text("\x1b[B{"\x1b[C".repeat(3)}{meters}\rq")
+      expect app.wait_for_exit(1s) == 1 and read_file("road.json") == theirs
+      expect market_meters(spare) == meters
+      expect app.terminal_output().contains(spare) and not app.terminal_output().contains("fed_by")
+    }
+
+    expect market_meters("road.json.unsaved-1") == 777
+  })
+}
