@@ -25,8 +25,8 @@ fn start() -> HostProcess {
   app
 }
 
-fn saved_names() -> Text {
-  names(Plan.from_json(read_file("road.json") else return "").network)
+fn saved_names(file: Str = "road.json") -> Text {
+  names(Plan.from_json(read_file(file) else return "").network)
 }
 
 test "the plan is saved however the program ends, and opens again" with scenarios {
@@ -142,5 +142,62 @@ test "a plan that can't be saved goes to a new file, each time" with scenarios {
     }
 
     expect market_meters("road.json.unsaved-1") == 777
+  })
+}
+
+// Ends the program in each way that it can notice, and returns its exit code.
+fn end_somehow(app: HostProcess) -> Int? {
+  if each(true, false) { app.type_text(each("q", "\x03")) } else { app.signal(each(:term, :hup)) }
+  app.wait_for_exit(5s)
+}
+
+test "whatever stops the save, and however the program ends, the plan is kept and replaces nothing"
+    with scenarios {
+  set_time_limit(120s)
+  scenarios.run(main, autostart: false, () => {
+    taken = each(0, 3)
+    for number in 1..=taken { write_file("road.json.unsaved-{number}", "earlier work") }
+    app = start()
+    if each(true, false) {
+      write_file("road.json", "someone else's")
+    } else {
+      write_file("road.json/inside", "it's a folder now")
+    }
+
+    press(app, "a", "Pole 1")
+    expect end_somehow(app) is some(code) and code != 0
+    power_loss()
+    expect saved_names("road.json.unsaved-{taken + 1}") == "OLT Pole 1"
+    for number in 1..=taken {
+      expect read_file("road.json.unsaved-{number}") == "earlier work"
+    }
+  })
+}
+
+test "two copies that can't save, and end at once, each get a file of their own" with scenarios {
+  scenarios.run(main, autostart: false, () => {
+    (first, second) = (start(), start())
+    write_file("road.json", "someone else's")
+    set_disk_fault(:slow(10ms))
+    first.type_text("aq")
+    second.type_text("hq")
+    expect first.wait_for_exit(5s) == 1 and second.wait_for_exit(5s) == 1
+    for (app, expected) in [(first, "OLT Pole 1"), (second, "OLT Home 1")] {
+      named = ["road.json.unsaved-1", "road.json.unsaved-2"].filter(
+        file => app.terminal_output().contains(file)
+      )
+      expect named.map(file => saved_names(file)) == [expected]
+    }
+  })
+}
+
+test "a plan is printed if no file can be written" with scenarios {
+  scenarios.run(main, autostart: false, () => {
+    app = start()
+    set_disk_fault(each(:full, :error))
+    app.type_text("aq")
+    expect app.wait_for_exit(5s) == 1 and read_file("road.json.unsaved-1") is none
+    expect app.terminal_output().contains(`"name": "Pole 1"`)
+    expect app.terminal_output().contains("so it's printed above")
   })
 }

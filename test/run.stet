@@ -41,7 +41,9 @@ fn wait_for(terminal: net.Conn, edit screen: tui.Pane, text: Str) {
   }
 }
 
+// The plan isn't in the working folder, which the program's limits might treat differently.
 fn open(plan: Str) -> exec.Child {
+  io.make_folders("work")
   io.save("plan.json", plan)
   program = settings.program("PROGRAM") else panic("PROGRAM isn't set")
   options = exec.Start {
@@ -49,10 +51,11 @@ fn open(plan: Str) -> exec.Child {
     output: :terminal,
     rows: 24,
     columns: 80,
+    folder: "work",
     input_permit: exec.any_input(),
   }
 
-  :started(child) = exec.start("{program} plan.json", options) else panic("it didn't start")
+  :started(child) = exec.start("{program} ../plan.json", options) else panic("it didn't start")
   child
 }
 
@@ -102,7 +105,23 @@ fn share_a_scarce_stock() {
   _ = take child
 }
 
+// Only the built program is held to the limits in package.stet.
+fn keep_an_unsaved_city() {
+  plan = `{"rows": ` + rows_of(roads: 100) + "}"
+  child = open(plan)
+  terminal = Exec.stream(child, :input) else panic("it has no terminal")
+  var screen = tui.Pane.new(80, 24, 0)
+  wait_for(terminal, edit screen, "4800 of 7200 homes pass")
+  io.save("plan.json", plan + "\n")
+  terminal.add("Exchange\rq".bytes)
+  wait_for(terminal, edit screen, "plan.json.unsaved-1")
+  if not exec.wait_for_end(child) is :exited(1) { panic("it didn't exit with 1") }
+  if io.read_text("plan.json") != plan + "\n" { panic("it overwrote the file") }
+  if not io.read_text("plan.json.unsaved-1").contains("Exchange") { panic("it lost the edit") }
+}
+
 fn main() {
   plan_a_city()
+  keep_an_unsaved_city()
   share_a_scarce_stock()
 }
