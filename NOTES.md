@@ -6,9 +6,6 @@
   two homes can become a 30/70 if more homes pass that way, though its room is lost.
 - **Should `d` ask on the Stock page too?** "Row" is taken to mean a row of the network, so a
   splitter is still taken off the stock list at once, with a notice. `u` brings it back.
-- **Should a plan that can't be saved go to a second file?** It's printed to the terminal, and the
-  program won't start if its output is redirected. 1,000 rows print as some 11,000 lines, which is
-  more than many terminals keep.
 - **Should a splitter's outputs be checked together too?** Each is allowed 1 dB by itself, so a
   50/50 that loses 2.1 dB on both legs is accepted, though it gives out 23% more light than it gets.
 
@@ -92,6 +89,9 @@
   suspects are those that the readings give without the ones to be measured again.
 - Readings stay when the table changes, until they're edited or cleared with `c` on the Suspects page.
 - A change is saved within about 200 ms. A save that fails is shown and tried again. If another
-  program has changed the file, it isn't overwritten. A plan that's still unsaved at the end is
-  printed to standard output, and the exit code is 1.
+  program has changed the file, it isn't overwritten.
+- A plan that's still unsaved at the end goes to the first free name of FILE.unsaved-1,
+  FILE.unsaved-2 and so on, and the message names it. It never replaces a file. Only if that fails
+  too is the plan printed to standard output. Either way the exit code is 1, unless a signal ended
+  the program.
 - Undo goes back to when the program was started.

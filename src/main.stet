@@ -7,6 +7,7 @@ import screen_io { ScreenIo }
 import terminal
 import extra/term_ui as ui
 import ./app { App }
+import ./plan { Plan }
 import ./storage { PlanFile }
 import ./view
 
@@ -61,7 +62,22 @@ fn run_on_screen(edit state: State, path: Path) -> ui.Ending {
   ending
 }
 
+// Returns where the plan was put. Printing is the last resort, since a large one scrolls away.
+fn keep_unsaved(path: Path, plan: Plan) -> LogLine {
+  claim before Console.print(_) { storage.save_beside failed _ }
+
+  spare = storage.save_beside(path, plan) catch _ {
+    Console.print(plan.to_json().trim_end())
+    return "printed above"
+  }
+
+  "in {spare}"
+}
+
 fn main() -> u8 {
+  // The limits have to allow any file, so this is what keeps the program to its own.
+  claim never uses files except [storage.open, PlanFile.save, storage.save_beside]
+
   options = cli.read<Options>("light") catch e { return cli.report(e) }
   path = options.file.path()
   (file, plan) = storage.open(path) catch e {
@@ -78,8 +94,8 @@ fn main() -> u8 {
 
   if state.has_changes() {
     state.save(path) catch e {
-      Console.print(state.app.document.plan.to_json().trim_end())
-      return io.report(1, "light: can't save the plan, so it's printed above: {e}")
+      place = keep_unsaved(path, state.app.document.plan.value)
+      return io.report(1, "light: can't save the plan, so it's {place}: {e}")
     }
   }
 

@@ -79,7 +79,7 @@ test "two copies that edit at once don't overwrite each other, and neither edit 
     winner.type_text("q")
     loser.type_text("q")
     expect winner.wait_for_exit(1s) == 0 and loser.wait_for_exit(1s) == 1
-    expect saved_names() == kept and loser.terminal_output().contains("\"name\": \"{unsaved}\"")
+    expect saved_names() == kept and saved_names("road.json.unsaved-1") == "OLT {unsaved}"
   })
 }
 

@@ -49,6 +49,7 @@ fn open(plan: Str) -> exec.Child {
   options = exec.Start {
     input: :terminal,
     output: :terminal,
+    error: :terminal,
     rows: 24,
     columns: 80,
     folder: "work",
