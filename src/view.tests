@@ -616,3 +616,31 @@ test "a loss that's within 1 dB of what its share costs is accepted" {
   expect stock_after("10/90", :tap_loss, "9").line("10/90") == "10/90 any 0.66 9 1"
   expect stock_after("1:8", :main_loss, "9").line("1:8") == "1:8 any 9 1"
 }
+
+// All that's shown below the list, by pressing the key that the screen names while there's more.
+// It leaves out the spaces, since a line may end in the middle of a long name.
+fn Screen.read_explanation(edit self) -> Text {
+  var lines = List<Text>()
+  loop {
+    below = @text.cut_text("─\n").1 else panic("there's no explanation")
+    for line in below.lines() {
+      if line.starts_with("Lines ") or line.starts_with("Enter go to row") { break }
+      lines.push(line)
+    }
+
+    if not @text.contains("Right arrow more") { return lines.join("").replace(" ", "") }
+    @press(right)
+  }
+}
+
+test "a long explanation can be read to its end" {
+  var screen =
+    suspects_screen(Plan { network: Network.of(ordinary_road(14)) }, [("Box 14.5", "-50")])
+  expect screen.line("11.54") == "11.54 dB lost between T0 and Box 14.5 (1 weak reading)"
+  taps = List.filled_by(14, at => "the 1,200 m of cable to T{at + 1}; the 20/80 at T{at + 1}; ")
+  whole = "Check the launch power and patch cord of T0; the output of T0; "
+    + taps.join("")
+    + "the 20 m of cable to Box 14; the 1:8 at Box 14; the 100 m of cable to Box 14.5. "
+    + "It explains the weak readings at Box 14.5."
+  expect screen.read_explanation() == whole.replace(" ", "")
+}
