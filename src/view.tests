@@ -644,3 +644,37 @@ test "a long explanation can be read to its end" {
     + "It explains the weak readings at Box 14.5."
   expect screen.read_explanation() == whole.replace(" ", "")
 }
+
+// A road of joints, whose names have this many letters before their numbers. Only the last has a
+// weak reading, and the first has one that it contradicts.
+fn long_findings(joints: Int, letters: Int) -> Plan {
+  var rows: List<Row> = [Row { name: "OLT", part: :olt }]
+  for at in 1..=joints {
+    reading: Reading? = if at == joints { :dbm(-5) } else if at == 1 { :dark } else { none }
+    rows.push(Row {
+      name: "{"Ũ".repeat(letters)}{at}",
+      fed_by: rows[at - 1].name,
+      part: :joint,
+      reading,
+    })
+  }
+
+  Plan { network: Network.of(rows) }
+}
+
+test "all of any explanation can be read, on a screen of 80x24 or more" (
+  joints: u8,
+  letters: u8,
+  extra: (u8, u8),
+  is_unsaved: Bool,
+) {
+  set_time_limit(120s)
+  plan = long_findings(2 + Int(joints % 12), 2 * Int(letters))
+  var screen = Screen.new(plan, (80 + Int(extra.0 % 8), 24 + Int(extra.1 % 8)))
+  if is_unsaved { screen.app.save_failure = "the disk is full" }
+  screen.press("\t")
+  for finding in copy screen.app.document.findings.value {
+    expect screen.read_explanation() == explanation(plan.network, finding).words().list().join("")
+    screen.press(down)
+  }
+}
