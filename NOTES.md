@@ -87,6 +87,7 @@
   its prediction is above the receiver's lower limit, and a `dark` beyond counts for nothing. The
   listing names the reading beyond that falls least short, or the first of those in the table. The
   suspects are those that the readings give without the ones to be measured again.
+- All of any explanation can be read at 80x24. One that doesn't fit says which key shows more.
 - Readings stay when the table changes, until they're edited or cleared with `c` on the Suspects page.
 - A change is saved within about 200 ms. A save that fails is shown and tried again. If another
   program has changed the file, it isn't overwritten.

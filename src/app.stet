@@ -36,6 +36,8 @@ pub data App {
   column: Size = 0,
   // The row and column at which each page was left.
   cursors: Map<Page, (Size, Size)> = Map(),
+  // Which screenful of the selected finding's explanation is shown.
+  screenful: Size = 0,
   // What's being typed into the current cell.
   entry: Text? = none,
   notice: Notice? = none,
@@ -59,6 +61,7 @@ fn App.open_page(edit self, page: Page) {
   @cursors[@page] = (@row, @column)
   (@row, @column) = @cursors.get(page) else (0, 0)
   @page = page
+  @screenful = 0
 }
 
 pub fn App.go_to_row(edit self, row: Size) {

@@ -81,7 +81,7 @@ fn deletion_dialog(edit app: App, deletion: Deletion) {
 
 const key_guide: List<(Str, Str)> = [
   ("Tab, Shift-Tab", "Turn the page"),
-  ("Arrows", "Move from cell to cell"),
+  ("Arrows", "Move from cell to cell, or through an explanation"),
   ("Enter", "Edit the cell. Enter again keeps it, and Esc doesn't"),
   ("Number, Backspace", "Replace what's in the cell"),
   ("Capital letter", "Replace what's in a Name or Fed by cell"),

@@ -18,12 +18,36 @@ fn suspects_page(edit app: App) {
     })
 
     ui.separator()
-    ui.column(height: :percent(40), () => ui.text(explanation(network, findings[selected])))
+    if selected != app.row { app.screenful = 0 }
+    explanation_pane(edit app, explanation(network, findings[selected]))
     app.move_to(selected)
     if ui.is_pressed(:enter) { app.go_to_row(findings[selected].first_row()) }
   }
 
   if ui.is_pressed(:char('c')) { app.clear_readings() }
+}
+
+// What doesn't fit is shown a screenful at a time, by Left and Right, since the list has the other
+// keys that scroll.
+fn explanation_pane(edit app: App, text: Str) {
+  ui.with_size(height: :percent(40), (columns, rows) => {
+    lines = tui.wrap([Run { text }], columns)
+    if lines.size <= rows or rows < 2 { return ui.text(text) }
+
+    // The last row says how to see the rest.
+    height = rows - 1
+    last = (lines.size - 1) / height
+    shown = min(app.screenful, last)
+    (start, end) = (shown * height, min((shown + 1) * height, lines.size))
+    for line in lines[start..end] { ui.styled_text(line, wraps: false) }
+
+    ui.spacer()
+    more = if shown < last { "  Right arrow more" } else { "" }
+    back = if shown > 0 { "  Left arrow back" } else { "" }
+    ui.label("Lines {start + 1} to {end} of {lines.size}{more}{back}", style: warning)
+    if shown < last and ui.is_pressed(:right) { app.screenful = shown + 1 }
+    if shown > 0 and ui.is_pressed(:left) { app.screenful = shown - 1 }
+  })
 }
 
 fn headline(network: Network, finding: Finding) -> Text {

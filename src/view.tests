@@ -678,3 +678,21 @@ test "all of any explanation can be read, on a screen of 80x24 or more" (
     screen.press(down)
   }
 }
+
+test "Left goes back through an explanation, and one that's opened again starts at its top" {
+  var screen = Screen.new(long_findings(40, 5))
+  screen.press("\t")
+  top = screen.text
+  screen.press(right.repeat(9))
+  expect screen.text.contains("It explains") and screen.text.contains("Left arrow back")
+  screen.press(each(left.repeat(9), down + home, "\t" + back_tab))
+  expect screen.text == top
+}
+
+test "a long explanation can be drawn after a resize to any size" (columns: u8, rows: u8) {
+  var screen = Screen.new(long_findings(40, 5))
+  screen.press("\t" + right.repeat(9))
+  screen.session.resize((Int(columns), Int(rows)))
+  screen.press(right)
+  expect screen.text.lines().size <= rows
+}
