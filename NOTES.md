@@ -1,9 +1,6 @@
 # Notes
 
 ## Open questions
-- **May a box become a tap, or a tap a box?** A suggestion has to match any choice from stock, and
-  the table accepts any splitter with outputs enough. So here it may, as a last resort: a 1:8 with
-  two homes can become a 30/70 if more homes pass that way, though its room is lost.
 - **Should `d` ask on the Stock page too?** "Row" is taken to mean a row of the network, so a
   splitter is still taken off the stock list at once, with a notice. `u` brings it back.
 - **Should a splitter's outputs be checked together too?** Each is allowed 1 dB by itself, so a
@@ -70,13 +67,16 @@
   4. The most room. No splitter is made larger just for that.
   5. The most light to spare at the tightest home, in steps of 0.1 dB.
   6. The table's own splitters: each one stays if putting it back does as well.
+- A box may become a tap, or a tap a box, as a last resort when more homes pass: a 1:8 with two
+  homes can become a 30/70, though its room is lost.
 - The search doesn't work for a home that no choice could make pass, and only keeps it from getting
   worse. If the tightest home is one of those, or has no splitter on its way, 3 to 6 choose among a
   few good candidates and not among all.
 - Only a limited stock can cut a search short, and that's said when more homes might have passed.
-  With a limited stock, 3 to 5 are the best that's found within a limit of effort.
+  With a limited stock, 3 to 5 are the best that's found within a limit of effort. Those searches
+  for room and spare light needn't say that they gave up.
 - A suggestion for 1,000 rows takes about a second at most, unless the margins leave a home almost
-  no range to pass in.
+  no range to pass in. Then it may take half a minute.
 - Once a suggestion is taken, another may follow it, since sizes and harm are judged against the
   table as it stands.
 - A reading is weak or strong if it's off by more than the tolerance. `dark` is weak, unless the
@@ -94,5 +94,6 @@
 - A plan that's still unsaved at the end goes to the first free name of FILE.unsaved-1,
   FILE.unsaved-2 and so on, and the message names it. It never replaces a file. Only if that fails
   too is the plan printed to standard output. Either way the exit code is 1, unless a signal ended
-  the program.
-- Undo goes back to when the program was started.
+  the program. The new file has the usual permissions of a new file, and not those of FILE.
+- Undo goes back to when the program was started, and may use about 0.3 MB for each edit of 1,000
+  rows.
