@@ -324,6 +324,7 @@ pub fn least_shortfalls(network: Network, shortfalls: [MicroDb?]) -> List<(Size,
       if shortfall is some(amount) { is_at_most(least[at], amount) }
     }
 
+    // A row comes after its feeder, so it has heard from all its branches before its own turn.
     invariant reach_feeders(network, least, from: row)
 
     feed = network.feeds[row] else continue

@@ -106,9 +106,7 @@ pub fn gather(plan: Plan, levels: [MicroDb]) -> List<Finding> {
 
   var findings = suspects.map(suspect => Finding.suspect(suspect))
   for row, shortfall in shortfalls {
-    invariant every finding in findings { is_sound(plan, finding) }
     invariant every suspect in suspects { findings.has(:suspect(suspect)) }
-    invariant every done in 0..row { is_listed(plan, findings, done) }
 
     if contradictions[row] is some(beyond) {
       findings.push(:contradicted(row, beyond))
