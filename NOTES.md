@@ -46,7 +46,8 @@
 - A splitter that isn't in the stock list has typical losses, and a suggestion replaces it.
 - The table may use more splitters than are in stock. The Stock page shows what's short.
 - Rows are listed along the road, with what a tap leg feeds before what the main leg does.
-- A change that would break rule 3 is refused. A file that breaks it isn't opened, and is left alone.
+- A change that would break rule 3 is refused. A file that breaks it isn't opened, and is left
+  alone.
 - Numbers are refused beyond 1,000 km, 10,000 splices or connectors in a cable, and 100 dB or dBm,
   so that sums can't overflow. A name can't be blank or hold a colon.
 - `d` joins the cables on either side of the row, and refuses a row that feeds several. `D` deletes
@@ -88,7 +89,8 @@
   listing names the reading beyond that falls least short, or the first of those in the table. The
   suspects are those that the readings give without the ones to be measured again.
 - All of any explanation can be read at 80x24. One that doesn't fit says which key shows more.
-- Readings stay when the table changes, until they're edited or cleared with `c` on the Suspects page.
+- Readings stay when the table changes, until they're edited or cleared with `c` on the Suspects
+  page.
 - A change is saved within about 200 ms. A save that fails is shown and tried again. If another
   program has changed the file, it isn't overwritten.
 - A plan that's still unsaved at the end goes to the first free name of FILE.unsaved-1,
