@@ -1,10 +1,7 @@
 # Notes
 
 ## Open questions
-- **Should `d` ask on the Stock page too?** "Row" is taken to mean a row of the network, so a
-  splitter is still taken off the stock list at once, with a notice. `u` brings it back.
-- **Should a splitter's outputs be checked together too?** Each is allowed 1 dB by itself, so a
-  50/50 that loses 2.1 dB on both legs is accepted, though it gives out 23% more light than it gets.
+None.
 
 ## Rules that always hold
 1. A home passes only if its light lies between the receiver's lower and upper limits, with the
@@ -15,7 +12,8 @@
 4. A suspect stretch is upstream of every weak reading that it's said to explain, and of no
    normal or strong reading.
 5. A suggestion changes only splitters and their legs, uses only splitters that are in stock, and
-   never makes a passing home fail or a failing home worse.
+   never makes a passing home fail or a failing home worse. Expected light follows it, as it does
+   any change to the road.
 6. A saved plan is never lost: not to a crash, a refused edit or a second copy of the program. It
    opens with just the rows that its file has.
 7. Unless it says that it was cut short, no harmless choice from stock lets more homes pass on paper
@@ -24,6 +22,12 @@
    either explained or listed to be measured again.
 9. Undo and redo apart, no row is deleted unless the planner confirms it.
 10. No plan has a splitter with an impossible loss, however it was entered.
+11. A reading that equals its row's baseline is never weak or strong, so long as no edit on the
+    Network page or suggestion has since moved that row's prediction.
+12. Baselines, and keeping or forgetting them, never change a row's light, the room, a suggestion or
+    whether a home passes.
+13. Every rule about suspects and readings is judged against expected light. With no baselines, that
+    is the prediction.
 
 ## Other rules
 - Only the downstream direction is budgeted.
@@ -41,6 +45,7 @@
   costs, which is 10 dB for a tenth. The refusal names the splitter and the least loss that's
   allowed. A file with such a loss, or with no `tap_loss` for an uneven splitter, isn't opened and
   is left alone, even if this program saved it. An even splitter's `tap_loss` isn't used.
+- Each output's loss is checked by itself, so a 50/50 that loses 2.1 dB on both legs is accepted.
 - A 90/10 is a 10/90 with its legs swapped, and comes from the same stock. A 50/50 can't be
   turned round, even if its two losses differ: its tap leg always has the tap loss.
 - A splitter that isn't in the stock list has typical losses, and a suggestion replaces it.
@@ -54,6 +59,7 @@
   those too. Both first ask, naming the row, and any key but `y` just closes the question. A row
   that `d` can't delete is refused without asking. In the Reading column neither deletes, since
   `dark` is typed straight in there, as is `LOS`, which means the same.
+- `d` on the Stock page doesn't ask. It takes the splitter off the list, and `u` brings it back.
 - In the Name and Fed by columns, a capital of any alphabet, `D` included, begins an entry that
   replaces the cell.
 - A choice from stock gives each splitter's row one that has outputs enough, either way round. No
@@ -80,17 +86,38 @@
   no range to pass in. Then it may take half a minute.
 - Once a suggestion is taken, another may follow it, since sizes and harm are judged against the
   table as it stands.
-- A reading is weak or strong if it's off by more than the tolerance. `dark` is weak, unless the
-  prediction is itself below the receiver's lower limit. It's put down to the suspects
-  upstream, and to no break, if what they lose takes the prediction below that limit.
+- `b` on the Network page makes baselines of the readings at the selected row and beyond it. Each
+  replaces its row's old baseline, and stops being a reading. `dark`, and a home's reading that's
+  outside the receiver's limits with the margin, stay as readings. Other rows keep their baselines.
+- `x` there forgets the baselines at the selected row and beyond it.
+- `b` and `x` first ask, as `d` does, with the row's name and the count, and `b` says how many of
+  those readings are weak now. With nothing to keep or forget, they say so without asking. Each is
+  one step to undo.
+- A row with a baseline is expected to read that. When an edit on the Network page or a suggestion
+  changes its prediction, its expected light moves by exactly as much. The baseline stays as it was
+  measured, and follows a renamed row. Edits on the Budget and Stock pages move neither.
+- A row's offset is its expected light less its prediction. A row with no baseline borrows one. If
+  three or more rows beyond it have baselines, that's the median of their offsets, or the lower of
+  the middle two. Otherwise it's its feeder's offset, own or borrowed, or zero at an OLT.
+- A row with a baseline and no reading shows its expected light in the Reading column, in
+  parentheses. Editing that cell edits only the reading. A row's details give its baseline and its
+  expected light, or its expected light and that it's borrowed, unless it borrows zero.
+- Baselines and their expected light are saved exactly. So that sums can't overflow, a file or a
+  change that would put that light beyond 100 billion dBm either way is refused.
+- A reading is weak or strong if it's off its expected light by more than the tolerance. `dark` is
+  weak, unless the expected light is itself below the receiver's lower limit. It's put down to the
+  suspects upstream, and to no break, if what they lose takes the expected light below that limit.
 - A weak reading is listed to be measured again if one beyond it is normal or strong, or falls short
   by less than it does, by more than twice the tolerance. For this, `dark` falls short by as much as
-  its prediction is above the receiver's lower limit, and a `dark` beyond counts for nothing. The
-  listing names the reading beyond that falls least short, or the first of those in the table. The
-  suspects are those that the readings give without the ones to be measured again.
+  its expected light is above the receiver's lower limit, and a `dark` beyond counts for nothing.
+  The listing names the reading beyond that falls least short, or the first of those in the table.
+  The suspects are those that the readings give without the ones to be measured again.
+- A baseline isn't a reading, so it clears no stretch.
+- A message about a row says "expected" for "predicted" where the two differ at that row.
+- A row's details and the help can be read in full at 80x24.
 - All of any explanation can be read at 80x24. One that doesn't fit says which key shows more.
 - Readings stay when the table changes, until they're edited or cleared with `c` on the Suspects
-  page.
+  page. That leaves the baselines.
 - A change is saved within about 200 ms. A save that fails is shown and tried again. If another
   program has changed the file, it isn't overwritten.
 - A plan that's still unsaved at the end goes to the first free name of FILE.unsaved-1,
