@@ -10,6 +10,11 @@ pub type Dbm = Db where -100 <= it <= 100
 
 pub type MicroDb = Int
 
+// Light that's saved as exactly as it's summed. Edits can move it far outside what a meter shows,
+// so its range is only what keeps the sums from overflowing.
+pub type ExactDb = Decimal(6)
+pub type ExactDbm = ExactDb where -100_000_000_000 <= it <= 100_000_000_000
+
 pub const hundredth: MicroDb = 10_000
 
 pub fn micro(amount: Dbm) -> MicroDb { amount.units * 1000 }

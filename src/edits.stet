@@ -72,7 +72,7 @@ pub fn add_olt(network: Network, name: Name) -> Network {
 // Puts a joint between a row and its feeder. The joint has no cable yet, so no light changes.
 pub fn insert_joint(network: Network, at: Size, name: Name) -> Network {
   var rows = network.rows
-  joint = Row { name, fed_by: rows[at].fed_by, leg: rows[at].leg, part: :joint }
+  joint = Row { name, fed_by: rows[at].fed_by, leg: rows[at].leg, part: :joint, baseline: none }
   (rows[at].fed_by, rows[at].leg) = (name, :main)
   rows.insert(at, joint)
   Network.of(rows)

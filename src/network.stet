@@ -1,6 +1,6 @@
 // The table of rows, each of which names the row that feeds it. A Network is always a valid tree.
 import unicode
-import ./decibels { Dbm }
+import ./decibels { Dbm, ExactDbm }
 import ./parts { Leg, Part, outputs }
 
 pub type Name = Text where is_name(it), "can't be blank, hold a colon, or begin or end with a space"
@@ -24,6 +24,10 @@ pub data Cable { meters: Meters = 0, splices: JointCount = 0, connectors: JointC
 // What a power meter showed at the far end of a row's cable.
 pub type Reading = dbm(Dbm) | dark
 
+// What a row read when its road was healthy, and what it should read now. They differ by as much as
+// changes to the road have since moved its prediction.
+pub data Baseline { measured: Dbm, expected: ExactDbm }
+
 // A cable that starts at an output of the row `fed_by`, and the part at its far end.
 pub data Row {
   name: Name,
@@ -32,6 +36,7 @@ pub data Row {
   cable: Cable = Cable {},
   part: Part,
   reading: Reading? = none,
+  baseline: Baseline? = none,
 }
 
 // The outputs on one leg of the row at a position.

@@ -1,6 +1,6 @@
 import random
 import ./helpers { Growth, grow, names, road }
-import ./network { Cable, Name, Reading }
+import ./network { Baseline, Cable, Name, Reading }
 import ./stock { Item }
 
 test "a plan is the same after it's saved and read back" (steps: List<Growth>, budget: Budget) {
@@ -12,7 +12,7 @@ test "a plan is the same after it's saved and read back" (steps: List<Growth>, b
 }
 
 // All of a row that doesn't affect the network's shape.
-data Details { name: Name, cable: Cable, reading: Reading? }
+data Details { name: Name, cable: Cable, reading: Reading?, baseline: Baseline? }
 
 // A network of this shape, whose rows take these details in turn.
 fn with_details(shape: Network, details: [Details]) -> Network {
@@ -23,6 +23,7 @@ fn with_details(shape: Network, details: [Details]) -> Network {
     fed_by: if shape.feeds[at] is some(feed) { names[feed.row] } else { none },
     cable: details[at % details.size].cable,
     reading: details[at % details.size].reading,
+    baseline: details[at % details.size].baseline,
   }))
 }
 
@@ -36,7 +37,7 @@ fn made_possible(take item: Item) -> Item {
   item
 }
 
-test "a plan with any names, cables, readings and stock opens again as it was saved" (
+test "a plan with any names, cables, readings, baselines and stock opens again as it was saved" (
   steps: List<Growth>,
   details: [Details; 4],
   items: List<Item>,
@@ -89,4 +90,31 @@ test "an even splitter needs no tap loss" {
   item = `{"splitter": "1:8", "main_loss": 10.33` + each("}", `, "tap_loss": 0}`)
   plan = Plan.from_json(`{"rows": [], "stock": {"items": [` + item + "]}}")
   expect plan.stock.items == [Item.typical(:even(8))]
+}
+
+fn olt_with_baseline(baseline: Str) -> Plan {
+  Plan.from_json(`{"rows": [{"name": "O", "part": "OLT", "baseline": ` + baseline + "}]}")
+}
+
+test "a baseline's expected light is saved to a millionth of a dB" {
+  plan = olt_with_baseline(`{"measured": -15.301, "expected": -264.500251}`)
+  expect plan.network.rows[0].baseline == Baseline { measured: -15.301, expected: -264.500251 }
+  expect plan.to_json().contains(`"expected": -264.500251`)
+}
+
+test "a baseline that's incomplete, too fine or out of range is refused" {
+  expect olt_with_baseline(
+    each(
+      `{"measured": -15.3}`,
+      `{"measured": -15.3, "expected": -15.3000001}`,
+      `{"measured": -15.3, "expected": -100000000000.000001}`,
+      `{"measured": -101, "expected": -15.3}`,
+    )
+  ) fails Unreadable { .. }
+}
+
+test "a file from before baselines opens with its readings, and is saved without any" {
+  plan = Plan.from_json(`{"rows": [{"name": "O", "part": "OLT", "reading": {"dbm": 2.5}}]}`)
+  expect plan.network.rows == [Row { name: "O", part: :olt, reading: :dbm(2.5) }]
+  expect not plan.to_json().contains("baseline")
 }
