@@ -1,8 +1,8 @@
 // Short ways to build networks in tests.
 import random
 import ./budget { Budget }
-import ./decibels { Db }
-import ./network { Cable, Meters, Name, Network, Row }
+import ./decibels { Db, Dbm, ExactDb, micro }
+import ./network { Baseline, Cable, Meters, Name, Network, Row }
 import ./parts { Part, Splitter, outputs }
 import ./plan { Plan }
 import ./stock { Item, Stock }
@@ -75,6 +75,45 @@ pub fn position(network: Network, name: Str) -> Size {
 const example_file: [u8] = embed "../example.json"
 
 pub fn example() -> Plan { Plan.from_json(example_file) }
+
+// Five of the example's homes, and what they read when nothing is wrong.
+pub const healthy_readings: List<(Str, Dbm)> = [
+  ("Wanjiru", -15.3),
+  ("Otieno", -15.6),
+  ("Duka", -15.1),
+  ("Kamau", -17.2),
+  ("Achieng", -17.6),
+]
+
+// The example, with those as its baselines.
+pub fn healthy_road() -> Plan {
+  plan = example()
+  var rows = copy plan.network.rows
+  for (name, measured) in healthy_readings {
+    rows[position(plan.network, name)].baseline = Baseline {
+      measured,
+      expected: ExactDb.units(micro(measured)),
+    }
+  }
+
+  Plan { ..plan, network: Network.of(rows) }
+}
+
+// Gives a few, some or most of the rows a baseline. Their offsets are in half dB, so many are tied.
+pub fn with_odd_baselines(network: Network, seed: u64) -> Network {
+  var rows = network.rows, rng = random.new(seed)
+  share = F64(rng.between(1, 9)) / 10.0
+  for at, level in Plan { network }.survey().levels {
+    if not rng.chance(share) { continue }
+    expected = level + 500_000 * rng.between(-8, 8)
+
+    // One that no meter could show was measured before the road changed.
+    measured = Dbm.of(Db.units(expected / 1000)) else -20
+    rows[at].baseline = Baseline { measured, expected: ExactDb.units(expected) }
+  }
+
+  Network.of(rows)
+}
 
 // Each splitter has typical losses, and a count or none for any number.
 pub fn stock_of(counts: [(Str, Size?)]) -> Stock {
