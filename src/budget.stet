@@ -11,7 +11,7 @@ pub data Budget {
   loss_per_km: Loss = 0.25,
   splice_loss: Loss = 0.1,
   connector_loss: Loss = 0.3,
-  // How far a field reading may be from its prediction and still count as normal.
+  // How far a field reading may be from its expected light and still count as normal.
   tolerance: Loss = 1,
   // The cable that a new home is expected to need.
   drop: Cable = Cable { meters: 100, splices: 1, connectors: 2 },

@@ -1,5 +1,6 @@
 // A plan together with all that's worked out from it, and its earlier versions.
 import ./decibels { MicroDb }
+import ./expectation
 import ./findings { Finding }
 import ./findings
 import ./light
@@ -11,6 +12,8 @@ import ./readings
 pub type Document {
   pub readonly plan: Frozen<Plan>,
   pub readonly survey: Frozen<Survey>,
+  // What each row should read. It's the row's prediction unless there are baselines.
+  pub readonly expected: Frozen<List<MicroDb>>,
   pub readonly findings: Frozen<List<Finding>>,
   // This goes up whenever the plan changes, even by an undo.
   pub readonly revision: Int = 0,
@@ -28,9 +31,13 @@ pub type Document {
   claim light.counts_homes(
     @plan.network, @plan.budget, @plan.stock, @survey.summary, @plan.network.rows.size,
   )
+  claim @expected.size == @plan.network.rows.size
+  claim @expected.value == expectation.expected_light(@plan.network, @survey.levels)
   // What's shown about the readings is true of this plan, and no odd reading is left out.
-  claim every finding in @findings.value { findings.is_sound(@plan.value, finding) }
-  claim findings.is_complete(@plan.value, @findings.value)
+  claim every finding in @findings.value {
+    findings.is_sound(@plan.value, @expected.value, finding)
+  }
+  claim findings.is_complete(@plan.value, @expected.value, @findings.value)
   // Saving goes by the revision, so a change that left it alone would be lost.
   claim every method {
     @revision >= old @revision and (@revision > old @revision or identical(@plan, old @plan))
@@ -40,18 +47,25 @@ pub fn Document.new(take plan: Plan) -> Document {
   claim identical(result.plan.value, old plan)
 
   survey = plan.survey()
-  found = findings.gather(plan, survey.levels)
-  Document { plan: Frozen.of(plan), survey: Frozen.of(survey), findings: Frozen.of(found) }
+  expected = expectation.expected_light(plan.network, survey.levels)
+  found = findings.gather(plan, expected)
+  Document {
+    plan: Frozen.of(plan),
+    survey: Frozen.of(survey),
+    expected: Frozen.of(expected),
+    findings: Frozen.of(found),
+  }
 }
 
 pub fn Document.shortfall(self, row: Size) -> MicroDb? {
-  readings.shortfall(@plan.budget, @plan.network.rows[row].reading, @survey.levels[row])
+  readings.shortfall(@plan.budget, @plan.network.rows[row].reading, @expected[row])
 }
 
 // Returns the plan that this one replaces.
 fn Document.switch_to(edit self, take plan: Frozen<Plan>) -> Frozen<Plan> {
   @survey = Frozen.of(plan.survey())
-  @findings = Frozen.of(findings.gather(plan.value, @survey.levels))
+  @expected = Frozen.of(expectation.expected_light(plan.network, @survey.levels))
+  @findings = Frozen.of(findings.gather(plan.value, @expected.value))
   @revision += 1
   replace(edit @plan, plan)
 }

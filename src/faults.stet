@@ -75,8 +75,8 @@ pub spec fn is_in_order(
   }
 }
 
-// `levels` has each row's prediction, and `shortfalls` how far its reading is below that, if it has
-// one.
+// `levels` has each row's expected light, and `shortfalls` how far its reading is below that, if it
+// has one.
 pub fn find_suspects(
   network: Network,
   budget: Budget,
@@ -121,7 +121,7 @@ fn before(network: Network, spot: Spot) -> Spot? {
   }
 }
 
-// The least shortfall of the readings beyond a spot, and the most light that's predicted for any of
+// The least shortfall of the readings beyond a spot, and the most light that's expected at any of
 // them. The spot is a landmark if it ends at a reading or if readings lie on several of its
 // branches, since a fault just after it would look different.
 data Evidence { least: MicroDb, brightest: MicroDb, is_landmark: Bool }

@@ -1,7 +1,8 @@
 import random
 import ./budget { Budget }
 import ./decibels { Db, Dbm, micro }
-import ./helpers { Growth, grow }
+import ./expectation
+import ./helpers { Growth, grow, with_odd_baselines }
 import ./network { Network, Reading }
 
 // What a row loses to a fault at this spot, by following the names in the table.
@@ -17,10 +18,14 @@ fn received(level: MicroDb) -> Reading {
   :dbm(Dbm.of(Db.units(level / 1000)) else panic("it's within the receiver's range"))
 }
 
+fn expected_in(plan: Plan) -> List<MicroDb> {
+  expectation.expected_light(plan.network, plan.survey().levels)
+}
+
 // The suspects once a receiver has been tried at each row but those that are `skipped`.
 fn suspects_with(network: Network, planted: [(Spot, MicroDb)], skipped: u64) -> List<Suspect> {
   var rows = network.rows
-  for row, level in Plan { network }.survey().levels {
+  for row, level in expected_in(Plan { network }) {
     lost = planted.sum(((fault, loss)) => lost_to(network, fault, loss, row))
     if ((skipped >> (row % 64)) & 1) == 0 { rows[row].reading = received(level - lost) }
   }
@@ -34,8 +39,10 @@ test "one fault of any size gives one suspect at most, which holds the fault" (
   is_in_part: Bool,
   size: u8,
   skipped: u64,
+  seed: u64,
 ) {
-  network = grow(steps, fills_homes: true)
+  on_paper = grow(steps, fills_homes: true)
+  network = each(on_paper, with_odd_baselines(on_paper, seed))
   at = pick % network.rows.size
   fault: Spot = if is_in_part { :part(at) } else { :cable(at) }
   loss = (2 + Int(size % 30)) * 1_000_000
@@ -73,17 +80,17 @@ test "a break beyond a fault is found just when a receiver would otherwise have 
   expect ends == [if is_shared { Spot.part(feeder) } else { Spot.cable(cut) }]
 }
 
-fn findings_of(plan: Plan) -> List<Finding> { gather(plan, plan.survey().levels) }
+fn findings_of(plan: Plan) -> List<Finding> { gather(plan, expected_in(plan)) }
 
 fn suspects_of(plan: Plan) -> List<Suspect> {
   findings_of(plan).filter_map(finding => if finding is :suspect(suspect) { suspect } else { none })
 }
 
-// Each row has no reading, a dark one, or one that's short by a number of half dB. The predictions
-// are in whole thousandths, so readings often differ by exactly twice the tolerance.
+// Each row has no reading, a dark one, or one that's short by a number of half dB. The expected
+// light is in whole thousandths, so readings often differ by exactly twice the tolerance.
 fn with_odd_readings(network: Network, seed: u64) -> Plan {
   var rows = network.rows, rng = random.new(seed)
-  for row, level in Plan { network }.survey().levels {
+  for row, level in expected_in(Plan { network }) {
     if rng.chance(0.4) { continue }
     shown = Dbm.of(Db.units(level / 1000 - 500 * rng.between(-3, 24)))
     rows[row].reading = if shown is some(dbm) and rng.chance(0.75) { :dbm(dbm) } else { :dark }
@@ -119,8 +126,9 @@ test "a reading is listed just when one beyond it disagrees, and the others give
   steps: List<Growth>,
   seed: u64,
 ) {
-  plan = with_odd_readings(grow(steps, fills_homes: true), seed)
-  (found, levels) = (findings_of(plan), plan.survey().levels)
+  on_paper = grow(steps, fills_homes: true)
+  plan = with_odd_readings(each(on_paper, with_odd_baselines(on_paper, ~seed)), seed)
+  (found, levels) = (findings_of(plan), expected_in(plan))
   var trusted = copy plan.network.rows
   for row in 0..trusted.size {
     others = disagreeing(plan, levels, row)

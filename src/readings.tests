@@ -1,5 +1,5 @@
-fn judged(reading: Reading, predicted: MicroDb) -> Comparison? {
-  compare(Budget {}, try shortfall(Budget {}, reading, predicted))
+fn judged(reading: Reading, expected: MicroDb) -> Comparison? {
+  compare(Budget {}, try shortfall(Budget {}, reading, expected))
 }
 
 test "a reading is normal until it's off by more than the tolerance" {

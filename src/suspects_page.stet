@@ -14,7 +14,7 @@ fn suspects_page(edit app: App) {
     ui.spacer()
   } else {
     selected = ui.list("findings", findings.size, app.row, takes_focus: false, at => {
-      cell(headline(network, findings[at]), at == app.row, :left)
+      cell(headline(app.document, findings[at]), at == app.row, :left)
     })
 
     ui.separator()
@@ -50,7 +50,8 @@ fn explanation_pane(edit app: App, text: Str) {
   })
 }
 
-fn headline(network: Network, finding: Finding) -> Text {
+fn headline(document: Document, finding: Finding) -> Text {
+  network = document.plan.network
   match finding {
     :suspect(suspect) => {
       loss = if suspect.loss is some(amount) {
@@ -64,7 +65,10 @@ fn headline(network: Network, finding: Finding) -> Text {
     }
     :contradicted(row, beyond) =>
       "Measure {network.rows[row].name} again ({network.rows[beyond].name} disagrees)"
-    :too_strong(row) => "{network.rows[row].name} reads stronger than predicted"
+    :too_strong(row) => {
+      is_as_predicted = document.expected[row] == document.survey.levels[row]
+      "{network.rows[row].name} reads stronger than {if is_as_predicted { "predicted" } else { "expected" }}"
+    }
   }
 }
 

@@ -1,6 +1,6 @@
 // A Session runs the view with no terminal.
 import ./advice
-import ./helpers { example, ordinary_road, road, stock_of }
+import ./helpers { example, healthy_road, ordinary_road, road, stock_of }
 import ./network { Name, Network, Reading, Row }
 import ./plan { Plan }
 
@@ -695,4 +695,52 @@ test "a long explanation can be drawn after a resize to any size" (columns: u8, 
   screen.session.resize((Int(columns), Int(rows)))
   screen.press(right)
   expect screen.text.lines().size <= rows
+}
+
+fn Screen.headlines(self) -> List<Text> {
+  @app.document.findings.map(finding => headline(@app.document, finding))
+}
+
+const dimmed_market: List<(Str, Str)> = [
+  ("Wanjiru", "-17.3"),
+  ("Otieno", "-17.6"),
+  ("Duka", "-17.1"),
+  ("Kamau", "-17.2"),
+]
+
+test "baselines show a fault that looks normal on paper, and outlast the readings" {
+  expect suspects_screen(example(), dimmed_market).headlines()
+    == ["Kamau reads stronger than predicted"]
+  expect suspects_screen(healthy_road(), dimmed_market).headlines()
+    == ["2.00 dB lost between Market and Market box (3 weak readings)"]
+
+  var screen = suspects_screen(healthy_road(), dimmed_market + [("Market box", "-4.25")])
+  expect screen.headlines() == ["2.00 dB lost at Market box (3 weak readings)"]
+  screen.press("c")
+  expect screen.app.document.plan.value == healthy_road()
+}
+
+fn headlines_on_healthy_road(typed: [(Str, Str)]) -> List<Text> {
+  suspects_screen(healthy_road(), typed).headlines()
+}
+
+test "a reading is judged against its baseline, and other baselines clear no stretch" {
+  expect headlines_on_healthy_road([("Wanjiru", each("-16.3", "-15.3", "-14.3"))]) == []
+  expect headlines_on_healthy_road([("Wanjiru", "-14.299")])
+    == ["Wanjiru reads stronger than expected"]
+  expect headlines_on_healthy_road([("Wanjiru", "-16.301")])
+    == ["1.00 dB lost between OLT and Wanjiru (1 weak reading)"]
+}
+
+test "a reading that's weak for its borrowed light is marked, and can be contradicted" {
+  var screen = suspects_screen(healthy_road(), [("Wanjiru", "-15.3"), ("Market box", "-6.25")])
+  expect screen.headlines() == ["Measure Market box again (Wanjiru disagrees)"]
+  screen.press("\r")
+  expect screen.has_words("▼-6.25 -6.30") and screen.has_words(" -15.3 -17.35")
+}
+
+test "a message says predicted at a row that the baselines don't reach" {
+  plan = Plan { network: Network.of(healthy_road().network.rows + ordinary_road(1)) }
+  expect suspects_screen(plan, [("Mutua", "-10"), ("T1", "9")]).headlines()
+    == ["Mutua reads stronger than expected", "T1 reads stronger than predicted"]
 }
