@@ -32,7 +32,7 @@ fn network_page(edit app: App) {
   )
 
   ui.separator()
-  ui.column(height: :fixed(3), () => if app.row < count { row_details(app.document, app.row) })
+  details_pane(app.document, app.row)
   app.move_to(selected)
   if app.entry is not none { return }
 
@@ -76,6 +76,11 @@ fn field_cell(app: App, at: Size, field: Field) {
     :row_name => cell("{margin}{text}", is_current, :left)
     :fed_by | :part => cell(text, is_current, :left)
     :meters | :splices | :connectors => cell(text, is_current, :right)
+    :reading if network.rows[at].reading is none and network.rows[at].baseline is not none =>
+      ui.row(
+        style: muted,
+        () => cell("({decibels.text(app.document.expected[at])})", is_current, :right),
+      )
     :reading => match app.document.shortfall(at)
         .map(found => readings.compare(app.document.plan.budget, found)) {
       :weak => ui.row(style: bad, () => cell("▼{text}", is_current, :right))
@@ -118,15 +123,39 @@ fn outcome_cell(document: Document, at: Size) {
   ui.label(text, style: style, align: :right)
 }
 
+// The empty column holds the pane at its usual height, so that the table doesn't jump from one row
+// to the next. It grows only where a line has to wrap.
+fn details_pane(document: Document, at: Size) {
+  rows = document.plan.network.rows
+  usual_height = if rows.any(row => row.baseline is not none) { 4 } else { 3 }
+  ui.row(height: :fit, () => {
+    ui.column(width: :fixed(0), height: :fixed(usual_height), () => {})
+    ui.column(width: :fill, () => if at < rows.size { row_details(document, at) })
+  })
+}
+
 fn row_details(document: Document, at: Size) {
   plan = document.plan
   (row, level) = (plan.network.rows[at], document.survey.levels[at])
   lost = decibels.text(plan.budget.cable_loss(row.cable))
-  ui.label("{row.name} gets {decibels.text(level)} dBm. Its own cable loses {lost} dB.")
+  ui.text("{row.name} gets {decibels.text(level)} dBm. Its own cable loses {lost} dB.")
+  if expectation_text(document, at) is some(text) { ui.text(text) }
   if row.part is :home { return home_details(plan.budget, level, row.reading) }
 
   for leg in [Leg.tap, Leg.main] {
-    if parts.outputs(row.part, leg) > 0 { ui.label(outlet_text(document, Outlet { row: at, leg })) }
+    if parts.outputs(row.part, leg) > 0 { ui.text(outlet_text(document, Outlet { row: at, leg })) }
+  }
+}
+
+// Returns none for a row that borrows an offset of zero.
+fn expectation_text(document: Document, at: Size) -> Text? {
+  expected = "It's expected to read {decibels.text(document.expected[at])} dBm"
+  if document.plan.network.rows[at].baseline is some(baseline) {
+    "{expected}. Its baseline is {decibels.text(decibels.micro(baseline.measured))} dBm."
+  } else if document.expected[at] != document.survey.levels[at] {
+    "{expected}, borrowed from other rows' baselines."
+  } else {
+    none
   }
 }
 
@@ -149,7 +178,7 @@ fn outlet_text(document: Document, outlet: Outlet) -> Text {
 fn home_details(budget: Budget, level: MicroDb, reading: Reading?) {
   window = window_text(budget)
   margin = margin_text(budget.spare(level))
-  ui.label(match homes.standing(budget, level, reading) {
+  ui.text(match homes.standing(budget, level, reading) {
     :passes => "It passes, with {margin}. It needs {window}."
     :too_dim => "It's too dim, {margin}. It needs {window}."
     :too_bright => "It's too bright, {margin}. It needs {window}."

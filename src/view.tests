@@ -1,7 +1,7 @@
 // A Session runs the view with no terminal.
 import ./advice
 import ./helpers { example, healthy_road, ordinary_road, road, stock_of }
-import ./network { Name, Network, Reading, Row }
+import ./network { Baseline, Cable, Name, Network, Reading, Row }
 import ./plan { Plan }
 
 const down = "\x1b[B"
@@ -743,4 +743,59 @@ test "a message says predicted at a row that the baselines don't reach" {
   plan = Plan { network: Network.of(healthy_road().network.rows + ordinary_road(1)) }
   expect suspects_screen(plan, [("Mutua", "-10"), ("T1", "9")]).headlines()
     == ["Mutua reads stronger than expected", "T1 reads stronger than predicted"]
+}
+
+// The line of this row's details that gives its expected light, if there is one.
+fn Screen.expectation_at(edit self, name: Str) -> Text? {
+  @go_to(name, :reading)
+  if @text.contains("It's expected") { @line("It's expected") } else { none }
+}
+
+fn borrowed(light: Str) -> Text {
+  "It's expected to read {light} dBm, borrowed from other rows' baselines."
+}
+
+test "a row with a baseline shows its expected light until it has a reading, which is all that's edited" {
+  var screen = Screen.new(healthy_road())
+  expect screen.expectation_at("Wanjiru")
+    == "It's expected to read -15.30 dBm. Its baseline is -15.30 dBm."
+  expect screen.line("Wanjiru Market") == "Wanjiru Market box home 80 1 2 (-15.30) -17.35 6.34 ok"
+  screen.press("\r")
+  expect screen.app.entry == ""
+  screen.press("-15.4\r")
+  expect screen.line("Wanjiru Market") == "Wanjiru Market box home 80 1 2 -15.4 -17.35 6.34 ok"
+  screen.press(backspace + "\r")
+  expect screen.app.document.plan.value == healthy_road()
+}
+
+test "the details give a row's borrowed light, which isn't in the table" {
+  var screen = Screen.new(healthy_road())
+  expect screen.expectation_at("Mutua") == borrowed("-19.04")
+  expect screen.expectation_at("School box") == borrowed("-6.14")
+  expect screen.expectation_at("Market") == borrowed("3.17")
+  expect screen.expectation_at("Market box") == borrowed("-4.25")
+  expect screen.line("Market box Market") == "Market box Market:tap 1:8 20 1 1 -6.30 room 5"
+  screen.press("h")
+  expect screen.expectation_at("Home 1") == borrowed("-15.31")
+  expect example_at("Market box", :reading).text.count("expected") == 0
+}
+
+test "all of a row's details can be read at 80x24, with the row still in sight" (
+  letters: u8,
+  cable: Cable,
+  baseline: Baseline?,
+  is_unsaved: Bool,
+) {
+  set_time_limit(120s)
+  name = Name.of("Last{"Ũ".repeat(2 * Int(letters))}") else panic("letters are a name")
+  (part, last_words) =
+    each(("home", "-8.00"), ("1:1024", "1024 of 1024 free."), ("10/90", "Output:"))
+  last = Row { ..helpers.row(name, "T4", part), cable, baseline }
+  var screen = Screen.new(Plan { network: Network.of(ordinary_road(4) + [last]) })
+  if is_unsaved { screen.app.save_failure = "the disk is full" }
+  screen.press(end)
+  (table_text, some(details)) = screen.text.cut_text("─\n") else panic("there are no details")
+  expect table_text.contains("Last") and details.contains("q quit") and not details.contains("…")
+  expect details.words().list().join("").contains("{name}gets") and screen.has_words(last_words)
+  expect details.contains("Its baseline is") == (baseline is not none)
 }
