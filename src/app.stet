@@ -1,6 +1,7 @@
 // The state of the interface, and what the planner can do to it. There are no ports here.
 import unicode
 import ./advice
+import ./baselines
 import ./budget_cells { Figure }
 import ./document { Document }
 import ./edits { Obstacle }
@@ -155,9 +156,9 @@ fn App.set_cell(edit self, entry: Str) {
 }
 
 fn App.set_row_cell(edit self, entry: Str) {
-  network = @document.plan.network
-  changed = row_cells.with_text(network.rows[@row], Field.all[@column], entry)
-  @set_network(edits.replace_row(network, @row, changed))
+  plan = @document.plan
+  changed = row_cells.with_text(plan.network.rows[@row], Field.all[@column], entry)
+  @set_network(baselines.follow_road(plan.value, edits.replace_row(plan.network, @row, changed)))
   @select(changed.name)
 }
 
@@ -185,7 +186,7 @@ fn App.try_reshape(edit self, how: Reshape) {
   }
 
   name = edits.fresh_name(network, name_stem(how))
-  reshaped = match how {
+  edited = match how {
     :add_home => edits.add_branch(network, @row, name, :home, plan.budget.drop)
     :add_joint => edits.add_branch(network, @row, name, :joint, Cable {})
     :add_olt => edits.add_olt(network, name)
@@ -194,6 +195,7 @@ fn App.try_reshape(edit self, how: Reshape) {
     :delete_with_branches => edits.remove_with_branches(network, @row)
   }
 
+  reshaped = baselines.follow_road(plan.value, edited)
   if reshaped.rows.size < network.rows.size {
     @dialog = :deletion(Deletion {
       name: network.rows[@row].name,
@@ -290,10 +292,22 @@ fn App.why_no_suggestion(self, is_cut_short: Bool) -> Notice {
 }
 
 pub fn App.take_proposal(edit self) {
-  claim if old @dialog is :proposal(offer) { @document.plan.value == offer.plan.value }
+  // The plan becomes the one that was offered, with the expected light moved to suit.
+  claim if old @dialog is :proposal(offer) {
+    if baselines.follow_road(old @document.plan.value, offer.plan.network) returns network {
+      @document.plan.value == Plan { ..offer.plan.value, network }
+    } else {
+      identical(@document, old @document)
+    }
+  }
 
   :proposal(proposal) = @dialog.take() else return
-  @document.change(proposal.plan.value)
+  network = baselines.follow_road(@document.plan.value, proposal.plan.network) catch refusal {
+    @notice = :problem(refusal.message())
+    return
+  }
+
+  @document.change(Plan { ..proposal.plan.value, network })
   @notice =
     :news("Changed {proposal.changed.size.with_noun("splitter", "splitters")}. Press u to undo.")
 }

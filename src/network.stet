@@ -49,6 +49,7 @@ pub type Refusal =
   | olt_is_fed(name: Text)
   | no_output(name: Text, feeder: Text, leg: Leg, outputs: Size)
   | in_a_loop(name: Text)
+  | light_out_of_range(name: Text)
 
 pub fn Refusal.message(self) -> Text {
   match self {
@@ -60,6 +61,7 @@ pub fn Refusal.message(self) -> Text {
     :no_output(name, feeder, :tap, _) => "The tap leg of {feeder} can't feed {name} as well."
     :no_output(name, feeder, :main, _) => "{feeder} would have no output left for {name}."
     :in_a_loop(name) => "{name} would be fed by a loop, and not from an OLT."
+    :light_out_of_range(name) => "The light that's expected at {name} would be out of range."
   }
 }
 
@@ -147,6 +149,12 @@ pub fn Network.push(edit self, take row: Row) {
   @positions[row.name] = @rows.size
   @feeds.push(feed)
   @rows.push(row)
+}
+
+pub fn Network.set_baseline(edit self, at: Size, baseline: Baseline?) {
+  require at < @rows.size
+
+  @rows[at].baseline = baseline
 }
 
 // It has each of these rows once, exactly as it's given, and no other.

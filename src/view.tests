@@ -799,3 +799,131 @@ test "all of a row's details can be read at 80x24, with the row still in sight" 
   expect details.words().list().join("").contains("{name}gets") and screen.has_words(last_words)
   expect details.contains("Its baseline is") == (baseline is not none)
 }
+
+fn Screen.enter(edit self, name: Str, field: Field, entry: Str) {
+  @go_to(name, field)
+  @press(backspace + entry + "\r")
+}
+
+// What a passing home shows in the Reading column, which comes before its light, spare and "ok".
+fn Screen.reading_of(edit self, name: Str) -> Text {
+  @go_to(name, :reading)
+  words = @line("{name} ").words().list()
+  words[words.size - 4]
+}
+
+fn Screen.wanjiru_and_kamau(edit self) -> Text { "{@reading_of("Wanjiru")} {@reading_of("Kamau")}" }
+
+test "expected light follows a change of splitter there and back, and the baseline stays" {
+  var screen = Screen.new(healthy_road())
+  screen.enter("Market", :part, "10/90")
+  expect screen.wanjiru_and_kamau() == "(-18.31) (-16.69)"
+  expect screen.expectation_at("Wanjiru")
+    == "It's expected to read -18.31 dBm. Its baseline is -15.30 dBm."
+  screen.enter("Market", :part, "20/80")
+  expect screen.wanjiru_and_kamau() == "(-15.30) (-17.20)"
+}
+
+test "a suggestion is the same with baselines, and moves their expected light once it's taken" {
+  var screen = Screen.new(healthy_road()), on_paper = Screen.new(example())
+  screen.press("s\r")
+  on_paper.press("s\r")
+  expect screen.app.document.plan.network.parts() == on_paper.app.document.plan.network.parts()
+  expect screen.wanjiru_and_kamau() == "(-18.31) (-17.94)"
+  screen.press("u")
+  expect screen.app.document.plan.value == healthy_road()
+}
+
+test "the budget and the stock only correct the paper, and a baseline follows a new name" {
+  var screen = Screen.new(healthy_road())
+  box = example().stock.find(:even(8)) else panic("a 1:8 is a common splitter")
+  screen.press(back_tab + "5\r" + back_tab + down.repeat(box) + right + "10\r\t\t")
+  expect screen.line("Wanjiru").ends_with("(-15.30) -15.02 4.01 ok")
+  expect screen.wanjiru_and_kamau() == "(-15.30) (-17.20)"
+  screen.enter("Wanjiru", :row_name, "Wambui")
+  expect screen.expectation_at("Wambui")
+    == "It's expected to read -15.30 dBm. Its baseline is -15.30 dBm."
+}
+
+fn Screen.reopened(self) -> Screen { Screen.new(Plan.from_json(@app.document.plan.to_json())) }
+
+test "expected light comes back exactly from far outside a meter's range, through a file" {
+  var first = Screen.new(healthy_road())
+  first.enter("Market", :meters, "1000000")
+  expect first.reading_of("Wanjiru") == "(-264.50)"
+  var screen = first.reopened()
+  screen.enter("Market", :meters, "3201")
+  screen.enter("Market", :meters, "3200")
+  expect screen.reading_of("Wanjiru") == "(-15.30)"
+  screen.enter("Wanjiru", :reading, "-16.3")
+  expect screen.reading_of("Wanjiru") == "-16.3"
+  screen.enter("Wanjiru", :reading, "-16.301")
+  expect screen.reading_of("Wanjiru") == "▼-16.301"
+}
+
+test "a change that would put expected light out of range is refused" {
+  var rows = copy example().network.rows
+  rows[3].baseline = Baseline { measured: -15, expected: -100_000_000_000 }
+  var screen = Screen.new(Plan { network: Network.of(rows) })
+  screen.press(each(right.repeat(3) + "1\r", "s\r"))
+  expect screen.text.contains("The light that's expected at Wanjiru would be out of range.")
+  expect screen.app.document.revision == 0
+}
+
+// Each baseline in the plan, and its row's offset. They're known by what was measured.
+fn offsets_by_baseline(document: Document) -> Map<Int, MicroDb> {
+  var offsets = Map<Int, MicroDb>()
+  for at, row in document.plan.network.rows {
+    baseline = row.baseline else continue
+    offsets[baseline.measured.units] = document.expected[at] - document.survey.levels[at]
+  }
+
+  offsets
+}
+
+// Each of these is typed at some row, from its Name cell.
+const road_work: List<Text> = [
+  "a",
+  "h",
+  "i",
+  "o",
+  "dy",
+  right + right + "Dy",
+  "s\r",
+  "u",
+  "r",
+  "Renamed\r",
+  right + "Ridge box\r",
+  right + "School box\r",
+  right + "Market:tap\r",
+  right.repeat(2) + "1:2\r",
+  right.repeat(2) + "70/30\r",
+  right.repeat(2) + "\x7fjoint\r",
+  right.repeat(3) + "777\r",
+  right.repeat(4) + "9\r",
+  right.repeat(5) + "4\r",
+  right.repeat(6) + "-9\r",
+]
+
+test "no work on the road changes the offset of a row that has a baseline" (steps: [(u8, u8); 6]) {
+  set_time_limit(120s)
+  var screen = Screen.new(healthy_road())
+  healthy = offsets_by_baseline(screen.app.document)
+  for (place, pick) in steps {
+    screen.app.row = place % 10
+    screen.app.column = 0
+    screen.press(road_work[pick % road_work.size] + escape)
+    offsets = offsets_by_baseline(screen.app.document)
+    expect offsets.all((measured, offset) => healthy.get(measured) == offset)
+  }
+}
+
+test "a row that's deleted or moved takes its losses out of the light that's expected beyond it" {
+  var screen = Screen.new(healthy_road())
+  screen.enter("Achieng", :fed_by, "Market box")
+  expect screen.expectation_at("Achieng")
+    == "It's expected to read -15.88 dBm. Its baseline is -17.60 dBm."
+  screen.go_to("School box", :part)
+  screen.press("dy")
+  expect screen.reading_of("Kamau") == "(-6.87)"
+}
