@@ -28,7 +28,11 @@ pub data Proposal { plan: Frozen<Plan>, changed: List<Size>, summary: Summary, i
 // What would be left if the row with this name were deleted.
 pub data Deletion { name: Text, includes_branches: Bool, remaining: Frozen<Network> }
 
-pub type Dialog = help | proposal(Proposal) | deletion(Deletion)
+// The network as it would be with `count` readings kept as baselines, from the row with this name
+// on.
+pub data Keeping { name: Text, count: Size, weak: Size, network: Frozen<Network> }
+
+pub type Dialog = help | proposal(Proposal) | deletion(Deletion) | keeping(Keeping)
 
 pub data App {
   document: Document,
@@ -315,6 +319,34 @@ pub fn App.take_proposal(edit self) {
 pub fn App.clear_readings(edit self) {
   @set_network(edits.without_readings(@document.plan.network))
   @notice = :news("Cleared all readings. Press u to undo.")
+}
+
+// The readings are kept only by `confirm_keeping`.
+pub fn App.offer_to_keep(edit self) {
+  claim identical(@document, old @document)
+
+  plan = @document.plan
+  network = baselines.keep(plan.value, @row)
+  var count = 0, weak = 0
+  for at, row in network.rows {
+    if row.reading == plan.network.rows[at].reading { continue }
+    count += 1
+    if @document.judge(at) is :weak { weak += 1 }
+  }
+
+  if count == 0 {
+    @notice = :problem("There's nothing to keep as a baseline at or beyond this row.")
+    return
+  }
+
+  name = network.rows[@row].name
+  @dialog = :keeping(Keeping { name, count, weak, network: Frozen.of(network) })
+}
+
+pub fn App.confirm_keeping(edit self) {
+  :keeping(keeping) = @dialog.take() else return
+  @set_network(keeping.network.value)
+  @notice = :news("Kept {keeping.count.with_noun("baseline", "baselines")}. Press u to undo.")
 }
 
 pub fn App.delete_item(edit self) {

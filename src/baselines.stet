@@ -1,9 +1,26 @@
 // Changes to a network's baselines. Each returns a new network with the same rows in the same
 // order.
-import ./decibels { ExactDb, ExactDbm }
+import ./decibels { ExactDb, ExactDbm, micro }
+import ./edits
 import ./light
 import ./network { Baseline, Network, Refusal }
 import ./plan { Plan }
+
+// Makes baselines of the readings at this row and beyond it. One that fails its home stays as a
+// reading, or the home would pass without it.
+pub fn keep(plan: Plan, start: Size) -> Network {
+  is_reached = edits.at_or_beyond(plan.network, start)
+  var kept = plan.network
+  for at, row in plan.network.rows {
+    :dbm(measured) = row.reading else continue
+    fails_home = row.part is :home and plan.budget.verdict(micro(measured)) is not :passes
+    if fails_home or not is_reached[at] { continue }
+    kept.set_baseline(at, Baseline { measured, expected: ExactDb.units(micro(measured)) })
+    kept.clear_reading(at)
+  }
+
+  kept
+}
 
 // Takes the plan's network after a change to the road, and moves each baseline's expected light by
 // as much as that changed its row's prediction.

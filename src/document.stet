@@ -6,6 +6,7 @@ import ./findings
 import ./light
 import ./light { Survey }
 import ./plan { Plan }
+import ./readings { Comparison }
 import ./readings
 
 // The interface copies its state at every key, so the large parts are frozen.
@@ -57,8 +58,10 @@ pub fn Document.new(take plan: Plan) -> Document {
   }
 }
 
-pub fn Document.shortfall(self, row: Size) -> MicroDb? {
-  readings.shortfall(@plan.budget, @plan.network.rows[row].reading, @expected[row])
+// How the row's reading compares with its expected light, if it has one that says anything.
+pub fn Document.judge(self, row: Size) -> Comparison? {
+  found = try readings.shortfall(@plan.budget, @plan.network.rows[row].reading, @expected[row])
+  readings.compare(@plan.budget, found)
 }
 
 // Returns the plan that this one replaces.

@@ -110,11 +110,21 @@ pub fn without_readings(network: Network) -> Network {
   }
 }
 
+// Says of each row whether it's the one at `start` or downstream of it.
+pub fn at_or_beyond(network: Network, start: Size) -> List<Bool> {
+  var is_reached = List<Bool>()
+  for at, feed in network.feeds {
+    is_reached.push(at == start or (feed is some(outlet) and is_reached[outlet.row]))
+  }
+
+  is_reached
+}
+
 // Removes a row and everything downstream of it.
 pub fn remove_with_branches(network: Network, removed: Size) -> Network {
-  var is_gone = List<Bool>(), kept = List<Row>()
+  is_gone = at_or_beyond(network, removed)
+  var kept = List<Row>()
   for at, row in network.rows {
-    is_gone.push(at == removed or (network.feeds[at] is some(feed) and is_gone[feed.row]))
     if not is_gone[at] { kept.push(row) }
   }
 

@@ -157,6 +157,12 @@ pub fn Network.set_baseline(edit self, at: Size, baseline: Baseline?) {
   @rows[at].baseline = baseline
 }
 
+pub fn Network.clear_reading(edit self, at: Size) {
+  require at < @rows.size
+
+  @rows[at].reading = none
+}
+
 // It has each of these rows once, exactly as it's given, and no other.
 pub spec fn Network.has_just(self, rows: [Row]) -> Bool {
   (every row in rows { @rows.has(row) })

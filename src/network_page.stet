@@ -42,6 +42,7 @@ fn network_page(edit app: App) {
   if ui.is_pressed(:char('h')) { app.reshape(:add_home) }
   if ui.is_pressed(:char('i')) { app.reshape(:insert) }
   if ui.is_pressed(:char('o')) { app.reshape(:add_olt) }
+  if ui.is_pressed(:char('b')) { app.offer_to_keep() }
   if is_on_reading(app) {
     // Readings are typed straight in, and "dark" and "LOS" are readings too.
     entry_keys(edit app, "dDlL")
@@ -81,8 +82,7 @@ fn field_cell(app: App, at: Size, field: Field) {
         style: muted,
         () => cell("({decibels.text(app.document.expected[at])})", is_current, :right),
       )
-    :reading => match app.document.shortfall(at)
-        .map(found => readings.compare(app.document.plan.budget, found)) {
+    :reading => match app.document.judge(at) {
       :weak => ui.row(style: bad, () => cell("▼{text}", is_current, :right))
       :strong => ui.row(style: warning, () => cell("▲{text}", is_current, :right))
       :normal | none => cell(text, is_current, :right)

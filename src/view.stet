@@ -4,7 +4,7 @@ part budget_page, dialogs, network_page, stock_page, suspects_page
 import unicode
 import extra/term_ui as ui
 import extra/tui { Run, Style }
-import ./app { App, Deletion, Notice, Page, Proposal }
+import ./app { App, Deletion, Keeping, Notice, Page, Proposal }
 import ./budget { Budget }
 import ./budget_cells { Figure }
 import ./decibels { MicroDb }
@@ -16,7 +16,6 @@ import ./light
 import ./light { Summary }
 import ./network { Network, Outlet, Reading }
 import ./parts { Leg }
-import ./readings
 import ./row_cells { Field }
 import ./stock
 import ./stock_cells { StockField }
@@ -69,6 +68,7 @@ pub fn show(edit app: App) {
   match app.dialog {
     :help => help_dialog(edit app)
     :deletion(deletion) => deletion_dialog(edit app, deletion)
+    :keeping(keeping) => keeping_dialog(edit app, keeping)
     :proposal(proposal) => suggestion_dialog(edit app, proposal)
     none => {}
   }

@@ -1,6 +1,6 @@
 // A Session runs the view with no terminal.
 import ./advice
-import ./helpers { example, healthy_road, ordinary_road, road, stock_of }
+import ./helpers { example, healthy_readings, healthy_road, ordinary_road, road, stock_of }
 import ./network { Baseline, Cable, Name, Network, Reading, Row }
 import ./plan { Plan }
 
@@ -388,6 +388,7 @@ test "the help fits a small terminal" {
   screen.press("?")
   expect screen.text.contains("Turn the page") and screen.text.contains("Esc close")
   for (keys, action) in key_guide { expect screen.has_words("{keys} {action}") }
+  expect screen.text.contains("Light is in dBm") and screen.text.contains("is expected light.")
 }
 
 test "a name that's typed without Enter doesn't delete a branch" {
@@ -557,7 +558,7 @@ test "d refuses a row that it can't delete, without asking" {
 }
 
 // Every command, some letters that aren't commands, and the ways to another cell or page.
-const stray_keys: List<Text> = "dddDDyyahiourscYO5 \r\t".char_list().map(char => "{char}")
+const stray_keys: List<Text> = "dddDDyyahiourscbYO5 \r\t".char_list().map(char => "{char}")
   + [escape, backspace, back_tab, down, down, left, right, home]
 
 test "whatever is typed, a row goes only by undo, redo or a yes to a question that names it" (
@@ -926,4 +927,95 @@ test "a row that's deleted or moved takes its losses out of the light that's exp
   screen.go_to("School box", :part)
   screen.press("dy")
   expect screen.reading_of("Kamau") == "(-6.87)"
+}
+
+// The Network page at the row `start`, once these readings have been typed into the plan.
+fn readings_screen(plan: Plan, typed: [(Str, Str)], start: Str) -> Screen {
+  var screen = suspects_screen(plan, typed)
+  screen.press(back_tab)
+  screen.go_to(start, :reading)
+  screen
+}
+
+// What's in the open dialog, with single spaces between its words.
+fn Screen.question(self) -> Text {
+  inside = @text.lines().filter_map(line => line.cut_text("│ ").1?.cut_text(" │").0)
+  inside.join(" ").words().list().join(" ")
+}
+
+test "b keeps a healthy road's readings as its baselines, after asking" {
+  var screen = Screen.new(example())
+  for (name, measured) in healthy_readings {
+    screen.enter(name, :reading, decibels.typed_text(measured))
+  }
+
+  measured = screen.app.document.plan.value
+  expect screen.headlines().count(text => text.ends_with("stronger than predicted")) == 5
+  screen.go_to("OLT", each(Field.row_name, Field.reading))
+  screen.press("b")
+  expect screen.question()
+    .starts_with("Keep 5 readings as baselines, at OLT and beyond? None is weak now.")
+  screen.press("n")
+  expect screen.app.dialog is none and screen.app.document.plan.value == measured
+
+  screen.press("by")
+  expect screen.app.document.plan.value == healthy_road() and screen.headlines() == []
+  expect screen.line("Wanjiru").ends_with("(-15.30) -17.35 6.34 ok")
+  expect screen.has_words("10 of 12 homes pass · room for 26 more")
+  screen.press("u")
+  expect screen.app.document.plan.value == measured
+  screen.press("rb")
+  expect screen.app.dialog is none and screen.text.contains("There's nothing to keep")
+  expect screen.reopened().app.document.plan.value == healthy_road()
+}
+
+fn Screen.row_named(self, name: Str) -> Row {
+  network = @app.document.plan.network
+  network.rows[helpers.position(network, name)]
+}
+
+test "a reading that fails its home isn't kept, so the same homes pass" {
+  var screen = readings_screen(
+    example(),
+    [
+      ("Mutua", "dark"),
+      ("Njeri", each("-24.001", "-10.999")),
+      ("Kamau", "-24"),
+      ("Akinyi", "-23.5"),
+    ],
+    "OLT",
+  )
+  failing = [screen.row_named("Mutua"), screen.row_named("Njeri")]
+  expect screen.has_words("8 of 12 homes pass")
+  screen.press("b")
+  expect screen.question()
+    .starts_with("Keep 2 readings as baselines, at OLT and beyond? 1 is weak now.")
+  screen.press("y")
+  expect screen.row_named("Kamau").baseline?.measured == -24
+  expect screen.row_named("Akinyi").baseline?.measured == -23.5
+  expect [screen.row_named("Mutua"), screen.row_named("Njeri")] == failing
+  expect screen.has_words("8 of 12 homes pass")
+}
+
+test "b replaces only the baselines that it has readings for, at its row and beyond" {
+  var screen =
+    readings_screen(healthy_road(), [("Wanjiru", "-17.3"), ("Kamau", "-17")], "Market box")
+  kamau = screen.row_named("Kamau")
+  screen.press("b")
+  expect screen.question()
+    .starts_with("Keep 1 reading as a baseline, at Market box and beyond? 1 is weak now.")
+  screen.press("y")
+  expect screen.reading_of("Wanjiru") == "(-17.30)" and screen.reading_of("Otieno") == "(-15.60)"
+  expect screen.row_named("Kamau") == kamau
+    and kamau.reading is not none
+    and kamau.baseline is not none
+}
+
+test "darkness is weak just where the expected light is enough for a receiver" {
+  (box, found): (Str, List<Text>) =
+    each(("-15.865", ["All light lost between OLT and Akinyi (1 weak reading)"]), ("-15.866", []))
+  var screen = readings_screen(example(), [("Dairy box", box)], "Dairy box")
+  screen.press("by")
+  screen.enter("Akinyi", :reading, "dark")
+  expect screen.headlines() == found and screen.line("Akinyi").ends_with("LOW")
 }
