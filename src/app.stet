@@ -32,7 +32,15 @@ pub data Deletion { name: Text, includes_branches: Bool, remaining: Frozen<Netwo
 // on.
 pub data Keeping { name: Text, count: Size, weak: Size, network: Frozen<Network> }
 
-pub type Dialog = help | proposal(Proposal) | deletion(Deletion) | keeping(Keeping)
+// The same, with `count` baselines forgotten.
+pub data Forgetting { name: Text, count: Size, network: Frozen<Network> }
+
+pub type Dialog =
+  | help
+  | proposal(Proposal)
+  | deletion(Deletion)
+  | keeping(Keeping)
+  | forgetting(Forgetting)
 
 pub data App {
   document: Document,
@@ -347,6 +355,27 @@ pub fn App.confirm_keeping(edit self) {
   :keeping(keeping) = @dialog.take() else return
   @set_network(keeping.network.value)
   @notice = :news("Kept {keeping.count.with_noun("baseline", "baselines")}. Press u to undo.")
+}
+
+// The baselines are forgotten only by `confirm_forgetting`.
+pub fn App.offer_to_forget(edit self) {
+  claim identical(@document, old @document)
+
+  network = baselines.forget(@document.plan.network, @row)
+  count = @document.plan.network.baseline_count() - network.baseline_count()
+  if count == 0 {
+    @notice = :problem("There's nothing to forget: no baseline is at or beyond this row.")
+    return
+  }
+
+  name = network.rows[@row].name
+  @dialog = :forgetting(Forgetting { name, count, network: Frozen.of(network) })
+}
+
+pub fn App.confirm_forgetting(edit self) {
+  :forgetting(forgetting) = @dialog.take() else return
+  @set_network(forgetting.network.value)
+  @notice = :news("Forgot {forgetting.count.with_noun("baseline", "baselines")}. Press u to undo.")
 }
 
 pub fn App.delete_item(edit self) {

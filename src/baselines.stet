@@ -22,6 +22,15 @@ pub fn keep(plan: Plan, start: Size) -> Network {
   kept
 }
 
+// Forgets the baselines at this row and beyond it.
+pub fn forget(take network: Network, start: Size) -> Network {
+  for at, is_reached in edits.at_or_beyond(network, start) {
+    if is_reached { network.set_baseline(at, none) }
+  }
+
+  network
+}
+
 // Takes the plan's network after a change to the road, and moves each baseline's expected light by
 // as much as that changed its row's prediction.
 pub fn follow_road(plan: Plan, take changed: Network) -> Network {

@@ -102,6 +102,14 @@ fn weak_warning(weak: Size) -> Text {
   "{weak.with_noun("is", "are")} weak now. Keeping a weak reading hides a fault."
 }
 
+fn forgetting_dialog(edit app: App, forgetting: Forgetting) {
+  count = forgetting.count.with_noun("baseline", "baselines")
+  question = "Forget {count}, at {forgetting.name} and beyond?"
+  if confirms(edit app, "Forget baselines", question, "y forget  any other key cancel") {
+    app.confirm_forgetting()
+  }
+}
+
 const key_guide: List<(Str, Str)> = [
   ("Tab, Shift-Tab", "Turn the page"),
   ("Arrows", "Move from cell to cell, or through an explanation"),
@@ -116,6 +124,7 @@ const key_guide: List<(Str, Str)> = [
   ("D", "Delete all that it feeds too. Not in Name or Fed by"),
   ("dark", "No light. In the Reading column, d and D don't delete"),
   ("b", "Keep the readings here and beyond as baselines"),
+  ("x", "Forget the baselines here and beyond"),
   ("s", "Suggest splitters from stock"),
   ("u, r", "Undo, redo"),
   ("q", "Quit. The plan is saved as you go"),

@@ -113,6 +113,8 @@ pub fn Network.parts(self) -> List<Part> {
   @rows.map(row => row.part)
 }
 
+pub fn Network.baseline_count(self) -> Size { @rows.count(row => row.baseline is not none) }
+
 pub fn Network.find(self, name: Str) -> Size? { @positions.get(name) }
 
 pub fn Network.free_outputs(self, outlet: Outlet) -> Size {

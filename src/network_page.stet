@@ -43,6 +43,7 @@ fn network_page(edit app: App) {
   if ui.is_pressed(:char('i')) { app.reshape(:insert) }
   if ui.is_pressed(:char('o')) { app.reshape(:add_olt) }
   if ui.is_pressed(:char('b')) { app.offer_to_keep() }
+  if ui.is_pressed(:char('x')) { app.offer_to_forget() }
   if is_on_reading(app) {
     // Readings are typed straight in, and "dark" and "LOS" are readings too.
     entry_keys(edit app, "dDlL")
@@ -126,11 +127,11 @@ fn outcome_cell(document: Document, at: Size) {
 // The empty column holds the pane at its usual height, so that the table doesn't jump from one row
 // to the next. It grows only where a line has to wrap.
 fn details_pane(document: Document, at: Size) {
-  rows = document.plan.network.rows
-  usual_height = if rows.any(row => row.baseline is not none) { 4 } else { 3 }
+  network = document.plan.network
+  usual_height = if network.baseline_count() > 0 { 4 } else { 3 }
   ui.row(height: :fit, () => {
     ui.column(width: :fixed(0), height: :fixed(usual_height), () => {})
-    ui.column(width: :fill, () => if at < rows.size { row_details(document, at) })
+    ui.column(width: :fill, () => if at < network.rows.size { row_details(document, at) })
   })
 }
 

@@ -4,7 +4,7 @@ part budget_page, dialogs, network_page, stock_page, suspects_page
 import unicode
 import extra/term_ui as ui
 import extra/tui { Run, Style }
-import ./app { App, Deletion, Keeping, Notice, Page, Proposal }
+import ./app { App, Deletion, Forgetting, Keeping, Notice, Page, Proposal }
 import ./budget { Budget }
 import ./budget_cells { Figure }
 import ./decibels { MicroDb }
@@ -69,6 +69,7 @@ pub fn show(edit app: App) {
     :help => help_dialog(edit app)
     :deletion(deletion) => deletion_dialog(edit app, deletion)
     :keeping(keeping) => keeping_dialog(edit app, keeping)
+    :forgetting(forgetting) => forgetting_dialog(edit app, forgetting)
     :proposal(proposal) => suggestion_dialog(edit app, proposal)
     none => {}
   }

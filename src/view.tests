@@ -558,7 +558,7 @@ test "d refuses a row that it can't delete, without asking" {
 }
 
 // Every command, some letters that aren't commands, and the ways to another cell or page.
-const stray_keys: List<Text> = "dddDDyyahiourscbYO5 \r\t".char_list().map(char => "{char}")
+const stray_keys: List<Text> = "dddDDyyahiourscbxYO5 \r\t".char_list().map(char => "{char}")
   + [escape, backspace, back_tab, down, down, left, right, home]
 
 test "whatever is typed, a row goes only by undo, redo or a yes to a question that names it" (
@@ -1018,4 +1018,40 @@ test "darkness is weak just where the expected light is enough for a receiver" {
   screen.press("by")
   screen.enter("Akinyi", :reading, "dark")
   expect screen.headlines() == found and screen.line("Akinyi").ends_with("LOW")
+}
+
+test "x forgets the baselines at its row and beyond, after asking, and the others borrow anew" {
+  var screen = Screen.new(healthy_road())
+  screen.go_to("Duka", :row_name)
+  screen.press("x")
+  expect screen.question().starts_with("Forget 1 baseline, at Duka and beyond?")
+  screen.press("x")
+  expect screen.app.dialog is none and screen.app.document.revision == 0
+  screen.press("xy")
+  expect screen.expectation_at("Market") == borrowed("3.06")
+  expect screen.expectation_at("Duka") == borrowed("-15.58")
+
+  screen.go_to("Market box", :reading)
+  screen.press("x")
+  expect screen.question().starts_with("Forget 2 baselines, at Market box and beyond?")
+  screen.press("y")
+  for row in example().network.rows {
+    has_baseline = row.name == "Kamau" or row.name == "Achieng"
+    expect (screen.expectation_at(row.name) is not none) == has_baseline
+  }
+
+  screen.press("uu")
+  expect screen.app.document.plan.value == healthy_road()
+}
+
+test "with nothing to keep or forget, b and x say so without asking" {
+  var screen = each(
+    Screen.new(Plan { network: Network.empty() }),
+    readings_screen(healthy_road(), [("Wanjiru", "-15"), ("Church box", "dark")], "Church"),
+  )
+  revision = screen.app.document.revision
+  (key, notice) = each(("b", "There's nothing to keep"), ("x", "There's nothing to forget"))
+  screen.press(key)
+  expect screen.text.contains(notice)
+  expect screen.app.dialog is none and screen.app.document.revision == revision
 }
