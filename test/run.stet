@@ -121,8 +121,73 @@ fn keep_an_unsaved_city() {
   if not io.read_text("plan.json.unsaved-1").contains("Exchange") { panic("it lost the edit") }
 }
 
+// Each road has 9 taps with five homes on each, in 64 rows. Every home passes, and reads -20.
+fn measured_rows(roads: Int) -> Text {
+  var rows = List<Text>()
+  for road in 0..roads {
+    rows.push(`{"name": "` + "T{road}.0" + `", "part": "OLT"}`)
+    for tap in 1..=9 {
+      place = "{road}.{tap}"
+      rows.push(row("T{place}", "T{road}.{tap - 1}", "main", "10/90", 100))
+      rows.push(row("B{place}", "T{place}", "tap", "1:8", 10))
+      for home in 0..5 {
+        unread = row("H{place}.{home}", "B{place}", "main", "home", 100)
+        rows.push(unread.replace(`"cable"`, `"reading": {"dbm": -20}, "cable"`))
+      }
+    }
+  }
+
+  "[" + rows.join(",\n") + "]"
+}
+
+// Returns how long it takes for these keys to show that text.
+fn time_keys(terminal: net.Conn, edit screen: tui.Pane, keys: Str, text: Str) -> Duration {
+  start = Clock.monotonic()
+  terminal.add(keys.bytes)
+  wait_for(terminal, edit screen, text)
+  Clock.monotonic() - start
+}
+
+// Each step takes about 10 ms, as an edit does with no baselines. The limit here is for their
+// average, and leaves time for a slow and busy machine.
+fn keep_a_city_as_baselines() {
+  (roads, limit) = (160, 200ms)
+  child = open(`{"rows": ` + measured_rows(roads) + "}")
+  terminal = Exec.stream(child, :input) else panic("it has no terminal")
+  var screen = tui.Pane.new(80, 24, 0), keeping = 0s, editing = 0s
+  for road in 0..roads {
+    wait_for(terminal, edit screen, "T{road}.0 gets")
+    keeping += time_keys(terminal, edit screen, "by", "Kept 45 baselines")
+    terminal.add("\x1b[B".repeat(64).bytes)
+  }
+
+  if keeping > limit * roads { panic("keeping took {keeping}") }
+  wait_for(terminal, edit screen, "7200 of 7200 homes pass")
+
+  // Lengthen the last home's cable, and then type readings there.
+  terminal.add("\x1b[C".repeat(3).bytes)
+  for meters in ["500", "900", "1300", "1700", "2100"] {
+    editing += time_keys(terminal, edit screen, "{meters}\r", " {meters} ")
+  }
+
+  wait_for(terminal, edit screen, "It's expected to read -20.50 dBm. Its baseline is -20.00 dBm.")
+  terminal.add("\x1b[C".repeat(3).bytes)
+  for reading in ["-21.6", "-21.7", "-21.8", "-21.9", "-22.5"] {
+    editing += time_keys(terminal, edit screen, "{reading}\r", "▼{reading}")
+  }
+
+  if editing > limit * 10 { panic("ten edits took {editing}") }
+  terminal.add("\t".bytes)
+  wait_for(terminal, edit screen, "2.00 dB lost between T159.0 and H159.9.4")
+  terminal.add("q".bytes)
+  while tasks.limit_waits(60s, () => terminal.next()) is not none {}
+  if not exec.wait_for_end(child) is :exited(0) { panic("it didn't end cleanly") }
+  if io.read_text("plan.json").count(`"baseline"`) != 7200 { panic("it didn't save them all") }
+}
+
 fn main() {
   plan_a_city()
+  keep_a_city_as_baselines()
   keep_an_unsaved_city()
   share_a_scarce_stock()
 }
