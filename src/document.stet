@@ -60,6 +60,13 @@ pub fn Document.new(take plan: Plan) -> Document {
 
 // How the row's reading compares with its expected light, if it has one that says anything.
 pub fn Document.judge(self, row: Size) -> Comparison? {
+  // A row that reads its baseline is normal, unless a change to the road has moved its light.
+  claim if @plan.network.rows[row].baseline is some(baseline)
+      and baseline.expected.units == 1000 * baseline.measured.units
+      and @plan.network.rows[row].reading == :dbm(baseline.measured) {
+    result is :normal
+  }
+
   found = try readings.shortfall(@plan.budget, @plan.network.rows[row].reading, @expected[row])
   readings.compare(@plan.budget, found)
 }

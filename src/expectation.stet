@@ -21,6 +21,15 @@ pub fn expected_light(network: Network, levels: [MicroDb]) -> List<MicroDb> {
   settled = own_or_median_offsets(network, levels)
   var expected = List<MicroDb>()
   for at, level in levels {
+    invariant expected.size == at
+    invariant every done, found in expected {
+      if settled[done] is some(offset) { found == levels[done] + offset }
+    }
+
+    invariant if every offset in settled { offset is none } {
+      every done, found in expected { found == levels[done] }
+    }
+
     feeders = if network.feeds[at] is some(feed) {
       expected[feed.row] - levels[feed.row]
     } else {
@@ -36,12 +45,24 @@ pub fn expected_light(network: Network, levels: [MicroDb]) -> List<MicroDb> {
 // Returns each row's own offset, or else the median of those beyond it, if there are enough.
 fn own_or_median_offsets(network: Network, levels: [MicroDb]) -> List<MicroDb?> {
   require levels.size == network.rows.size
+  claim result.size == levels.size
+  claim every at, row in network.rows {
+    if row.baseline is some(baseline) { result[at] == baseline.expected.units - levels[at] }
+  }
+
+  claim if every row in network.rows { row.baseline is none } {
+    every offset in result { offset is none }
+  }
 
   var offsets = List<MicroDb?>.filled(levels.size, none)
   var handed_up = List.filled(levels.size, List<MicroDb>())
 
   // A row comes after its feeder, so it has all its branches' offsets, sorted, before its own turn.
   for at, row in reverse network.rows {
+    invariant if every other in network.rows { other.baseline is none } {
+      (every offset in offsets { offset is none }) and every found in handed_up { found.is_empty() }
+    }
+
     var beyond = replace(edit handed_up[at], [])
     if row.baseline is some(baseline) {
       own = baseline.expected.units - levels[at]

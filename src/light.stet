@@ -70,7 +70,7 @@ pub spec fn room_at(network: Network, budget: Budget, stock: Stock, at: Int) -> 
     + room_on(network, budget, stock, Outlet { row, leg: :tap })
 }
 
-spec fn is_at_or_beyond(network: Network, start: Int, at: Int) -> Bool {
+pub spec fn is_at_or_beyond(network: Network, start: Int, at: Int) -> Bool {
   decreases at
 
   at == start
