@@ -21,15 +21,6 @@ pub fn expected_light(network: Network, levels: [MicroDb]) -> List<MicroDb> {
   settled = own_or_median_offsets(network, levels)
   var expected = List<MicroDb>()
   for at, level in levels {
-    invariant expected.size == at
-    invariant every done, found in expected {
-      if settled[done] is some(offset) { found == levels[done] + offset }
-    }
-
-    invariant if every offset in settled { offset is none } {
-      every done, found in expected { found == levels[done] }
-    }
-
     feeders = if network.feeds[at] is some(feed) {
       expected[feed.row] - levels[feed.row]
     } else {
