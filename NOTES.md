@@ -114,7 +114,8 @@ None.
   The suspects are those that the readings give without the ones to be measured again.
 - A baseline isn't a reading, so it clears no stretch.
 - A message about a row says "expected" for "predicted" where the two differ at that row.
-- A row's details and the help can be read in full at 80x24.
+- A row's details and the help can be read in full at 80x24. Only a name that takes more than 12
+  lines, which is about 900 letters, is cut short there.
 - All of any explanation can be read at 80x24. One that doesn't fit says which key shows more.
 - Readings stay when the table changes, until they're edited or cleared with `c` on the Suspects
   page. That leaves the baselines.

@@ -135,11 +135,17 @@ fn details_pane(document: Document, at: Size) {
   })
 }
 
+// Any more, and a very long name would push the table off a screen of 24 lines.
+const max_name_lines = 12
+
 fn row_details(document: Document, at: Size) {
   plan = document.plan
   (row, level) = (plan.network.rows[at], document.survey.levels[at])
   lost = decibels.text(plan.budget.cable_loss(row.cable))
-  ui.text("{row.name} gets {decibels.text(level)} dBm. Its own cable loses {lost} dB.")
+  ui.column(height: :at_most(max_name_lines), () => {
+    ui.text("{row.name} gets {decibels.text(level)} dBm. Its own cable loses {lost} dB.")
+  })
+
   if expectation_text(document, at) is some(text) { ui.text(text) }
   if row.part is :home { return home_details(plan.budget, level, row.reading) }
 

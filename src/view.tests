@@ -1055,3 +1055,12 @@ test "with nothing to keep or forget, b and x say so without asking" {
   expect screen.text.contains(notice)
   expect screen.app.dialog is none and screen.app.document.revision == revision
 }
+
+test "a name that's too long for the screen leaves room for the table and the other details" {
+  var screen = Screen.new(healthy_road())
+  screen.app.save_failure = "the disk is full"
+  screen.enter("Wanjiru", :row_name, "W".repeat(2000))
+  expect screen.has_words("home 80 1 2 (-15.30)")
+    and screen.has_words("Its baseline is -15.30 dBm.")
+  expect screen.has_words("It passes") and screen.has_words("q quit")
+}

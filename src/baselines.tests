@@ -1,0 +1,45 @@
+import random
+import ./advice
+import ./decibels { Db, Dbm }
+import ./document { Document }
+import ./helpers { marginal_plan, stock_of, with_odd_baselines }
+
+// A small plan with some baselines. Most rows have a reading, from too dim to too bright.
+fn measured_plan(seed: u64) -> Plan {
+  plan = marginal_plan(seed)
+  var rows = with_odd_baselines(plan.network, seed).rows, rng = random.new(~seed)
+  for edit row in rows {
+    if rng.chance(0.1) { row.reading = :dark }
+    if rng.chance(0.7) { row.reading = :dbm(Db.units(-500 * rng.between(16, 54))) }
+  }
+
+  Plan { ..plan, network: Network.of(rows) }
+}
+
+fn suggested_parts(plan: Plan) -> List<Text>? {
+  (try advice.advise(plan).suggestion).rows.map(row => "{row.part} {row.leg}")
+}
+
+test "keeping or forgetting changes no light, room, verdict or suggestion" (seed: u64, pick: u8) {
+  set_time_limit(120s)
+  plan = measured_plan(seed)
+  start = pick % plan.network.rows.size
+  changed = Plan { ..plan, network: each(keep(plan, start), forget(plan.network, start)) }
+  expect changed.survey() == plan.survey()
+  expect suggested_parts(changed) == suggested_parts(plan)
+}
+
+test "a reading that equals its baseline is normal, whatever is done to the paper" (
+  seed: u64,
+  budget: Budget,
+) {
+  plan = measured_plan(seed)
+  var rows = keep(plan, 0).rows, kept = List<Size>()
+  for at, was in plan.network.rows {
+    if rows[at].reading != was.reading { kept.push(at) }
+    rows[at].reading = was.reading
+  }
+
+  document = Document.new(Plan { network: Network.of(rows), budget, stock: stock_of([]) })
+  expect kept.all(at => document.judge(at) is :normal)
+}
