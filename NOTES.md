@@ -1,11 +1,14 @@
 # Notes
 
 ## Open questions
-None.
+- Should a suggestion work to bring in a home that shows "exp. LOW" or "exp. HIGH"? For now it only
+  keeps such a home from getting worse, as rule 5 asks, and still counts homes on paper. So `s` can
+  say that the splitters do well while one fails, as it can with "reads LOW".
 
 ## Rules that always hold
 1. A home passes only if its light lies between the receiver's lower and upper limits, with the
-   chosen margin to spare on both sides.
+   chosen margin to spare on both sides. A home with a baseline and no reading never passes while
+   its expected light is outside them.
 2. The light shown for a row is what was launched, less every loss on the way to it, as the table
    stands now.
 3. No splitter feeds more branches than it has outputs, and every row leads back to a transmitter.
@@ -24,8 +27,8 @@ None.
 10. No plan has a splitter with an impossible loss, however it was entered.
 11. A reading that equals its row's baseline is never weak or strong, so long as no edit on the
     Network page or suggestion has since moved that row's prediction.
-12. Baselines, and keeping or forgetting them, never change a row's light, the room, a suggestion or
-    whether a home passes.
+12. Baselines never change a row's light or the room, and keeping them never changes whether a home
+    passes. A baseline never makes a home pass.
 13. Every rule about suspects and readings is judged against expected light. With no baselines, that
     is the prediction.
 
@@ -35,8 +38,17 @@ None.
   transmitter's own cap on customers isn't counted.
 - A count in the stock is all that the plan may use of that splitter, including those in the table,
   so taking a suggestion doesn't change it.
-- A home has to pass on both its prediction and its reading. Suggestions and room go by predictions
-  alone, which the screen calls "on paper".
+- A home has to pass on its prediction, which the screen calls "on paper", and on its reading too.
+  With no reading, it has to pass on the expected light of its own baseline instead. A borrowed
+  offset fails no home.
+- A home that fails on paper shows that, whatever its baseline. One that fails only on its expected
+  light shows "exp. LOW" or "exp. HIGH" as a failure, and its details say so and what it needs.
+- The Light column, the dB to spare, the tightest home, the room and a suggestion's order of
+  preference are worked out on paper.
+- A choice is harmless if it takes no home out of the receiver's limits with the margin, or further
+  out. That goes for each home's prediction, and separately for the expected light of each home
+  that has a baseline and no reading, even one that fails on paper. No other baseline changes a
+  suggestion.
 - A suggestion may change any splitter, installed or not.
 - Light exactly at a limit, after the margin, passes. Sums are exact, and are rounded down to two
   places only to be shown.
