@@ -52,8 +52,8 @@ pub fn keep(plan: Plan, start: Size) -> Network {
   // No home starts or stops passing, whatever its light.
   claim every at, was in plan.network.rows {
     was.part is not :home or every level: Int {
-      homes.should_pass(plan.budget, level, result.rows[at].reading)
-        == homes.should_pass(plan.budget, level, was.reading)
+      homes.should_pass(plan.budget, level, result.rows[at].reading, result.rows[at].baseline)
+        == homes.should_pass(plan.budget, level, was.reading, was.baseline)
     }
   }
 

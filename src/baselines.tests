@@ -20,12 +20,35 @@ fn suggested_parts(plan: Plan) -> List<Text>? {
   (try advice.advise(plan).suggestion).rows.map(row => "{row.part} {row.leg}")
 }
 
-test "keeping or forgetting changes no light, room, verdict or suggestion" (seed: u64, pick: u8) {
+test "keeping changes no light, room or verdict" (seed: u64, pick: u8) {
+  plan = measured_plan(seed)
+  kept = Plan { ..plan, network: keep(plan, pick % plan.network.rows.size) }
+  expect kept.survey() == plan.survey()
+}
+
+test "forgetting changes no light or room, and passes just the homes that a baseline failed" (
+  seed: u64,
+  pick: u8,
+) {
+  plan = measured_plan(seed)
+  network = forget(plan.network, pick % plan.network.rows.size)
+  var survey = plan.survey()
+  for at, was in plan.network.rows {
+    baseline = was.baseline else continue
+    if was.part is not :home or was.reading is not none or network.rows[at] == was { continue }
+    if plan.budget.spare(baseline.expected.units) < 0 <= plan.budget.spare(survey.levels[at]) {
+      survey.summary.passing += 1
+    }
+  }
+
+  expect Plan { ..plan, network }.survey() == survey
+}
+
+test "keeping or forgetting changes no suggestion" (seed: u64, pick: u8) {
   set_time_limit(120s)
   plan = measured_plan(seed)
   start = pick % plan.network.rows.size
   changed = Plan { ..plan, network: each(keep(plan, start), forget(plan.network, start)) }
-  expect changed.survey() == plan.survey()
   expect suggested_parts(changed) == suggested_parts(plan)
 }
 

@@ -1,21 +1,42 @@
 // Decides whether a home passes.
 import ./budget { Budget }
-import ./decibels { MicroDb, micro }
-import ./network { Reading }
+import ./decibels { Dbm, ExactDbm, MicroDb, micro }
+import ./network { Baseline, Reading }
 
-// The last two are for a home that passes on paper, but whose own reading doesn't.
-pub type Standing = passes | too_dim | too_bright | reads_dim | reads_bright
+pub type Standing =
+  | passes
+  | too_dim  // on paper
+  | too_bright
+  | reads_dim  // It passes on paper, but its own reading doesn't.
+  | reads_bright
+  | expected_dim  // It passes on paper and has no reading, but its baseline's expected light fails.
+  | expected_bright
 
-pub spec fn should_pass(budget: Budget, predicted: Int, reading: Reading?) -> Bool {
+pub spec fn should_pass(
+  budget: Budget,
+  predicted: Int,
+  reading: Reading?,
+  baseline: Baseline?,
+) -> Bool {
   budget.accepts(predicted) and match reading {
-    none => true
+    none => if baseline is some(own) { budget.accepts(own.expected.units) } else { true }
     :dark => false
     :dbm(measured) => budget.accepts(measured.units * 1000)
   }
 }
 
-pub fn standing(budget: Budget, predicted: MicroDb, reading: Reading?) -> Standing {
-  claim (result is :passes) == should_pass(budget, predicted, reading)
+pub fn standing(
+  budget: Budget,
+  predicted: MicroDb,
+  reading: Reading?,
+  baseline: Baseline?,
+) -> Standing {
+  claim (result is :passes) == should_pass(budget, predicted, reading, baseline)
+
+  // Whatever the margin, a home that passes unread isn't expected to get light that it can't use.
+  claim if result is :passes and reading is none and baseline is some(own) {
+    budget.lower_limit.units * 1000 <= own.expected.units <= budget.upper_limit.units * 1000
+  }
 
   match budget.verdict(predicted) {
     :too_dim => return :too_dim
@@ -23,18 +44,48 @@ pub fn standing(budget: Budget, predicted: MicroDb, reading: Reading?) -> Standi
     :passes => {}
   }
 
-  :dbm(measured) = (reading else return :passes) else return :reads_dim
-  match budget.verdict(micro(measured)) {
-    :passes => :passes
-    :too_dim => :reads_dim
-    :too_bright => :reads_bright
+  match reading {
+    :dark => :reads_dim
+    :dbm(measured) => match budget.verdict(micro(measured)) {
+      :passes => :passes
+      :too_dim => :reads_dim
+      :too_bright => :reads_bright
+    }
+    none => match budget.verdict((baseline else return :passes).expected.units) {
+      :passes => :passes
+      :too_dim => :expected_dim
+      :too_bright => :expected_bright
+    }
   }
 }
 
 test "a home's own reading can fail it, but can't pass it" {
   budget = Budget {}
-  expect standing(budget, micro(-20), each(none, :dbm(-24), :dbm(-11))) == :passes
-  expect standing(budget, micro(-20), each(:dark, :dbm(-24.001))) == :reads_dim
-  expect standing(budget, micro(-20), :dbm(-10.999)) == :reads_bright
-  expect standing(budget, micro(-25), :dbm(-20)) == :too_dim
+  expect standing(budget, micro(-20), each(none, :dbm(-24), :dbm(-11)), none) == :passes
+  expect standing(budget, micro(-20), each(:dark, :dbm(-24.001)), none) == :reads_dim
+  expect standing(budget, micro(-20), :dbm(-10.999), none) == :reads_bright
+  expect standing(budget, micro(-25), :dbm(-20), none) == :too_dim
+}
+
+test "so can its baseline's expected light, and not what was measured" {
+  (budget, measured) = (Budget {}, each(Dbm(-30), Dbm(-20)))
+  (expected, on_expected): (ExactDbm, Standing) = each(
+    (-24.000001, :expected_dim),
+    (-24, :passes),
+    (-11, :passes),
+    (-10.999999, :expected_bright),
+  )
+  baseline = Baseline { measured, expected }
+  expect standing(budget, micro(-20), none, baseline) == on_expected
+  expect standing(budget, micro(-25), none, baseline) == :too_dim
+  expect standing(budget, micro(-10), none, baseline) == :too_bright
+}
+
+test "a baseline doesn't count while the home has a reading" (
+  predicted: Dbm,
+  reading: Reading,
+  baseline: Baseline,
+) {
+  level = each(micro(predicted), micro(-20))
+  expect standing(Budget {}, level, reading, baseline) == standing(Budget {}, level, reading, none)
 }

@@ -144,7 +144,7 @@ fn own_room(network: Network, budget: Budget, stock: Stock, levels: [MicroDb], r
 pub data Summary {
   homes: Size = 0,
   passing: Size = 0,
-  // The homes whose predicted light is out of bounds. Others may fail by their readings.
+  // The homes whose predicted light is out of bounds. Others may fail by a reading or a baseline.
   failing_on_paper: Size = 0,
   room: Size = 0,
   // The row of the home that has the least to spare on paper, and that amount.
@@ -159,7 +159,7 @@ pub spec fn passing_among(network: Network, budget: Budget, levels: [MicroDb], c
 
   row = network.rows.get(count - 1) else return 0
   level = levels.get(count - 1) else return 0
-  passes = row.part is :home and homes.should_pass(budget, level, row.reading)
+  passes = row.part is :home and homes.should_pass(budget, level, row.reading, row.baseline)
   passing_among(network, budget, levels, count - 1) + (if passes { 1 } else { 0 })
 }
 
@@ -228,7 +228,10 @@ pub fn survey(network: Network, budget: Budget, stock: Stock) -> Survey {
     if row.part is not :home { continue }
     spare = budget.spare(levels[at])
     summary.homes += 1
-    if homes.standing(budget, levels[at], row.reading) is :passes { summary.passing += 1 }
+    if homes.standing(budget, levels[at], row.reading, row.baseline) is :passes {
+      summary.passing += 1
+    }
+
     if spare < 0 { summary.failing_on_paper += 1 }
     if not (summary.tightest is some((_, least)) and least <= spare) {
       summary.tightest = (at, spare)

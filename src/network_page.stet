@@ -107,18 +107,21 @@ fn indent(network: Network, row: Size) -> Size {
 
 // A home shows its verdict, and any other row shows the room beyond it.
 fn outcome_cell(document: Document, at: Size) {
-  if document.plan.network.rows[at].part is not :home {
+  row = document.plan.network.rows[at]
+  if row.part is not :home {
     return ui.label("room {document.survey.room[at]}", style: muted, align: :right)
   }
 
   (budget, level) = (document.plan.budget, document.survey.levels[at])
   spare = decibels.text(budget.spare(level))
-  (text, style) = match homes.standing(budget, level, document.plan.network.rows[at].reading) {
+  (text, style) = match homes.standing(budget, level, row.reading, row.baseline) {
     :passes => ("{spare} ok", good)
     :too_dim => ("{spare} LOW", bad)
     :too_bright => ("{spare} HIGH", bad)
     :reads_dim => ("reads LOW", bad)
     :reads_bright => ("reads HIGH", bad)
+    :expected_dim => ("exp. LOW", bad)
+    :expected_bright => ("exp. HIGH", bad)
   }
 
   ui.label(text, style: style, align: :right)
@@ -147,7 +150,7 @@ fn row_details(document: Document, at: Size) {
   })
 
   if expectation_text(document, at) is some(text) { ui.text(text) }
-  if row.part is :home { return home_details(plan.budget, level, row.reading) }
+  if row.part is :home { return home_details(plan.budget, level, row) }
 
   for leg in [Leg.tap, Leg.main] {
     if parts.outputs(row.part, leg) > 0 { ui.text(outlet_text(document, Outlet { row: at, leg })) }
@@ -182,15 +185,18 @@ fn outlet_text(document: Document, outlet: Outlet) -> Text {
   }
 }
 
-fn home_details(budget: Budget, level: MicroDb, reading: Reading?) {
+fn home_details(budget: Budget, level: MicroDb, row: Row) {
   window = window_text(budget)
   margin = margin_text(budget.spare(level))
-  ui.text(match homes.standing(budget, level, reading) {
+  ui.text(match homes.standing(budget, level, row.reading, row.baseline) {
     :passes => "It passes, with {margin}. It needs {window}."
     :too_dim => "It's too dim, {margin}. It needs {window}."
     :too_bright => "It's too bright, {margin}. It needs {window}."
     :reads_dim => "It passes on paper, but it reads too dim. It needs {window}."
     :reads_bright => "It passes on paper, but it reads too bright. It needs {window}."
+    :expected_dim => "It passes on paper, but it's expected to read too dim. It needs {window}."
+    :expected_bright =>
+      "It passes on paper, but it's expected to read too bright. It needs {window}."
   })
 
   gauge(budget, level)

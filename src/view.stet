@@ -14,7 +14,7 @@ import ./findings { Finding }
 import ./homes
 import ./light
 import ./light { Summary }
-import ./network { Network, Outlet, Reading }
+import ./network { Network, Outlet, Row }
 import ./parts { Leg }
 import ./row_cells { Field }
 import ./stock

@@ -1064,3 +1064,134 @@ test "a name that's too long for the screen leaves room for the table and the ot
     and screen.has_words("Its baseline is -15.30 dBm.")
   expect screen.has_words("It passes") and screen.has_words("q quit")
 }
+
+// The example, once these readings have been kept as baselines.
+fn kept_screen(typed: [(Str, Str)]) -> Screen {
+  var screen = readings_screen(example(), typed, "OLT")
+  screen.press("by")
+  screen
+}
+
+fn dim_road() -> Screen { kept_screen([("Mutua", "-23.5"), ("Njeri", "-22")]) }
+
+// A smaller tap at the church leaves Mutua in range only on paper.
+fn dimmer_road() -> Screen {
+  var screen = dim_road()
+  screen.enter("Church", :part, "15/85")
+  screen
+}
+
+// Selects a home, and returns its row of the table from the Reading column on.
+fn Screen.outcome_of(edit self, name: Str) -> Text {
+  @go_to(name, :reading)
+  after_part = @line("{name} ").cut_text(" home ").1 else panic("{name} isn't a home")
+  after_part.words().list()[3..].join(" ")
+}
+
+test "a home that's expected to read too dim fails, though it passes on paper" {
+  var healthy = dim_road()
+  expect healthy.outcome_of("Mutua") == "(-23.50) -20.92 3.08 ok"
+  expect healthy.has_words("10 of 12 homes pass")
+
+  var screen = each(dimmer_road(), dimmer_road().reopened())
+  expect screen.outcome_of("Mutua") == "(-24.75) -22.17 exp. LOW"
+  expect screen.has_words(
+    "It passes on paper, but it's expected to read too dim. It needs -24.00 to -11.00 dBm."
+  )
+  expect screen.outcome_of("Njeri") == "(-23.25) -22.18 1.82 ok"
+  expect screen.has_words("9 of 12 homes pass · room for 26 more · tightest: Akinyi")
+  expect screen.headlines() == []
+}
+
+test "expected light exactly at the lower limit passes" {
+  var screen = dim_road()
+  screen.enter("Church box", :splices, "6")
+  expect screen.outcome_of("Mutua") == "(-24.00) -21.42 2.58 ok"
+  screen.enter("Mutua", :meters, "91")
+  expect screen.outcome_of("Mutua") == "(-24.01) -21.42 exp. LOW"
+  screen.press("u")
+  expect screen.outcome_of("Mutua") == "(-24.00) -21.42 2.58 ok"
+}
+
+test "a home is judged on its reading while it has one, whatever its baseline" {
+  var screen = dimmer_road()
+  screen.enter("Mutua", :reading, "-23.9")
+  expect screen.outcome_of("Mutua") == "-23.9 -22.17 1.83 ok" and screen.has_words("10 of 12 homes")
+  screen.enter("Mutua", :reading, "-24.5")
+  expect screen.outcome_of("Mutua") == "-24.5 -22.17 reads LOW"
+  screen.press("\tc" + back_tab)
+  expect screen.outcome_of("Mutua") == "(-24.75) -22.17 exp. LOW"
+}
+
+test "a home passes again once a good reading is kept, or its baseline is forgotten" {
+  var screen = dimmer_road()
+  screen.go_to("Mutua", :reading)
+  (keys, shown) = each(("-23.9\rby", "(-23.90) -22.17 1.83 ok"), ("xy", "-22.17 1.83 ok"))
+  screen.press(keys)
+  expect screen.outcome_of("Mutua") == shown and screen.has_words("10 of 12 homes")
+}
+
+test "expected light passes exactly at the upper limit, and is too bright beyond it" {
+  var screen = kept_screen([("Wanjiru", "-11.3")])
+  screen.enter("Wanjiru", :connectors, "1")
+  expect screen.outcome_of("Wanjiru") == "(-11.00) -17.05 6.04 ok"
+  screen.enter("Wanjiru", :meters, "79")
+  expect screen.outcome_of("Wanjiru") == "(-11.00) -17.05 exp. HIGH"
+  expect screen.has_words(
+    "It passes on paper, but it's expected to read too bright. It needs -24.00 to -11.00 dBm."
+  )
+  expect screen.has_words("9 of 12 homes")
+}
+
+// The style in which this text is drawn.
+fn Screen.style_of(edit self, text: Str) -> Style? {
+  edit app = @app
+  frame = @session.render((edit provider) => with ui.View = edit provider { show(edit app) })
+  frame.runs().flat_map(line => line).first_where(run => run.text.contains(text))?.style
+}
+
+test "a home that's expected to fail is in the color of a failure" {
+  (measured, meters, verdict) = each(("-11", "79", "exp. HIGH"), ("-24", "81", "exp. LOW"))
+  var screen = kept_screen([("Wanjiru", measured)])
+  screen.enter("Wanjiru", :meters, meters)
+  screen.press(home)
+  expect screen.style_of(verdict) == bad
+}
+
+// Types a figure into the Budget page, from the Network page.
+fn Screen.set_figure(edit self, figure: Figure, entry: Str) {
+  @press(back_tab + home + down.repeat(Int(figure)) + entry + "\r\t")
+}
+
+test "the margin applies to expected light, and more launch power on paper doesn't mend it" {
+  var screen = dim_road()
+  screen.set_figure(:margin, "3.5")
+  expect screen.outcome_of("Mutua").ends_with("ok") and screen.has_words("10 of 12 homes")
+  screen.set_figure(:margin, "3.501")
+  expect screen.outcome_of("Mutua").ends_with("exp. LOW") and screen.has_words("9 of 12 homes")
+  screen.set_figure(:launch, "5")
+  expect screen.outcome_of("Mutua") == "(-23.50) -18.92 exp. LOW"
+  expect screen.has_words("11 of 12 homes")
+}
+
+test "a home that fails on paper shows that, whatever its baseline" {
+  var screen = kept_screen([("Akinyi", "-23.5")])
+  expect screen.outcome_of("Akinyi") == "(-23.50) -25.01 -1.01 LOW"
+  screen.enter("Akinyi", :connectors, "4")
+  expect screen.outcome_of("Akinyi") == "(-24.10) -25.61 -1.61 LOW"
+}
+
+test "a borrowed offset fails no home" {
+  var screen = kept_screen([("Church box", "-13.86")])
+  expect screen.expectation_at("Mutua") == borrowed("-24.92")
+  expect screen.outcome_of("Mutua") == "-20.92 3.08 ok" and screen.has_words("10 of 12 homes")
+}
+
+test "the longest name leaves room to say why a home is expected to fail" {
+  var screen = dimmer_road()
+  screen.app.save_failure = "the disk is full"
+  screen.enter("Mutua", :row_name, "M".repeat(2000))
+  expect screen.has_words("(-24.75) -22.17 exp. LOW") and screen.has_words("Its baseline is -23.50")
+  expect screen.has_words("too dim. It needs -24.00 to -11.00 dBm. -27.00")
+  expect screen.has_words("q quit")
+}
