@@ -1,5 +1,6 @@
 // Suggests splitters for a plan. Searches propose, and a small check decides what may be offered.
 import ./decibels { MicroDb }
+import ./homes
 import ./layout { Layout, Scope }
 import ./light { Summary }
 import ./network { Network }
@@ -171,12 +172,19 @@ fn best_entry(plan: Plan, most: Most?) -> Entry? {
   contest.best
 }
 
-// No home that passes on paper would fail, and none that fails would be further out.
+// No home that passes on paper would fail, and none that fails would be further out. The same goes
+// for the expected light of a home with a baseline and no reading, which moves with its prediction.
 pub spec fn is_harmless(plan: Plan, network: Network) -> Bool {
   network.rows.size == plan.network.rows.size and every at, row in plan.network.rows {
-    row.part is not :home
-      or shortfall(plan, light.reaching(network, plan.budget, plan.stock, at))
-        <= shortfall(plan, light.reaching(plan.network, plan.budget, plan.stock, at))
+    before = light.reaching(plan.network, plan.budget, plan.stock, at)
+    after = light.reaching(network, plan.budget, plan.stock, at)
+    if row.part is :home {
+      shortfall(plan, after) <= shortfall(plan, before)
+        and if row.reading is none and row.baseline is some(own) {
+          shortfall(plan, own.expected.units + after - before)
+            <= shortfall(plan, own.expected.units)
+        }
+    }
   }
 }
 
@@ -199,12 +207,20 @@ fn is_allowed(plan: Plan, network: Network) -> Bool {
   before = light.trace_levels(plan.network, plan.budget, plan.stock)
   after = light.trace_levels(network, plan.budget, plan.stock)
   for at, row in plan.network.rows {
-    if row.part is :home and plan.budget.spare(after[at]) < min(plan.budget.spare(before[at]), 0) {
+    if row.part is not :home { continue }
+    gain = after[at] - before[at]
+    if harms(plan, before[at], gain) { return false }
+    if homes.judged_expectation(row) is some(expected) and harms(plan, expected, gain) {
       return false
     }
   }
 
   true
+}
+
+// Whether this gain would take a home's light out of range, or further out.
+fn harms(plan: Plan, level: MicroDb, gain: MicroDb) -> Bool {
+  plan.budget.spare(level + gain) < min(plan.budget.spare(level), 0)
 }
 
 // A part for each row, and how the plan would do with them.

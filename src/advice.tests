@@ -1,12 +1,13 @@
 import ./budget { Budget }
-import ./decibels { Db }
+import ./decibels { Db, ExactDbm }
 import ./helpers {
   Growth, district, example, grow, long_road, marginal_plan, ordinary_road, position, road, row,
-  stock_of,
+  stock_of, with_field_work,
 }
-import ./network { Row }
+import ./network { Baseline, Row }
 import ./parts { Splitter }
 import ./stock { Item, Stock }
+import ./baselines
 import ./edits
 import ./plain_search { most_passing }
 
@@ -100,6 +101,19 @@ test "the check refuses a change that harms a home, or that isn't in stock" {
   expect not is_allowed(plan, layout.refit(road(), fitted))
 }
 
+test "the check refuses a change that takes a home's expected light out of range, or further out" {
+  // This takes 3.01 dB from A1, which still passes on paper.
+  var rows = copy road().rows, fitted = road().parts()
+  fitted[1] = :splitter(:uneven(5))
+  (expected, is_harmed): (ExactDbm, Bool) =
+    each((-20.99, false), (-20.990001, true), (-25, true), (-7, false))
+  rows[3].baseline = Baseline { measured: -20, expected }
+  rows[3].reading = each(none, :dark)
+  plan = Plan { network: Network.of(rows) }
+  expect is_allowed(plan, layout.refit(plan.network, fitted))
+    == (not is_harmed or rows[3].reading is :dark)
+}
+
 test "the check counts the homes that a splitter lights, and wants them in stock" {
   direct = [row("OLT 2", "", "olt"), row("Direct", "OLT 2", "home", 80_000)]
   plan = Plan { network: Network.of(road().rows + direct) }
@@ -169,10 +183,25 @@ fn typed_choices(plan: Plan) -> List<Network> {
 }
 
 fn harmless_among(plan: Plan, networks: [Network]) -> List<Network> {
-  before = home_spares(plan, plan.network)
+  (before, expected_before) = (home_spares(plan, plan.network), expected_spares(plan, plan.network))
   networks.filter(network => {
     home_spares(plan, network).all((name, spare) => spare >= min(before[name], 0))
+      and expected_spares(plan, network)
+        .all((name, spare) => spare >= min(expected_before[name], 0))
   })
+}
+
+// What each home with a baseline and no reading would be expected to have to spare in this network.
+fn expected_spares(plan: Plan, network: Network) -> Map<Text, MicroDb> {
+  var spares = Map<Text, MicroDb>()
+  if network.baseline_count() == 0 { return spares }
+  for moved in baselines.follow_road(plan, network).rows {
+    if moved.part is :home and moved.reading is none and moved.baseline is some(baseline) {
+      spares[moved.name] = plan.budget.spare(baseline.expected.units)
+    }
+  }
+
+  spares
 }
 
 fn home_spares(plan: Plan, network: Network) -> Map<Text, MicroDb> {
@@ -199,12 +228,18 @@ fn expect_most_homes(plan: Plan) {
   }
 
   advised = advice.suggestion else plan.network
+  expect harmless_among(plan, [advised]).size == 1
   expect passing(plan, advised) == most and plan.stock.has_all(advised.parts())
 }
 
 test "no harmless choice from stock lets more homes pass than the advice" (seed: u64) {
   set_time_limit(120s)
   expect_most_homes(marginal_plan(seed))
+}
+
+test "nor does one where expected light can be harmed too" (seed: u64) {
+  set_time_limit(120s)
+  expect_most_homes(with_field_work(marginal_plan(seed), seed))
 }
 
 test "a few taps that many sites want go where the most homes pass" (seed: u64) {
@@ -253,7 +288,13 @@ test "on a tangle of forks, the advice agrees with the plain search" (seed: u64,
   _ = compare_with_plain_search(tangle(seed, launch))
 }
 
-// A search that always gave up would pass the last two tests.
+test "it agrees on both where there are baselines" (seed: u64, launch: u8) {
+  set_time_limit(120s)
+  plan = each(district(seed, roads: 3, taps_per_road: 8), tangle(seed, launch))
+  _ = compare_with_plain_search(with_field_work(plan, seed))
+}
+
+// A search that always gave up would pass the last three tests.
 test "such roads and tangles are usually searched to the end" {
   seed = u64(each(0..10))
   expect not compare_with_plain_search(district(seed, roads: 3, taps_per_road: 8))
@@ -306,6 +347,11 @@ test "among choices that pass as many homes, the advice follows the order of pre
 ) {
   set_time_limit(120s)
   expect_order_of_preference(marginal_plan(seed))
+}
+
+test "it follows that order where there are baselines" (seed: u64) {
+  set_time_limit(120s)
+  expect_order_of_preference(with_field_work(marginal_plan(seed), seed))
 }
 
 test "it still does once a larger splitter has been put back" {

@@ -44,12 +44,17 @@ test "forgetting changes no light or room, and passes just the homes that a base
   expect Plan { ..plan, network }.survey() == survey
 }
 
-test "keeping or forgetting changes no suggestion" (seed: u64, pick: u8) {
+test "only the baseline of a home with no reading can change a suggestion" (seed: u64, pick: u8) {
   set_time_limit(120s)
   plan = measured_plan(seed)
   start = pick % plan.network.rows.size
-  changed = Plan { ..plan, network: each(keep(plan, start), forget(plan.network, start)) }
-  expect suggested_parts(changed) == suggested_parts(plan)
+  var rows = each(keep(plan, start), forget(plan.network, start)).rows
+  for at, was in plan.network.rows {
+    is_unread = was.reading is none or rows[at].reading is none
+    if was.part is :home and is_unread { rows[at] = was }
+  }
+
+  expect suggested_parts(Plan { ..plan, network: Network.of(rows) }) == suggested_parts(plan)
 }
 
 test "a reading that equals its baseline is normal, whatever is done to the paper" (

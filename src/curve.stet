@@ -13,6 +13,11 @@ pub fn Window.plus(self, amount: MicroDb) -> Window {
   Window { low: @low + amount, high: @high + amount }
 }
 
+// Takes this much off each end. A negative amount widens it.
+pub fn Window.narrowed_by(self, amount: MicroDb) -> Window {
+  Window { low: @low + amount, high: @high - amount }
+}
+
 pub fn Window.within(self, other: Window) -> Window {
   Window { low: max(@low, other.low), high: min(@high, other.high) }
 }

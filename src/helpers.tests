@@ -115,6 +115,21 @@ pub fn with_odd_baselines(network: Network, seed: u64) -> Network {
   Network.of(rows)
 }
 
+// Gives some rows a baseline within 6 dB of their light under this plan's budget, and a few a
+// reading.
+pub fn with_field_work(plan: Plan, seed: u64) -> Plan {
+  var rows = plan.network.rows, rng = random.new(~seed)
+  share = F64(rng.between(1, 9)) / 10.0
+  for at, level in plan.survey().levels {
+    if rng.chance(0.15) { rows[at].reading = :dbm(-20) }
+    if not rng.chance(share) { continue }
+    expected = ExactDb.units(level + 500_000 * rng.between(-12, 12))
+    rows[at].baseline = Baseline { measured: -20, expected }
+  }
+
+  Plan { ..plan, network: Network.of(rows) }
+}
+
 // Each splitter has typical losses, and a count or none for any number.
 pub fn stock_of(counts: [(Str, Size?)]) -> Stock {
   Stock {

@@ -1,7 +1,7 @@
 // Decides whether a home passes.
 import ./budget { Budget }
 import ./decibels { Dbm, ExactDbm, MicroDb, micro }
-import ./network { Baseline, Reading }
+import ./network { Baseline, Reading, Row }
 
 pub type Standing =
   | passes
@@ -57,6 +57,11 @@ pub fn standing(
       :too_bright => :expected_bright
     }
   }
+}
+
+// The expected light that this home has to pass on, if it's judged on one.
+pub fn judged_expectation(home: Row) -> MicroDb? {
+  if home.reading is none { home.baseline?.expected.units } else { none }
 }
 
 test "a home's own reading can fail it, but can't pass it" {

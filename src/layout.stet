@@ -1,6 +1,7 @@
 // Reduces a plan to what matters in choosing splitters: where each one sits, which from stock would
 // fit there, and where the homes hang.
 import ./decibels { MicroDb }
+import ./homes
 import ./network { Network, Row }
 import ./parts { Leg, Part, Splitter }
 import ./plan { Plan }
@@ -33,7 +34,8 @@ pub type Supply = linked(Link) | from_olt(level: MicroDb)
 // A row that has a splitter. It comes after the site that feeds it.
 pub data Site { row: Size, fitted: Splitter, supply: Supply, choices: List<Choice> }
 
-pub data Home { link: Link, level: MicroDb }
+// `expected` is its expected light now, if it has to pass on that too.
+pub data Home { link: Link, level: MicroDb, expected: MicroDb? }
 
 // `open_ends` are the joints that feed nothing yet. Homes and joints with no splitter on their way
 // are left out, since no choice affects them.
@@ -127,7 +129,7 @@ pub fn of(plan: Plan, scope: Scope) -> Layout {
     }
 
     if row.part is :home and upstream is some(link) {
-      layout.homes.push(Home { link, level: levels[at] })
+      layout.homes.push(Home { link, level: levels[at], expected: homes.judged_expectation(row) })
     }
 
     if row.part is :joint and upstream is some(link) and branches[at].sum() == 0 {

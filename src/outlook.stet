@@ -31,7 +31,13 @@ pub fn of(layout: Layout, budget: Budget, aim: Aim) -> Outlook {
     // A home that no choice could make pass isn't held to the aim, or it would take the others'
     // light.
     spare = if reach.within(passing).is_empty() { unharmed } else { max(aim.spare, unharmed) }
-    allowed = Window { low: passing.low + spare, high: passing.high - spare }
+    var allowed = passing.narrowed_by(spare)
+    if home.expected is some(expected) {
+      // Its expected light moves with its prediction, and mustn't be harmed either.
+      unharmed_expected = passing.narrowed_by(min(budget.spare(expected), 0))
+      allowed = allowed.within(unharmed_expected.plus(home.level - expected))
+    }
+
     outlook.add(home.link, Curve.only(allowed).plus(Curve.reward(passing, worth)))
   }
 

@@ -38,7 +38,7 @@ fn PlainSearch.fed(edit self, at: Size, sent: MicroDb) -> Tallies {
   (row, budget) = (@plan.network.rows[at], @plan.budget)
   level = sent - budget.cable_loss(row.cable)
   tallies: Tallies = match row.part {
-    :home if budget.spare(level) < min(budget.spare(@levels[at]), 0) => Map()
+    :home if @harms(at, level) => Map()
     :home => @using(none, homes: if budget.spare(level) >= 0 { 1 } else { 0 })
     :olt | :joint => if @branches[at].first() is some(next) {
       @fed(next, level)
@@ -50,6 +50,15 @@ fn PlainSearch.fed(edit self, at: Size, sent: MicroDb) -> Tallies {
 
   @known[(at, sent)] = tallies
   tallies
+}
+
+// Whether this light would harm the home, on paper or in the light that it's expected to read.
+fn PlainSearch.harms(self, at: Size, level: MicroDb) -> Bool {
+  (row, budget) = (@plan.network.rows[at], @plan.budget)
+  if budget.spare(level) < min(budget.spare(@levels[at]), 0) { return true }
+  (none, some(baseline)) = (row.reading, row.baseline) else return false
+  offset = baseline.expected.units - @levels[at]
+  budget.spare(level + offset) < min(budget.spare(baseline.expected.units), 0)
 }
 
 fn PlainSearch.with_any_splitter(edit self, at: Size, level: MicroDb) -> Tallies {

@@ -865,8 +865,12 @@ test "expected light comes back exactly from far outside a meter's range, throug
 test "a change that would put expected light out of range is refused" {
   var rows = copy example().network.rows
   rows[3].baseline = Baseline { measured: -15, expected: -100_000_000_000 }
+
+  // A suggestion would dim this home only if it's judged on a reading.
+  (keys, reading): (Text, Reading?) = each((right.repeat(3) + "1\r", none), ("s\r", :dbm(-15)))
+  rows[3].reading = reading
   var screen = Screen.new(Plan { network: Network.of(rows) })
-  screen.press(each(right.repeat(3) + "1\r", "s\r"))
+  screen.press(keys)
   expect screen.text.contains("The light that's expected at Wanjiru would be out of range.")
   expect screen.app.document.revision == 0
 }
@@ -1194,4 +1198,12 @@ test "the longest name leaves room to say why a home is expected to fail" {
   expect screen.has_words("(-24.75) -22.17 exp. LOW") and screen.has_words("Its baseline is -23.50")
   expect screen.has_words("too dim. It needs -24.00 to -11.00 dBm. -27.00")
   expect screen.has_words("q quit")
+}
+
+// With no baselines, the example's suggestion dims Wanjiru by 3.01 dB and brightens Mutua.
+test "a suggestion doesn't take a home's expected light out of range" {
+  (name, measured) = each(("Wanjiru", "-22"), ("Wanjiru", "-24"), ("Mutua", "-11"))
+  var screen = kept_screen([(name, measured)])
+  screen.press("s\r")
+  expect screen.outcome_of(name).ends_with("ok") and screen.has_words("12 of 12 homes pass")
 }
