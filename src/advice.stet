@@ -1,4 +1,5 @@
 // Suggests splitters for a plan. Searches propose, and a small check decides what may be offered.
+import ./baselines
 import ./decibels { MicroDb }
 import ./homes
 import ./layout { Layout, Scope }
@@ -186,6 +187,21 @@ pub spec fn is_harmless(plan: Plan, network: Network) -> Bool {
         }
     }
   }
+}
+
+// A home that passes still does once a suggestion is taken, and its expected light has followed.
+pub proof fn passing_home_still_passes(plan: Plan, suggested: Network, at: Size) {
+  require is_harmless(plan, suggested) and layout.differs_only_in_splitters(plan.network, suggested)
+  require at < plan.network.rows.size and plan.network.rows[at].part is :home
+  claim if baselines.follow_road(plan, suggested) returns taken {
+    if passes(plan, plan.network, at) { passes(plan, taken, at) }
+  }
+}
+
+spec fn passes(plan: Plan, network: Network, at: Int) -> Bool {
+  row = network.rows.get(at) else return false
+  level = light.reaching(network, plan.budget, plan.stock, at)
+  homes.should_pass(plan.budget, level, row.reading, row.baseline)
 }
 
 // How far this light is outside the receiver's limits and the margin.

@@ -33,6 +33,12 @@ pub fn standing(
 ) -> Standing {
   claim (result is :passes) == should_pass(budget, predicted, reading, baseline)
 
+  // A baseline never makes a home pass, and fails one only if it has no reading.
+  claim if result is :passes { should_pass(budget, predicted, reading, none) }
+  claim if result is :expected_dim | :expected_bright {
+    reading is none and should_pass(budget, predicted, reading, none)
+  }
+
   // Whatever the margin, a home that passes unread isn't expected to get light that it can't use.
   claim if result is :passes and reading is none and baseline is some(own) {
     budget.lower_limit.units * 1000 <= own.expected.units <= budget.upper_limit.units * 1000
