@@ -185,9 +185,30 @@ fn keep_a_city_as_baselines() {
   if io.read_text("plan.json").count(`"baseline"`) != 7200 { panic("it didn't save them all") }
 }
 
+// Every home has a baseline of -21, so it fails if it's dimmed by more than 3 dB.
+fn suggest_for_a_city_with_baselines() {
+  baseline = `"baseline": {"measured": -21, "expected": -21}`
+  rows = rows_of(roads: 100).replace(`"part": "home"`, `"part": "home", ` + baseline)
+  child = open(`{"rows": ` + rows + "}")
+  terminal = Exec.stream(child, :input) else panic("it has no terminal")
+  var screen = tui.Pane.new(80, 24, 0)
+  wait_for(terminal, edit screen, "4800 of 7200 homes pass")
+
+  // A 10/90 at the first tap costs its six homes 3.01 dB.
+  terminal.add("\x1b[B\x1b[C\x1b[C10/90\r".bytes)
+  wait_for(terminal, edit screen, "exp. LOW")
+  wait_for(terminal, edit screen, "4794 of 7200 homes pass")
+  terminal.add("us".bytes)
+  wait_for(terminal, edit screen, "Suggested splitters")
+  terminal.add("\r".bytes)
+  wait_for(terminal, edit screen, "7200 of 7200 homes pass")
+  _ = take child
+}
+
 fn main() {
   plan_a_city()
   keep_a_city_as_baselines()
+  suggest_for_a_city_with_baselines()
   keep_an_unsaved_city()
   share_a_scarce_stock()
 }
