@@ -38,7 +38,7 @@ spec fn is_kept(budget: Budget, was: Row, now: Row) -> Bool {
 }
 
 // Makes baselines of the readings at this row and beyond it. One that fails its home stays as a
-// reading, or the home would pass without it.
+// reading, since that isn't a healthy road's light.
 pub fn keep(plan: Plan, start: Size) -> Network {
   claim is_same_road(plan.network, result)
   claim every at, was in plan.network.rows {
