@@ -46,3 +46,67 @@ start from example.json.
    -20.36), only Market box and its cable are blamed.
 9. **Rounding can make a verdict look wrong.** Keep -23.5 at Mutua, and set the margin to 3.501. Its
    details say that -23.50 is too dim, and that it needs "-23.50 to -11.51".
+
+## 2027-01-09, at af736f0
+Three bugs were found. This review looked where the last one didn't, and all of it was typed into
+the built program, on a terminal.
+
+- **Suspects.** 2,000 plans had one to three planted faults and breaks, read as receivers would. The
+  losses added up to within the tolerance, and no weak reading was left out. 34 showed bug 2.
+- **Ending while busy.** A signal, a closed terminal and Ctrl-C during a search, and Ctrl-Z just
+  after an edit. That found bug 1.
+- **Suggestions, taken again and again.** On 4,000 plans with odd ratios, sizes and datasheet
+  losses, each one improved on a table that was in stock, and none led in a circle. On the 2,300
+  smallest, no choice of the same sizes passed more homes, had more room at the same shortfall, or
+  left more to spare with all passing. 600 long roads, with up to 50 ratios in stock, took at most
+  1.3 s.
+- **Input and files.** Odd numbers and ratios, huge counts of stock, pasted text, a click, a held
+  key, small screens, a byte order mark, CRLF, UTF-16 and a file name of 255 bytes gave no bug.
+- **Size.** With a reading at each of 10,000 rows, even in one chain, an edit took at most 0.3 s.
+
+### Bugs, worst first
+1. **Closing the terminal during a long search loses unsaved work.**
+   - Input: a plan of 966 rows, with a margin of 9.5. It has six OLTs, each feeding a chain of 80
+     20/80s on cables of 100, 107, 114 m and so on, and a home on 100 m at each tap. `s` takes 15 s
+     there. Open it, and add a blank line to the file from outside. Set a row's Meters to 4321, and
+     wait for "Not saved: another program has changed the file". Press `s`, and close the terminal.
+   - Right: the plan goes to FILE.unsaved-1, as it does without the `s`. README.md and NOTES.md say
+     that of any plan that's still unsaved at the end.
+   - Seen: the program ends 5 s later, FILE doesn't have the edit, and there's no other file.
+   - No failed save is needed. Leave the file alone, press `s` 0.1 s after the edit's Enter, and
+     close the terminal or send SIGTERM. The table showed 4321, but it's never saved, though NOTES.md
+     says within about 200 ms. SIGTERM prints "stopped: the grace period after a signal ran out",
+     and no plan. Both losses also happen at the usual margin, with 120 such chains of 40 taps.
+2. **A dark home that a known loss explains is blamed on a break, and that clears the cut cable.**
+   - Input: example.json, where 3 dB is lost before Bridge, and Mwangi's own cable is cut. Bridge
+     reads -7.39, and Mwangi `dark`. The suspects are rightly "3.00 dB lost between OLT and Bridge"
+     and "All light lost between Bridge and Mwangi". Now Kiprop reads `dark` too.
+   - Right: the break's stretch stays, and it explains only Mwangi. The 3 dB takes Kiprop from
+     -24.94 to -27.94, below the receiver's -27, so it's dark with or without a break. NOTES.md says
+     that such a reading is "put down to the suspects upstream, and to no break".
+   - Seen: "All light lost between Bridge and Dairy (2 weak readings)", which "explains the weak
+     readings at Kiprop, Mwangi". Ridge box and Mwangi lose their `?`. So one more true reading sends
+     the crew to sound cable, 2.75 km short of Mwangi.
+   - The test "a break beyond a fault is found just when a receiver would otherwise have had light"
+     has expected this answer since e3dc7aa, because a break at the fork would read the same. So
+     would one anywhere from there to Mwangi, and those places are left out.
+3. **On a tie, "Measure again" can name the wrong row.** This one is small.
+   - Input: example.json. Market reads -3, Market box -6.295 and Wanjiru -17.345. The last two fall
+     short by exactly nothing, as any readings that equal their baselines do.
+   - Right: "Measure Market again (Market box disagrees)". NOTES.md says that it names "the first of
+     those in the table".
+   - Seen: "Measure Market again (Wanjiru disagrees)".
+
+### For the owner to decide
+These are besides the nine above, and the worst is first.
+
+1. **A break on one branch moves the blame for a loss on another.** In example.json, Wanjiru's own
+   cable loses 3 dB (-20.35), and Mwangi's is cut (`dark`). The loss is put "between OLT and Market",
+   and Wanjiru's cable is on no stretch, though darkness says nothing of how much was lost before
+   the break. README.md warns only of two faults that are reported as one.
+2. **A long search can't be stopped, and shows no sign of life.** On bug 1's plan, the screen stood
+   still for 16 s, and Esc and Ctrl-C did nothing until then. That invites closing the terminal.
+3. **Ctrl-Z within 200 ms of an edit leaves it unsaved** until `fg`, or until the terminal closes.
+4. **Long names hide what matters at 80 columns.** Rename Market to "Kiambu Road market", and both
+   its legs show as "Kiambu Road ma…" under Fed by, with no ":tap". At a row whose name has 66
+   letters, a reading can't be seen while it's typed.
