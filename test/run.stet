@@ -205,10 +205,63 @@ fn suggest_for_a_city_with_baselines() {
   _ = take child
 }
 
+// Chains of 80 taps, with a margin that leaves a home no range to pass in. A search takes two
+// seconds or more for each.
+fn slow_plan(roads: Int) -> Text {
+  var rows = List<Text>()
+  for road in 0..roads {
+    rows.push(`{"name": "` + "T{road}.0" + `", "part": "OLT", "cable": {"connectors": 2}}`)
+    for tap in 1..=80 {
+      rows.push(row("T{road}.{tap}", "T{road}.{tap - 1}", "main", "20/80", 93 + 7 * tap))
+      rows.push(row("H{road}.{tap}", "T{road}.{tap}", "tap", "home", 100))
+    }
+  }
+
+  `{"budget": {"margin": 9.5}, "rows": [` + rows.join(",\n") + "]}"
+}
+
+type Ending = closed_terminal | sigterm | ctrl_c
+
+// A simulated search takes no time, so only the built program can be ended during one.
+fn end_during_a_search(ending: Ending, can_save: Bool) {
+  // Ctrl-C waits for the search, as any key does.
+  plan = slow_plan(roads: if ending is :ctrl_c { 1 } else { 6 })
+  io.remove("plan.json.unsaved-1")
+  child = open(plan)
+  terminal = Exec.stream(child, :input) else panic("it has no terminal")
+  var screen = tui.Pane.new(80, 24, 0)
+  wait_for(terminal, edit screen, "Fed by")
+  if not can_save { io.save("plan.json", plan + "\n") }
+  terminal.add("{"\x1b[C".repeat(3)}4321\r".bytes)
+  wait_for(terminal, edit screen, if can_save { " 4321 " } else { "Not saved" })
+
+  // The u is meant for the suggestion, and mustn't undo the edit if there's none.
+  terminal.add(if ending is :ctrl_c { "s" } else { "su" })
+  _ = tasks.sleep(1s)
+  match ending {
+    :closed_terminal => Net.close(terminal)
+    :sigterm => _ = Exec.signal(child, :term, false)
+    :ctrl_c => terminal.add("\x03".bytes)
+  }
+
+  limit = if ending is :ctrl_c { 60s } else { 8s }
+  if tasks.limit_waits(limit, () => exec.wait_for_end(child)) is :timed_out {
+    panic("it went on after {ending}")
+  }
+
+  if io.exists("plan.json.unsaved-1") == can_save { panic("{ending} left the wrong files") }
+  kept = io.read_text(if can_save { "plan.json" } else { "plan.json.unsaved-1" })
+  if not kept.contains(`"meters": 4321`) { panic("{ending} lost the edit") }
+  if not can_save and io.read_text("plan.json") != plan + "\n" { panic("it overwrote the file") }
+}
+
 fn main() {
   plan_a_city()
   keep_a_city_as_baselines()
   suggest_for_a_city_with_baselines()
   keep_an_unsaved_city()
   share_a_scarce_stock()
+  for ending in Ending.all {
+    for can_save in [true, false] { end_during_a_search(ending, can_save) }
+  }
 }
