@@ -174,6 +174,34 @@ test "whatever stops the save, and however the program ends, the plan is kept an
   })
 }
 
+test "an edit that was shown is kept, however slow the disk and whatever ending follows another"
+    with scenarios {
+  set_time_limit(120s)
+  scenarios.run(main, autostart: false, () => {
+    app = start()
+    can_save = each(true, false)
+    if not can_save { write_file("road.json", "someone else's") }
+    set_disk_fault(:slow(each(100ms, 3s)))
+    press(app, "a", "Pole 1")
+    if each(true, false) { app.type_text(each("q", "\x03")) } else { app.signal(each(:term, :hup)) }
+    wait(each(50ms, 500ms))
+    app.signal(each(:term, :hup, :int))
+    expect app.wait_for_exit(5m) is not none
+    expect saved_names(if can_save { "road.json" } else { "road.json.unsaved-1" }) == "OLT Pole 1"
+  })
+}
+
+test "an edit is saved before a search begins, in case that's a long one" with scenarios {
+  scenarios.run(main, autostart: false, () => {
+    app = start()
+    app.type_text("as")
+    wait(50ms)
+    expect screen(app).contains("No change to suggest")
+    power_loss()
+    expect saved_names() == "OLT Pole 1"
+  })
+}
+
 test "two copies that can't save, and end at once, each get a file of their own" with scenarios {
   scenarios.run(main, autostart: false, () => {
     (first, second) = (start(), start())
