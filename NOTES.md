@@ -31,6 +31,8 @@
     passes. A baseline never makes a home pass.
 13. Every rule about suspects and readings is judged against expected light. With no baselines, that
     is the prediction.
+14. Closing the terminal, Ctrl-C or SIGTERM never loses an edit that the table showed, whatever the
+    program is doing, so long as a file can be written.
 
 ## Other rules
 - Only the downstream direction is budgeted.
@@ -131,8 +133,12 @@
 - All of any explanation can be read at 80x24. One that doesn't fit says which key shows more.
 - Readings stay when the table changes, until they're edited or cleared with `c` on the Suspects
   page. That leaves the baselines.
-- A change is saved within about 200 ms. A save that fails is shown and tried again. If another
-  program has changed the file, it isn't overwritten.
+- A change is saved within about 200 ms, and before a search begins. A save that fails is shown and
+  tried again. If another program has changed the file, it isn't overwritten.
+- The screen stands still during a search, and keys wait for its end, Ctrl-C included. Closing the
+  terminal or SIGTERM drops the search and those keys at once.
+- A signal doesn't end the program until the last save is over, however long a slow disk or a
+  stalled terminal holds that up.
 - A plan that's still unsaved at the end goes to the first free name of FILE.unsaved-1,
   FILE.unsaved-2 and so on, and the message names it. It never replaces a file. Only if that fails
   too is the plan printed to standard output. Either way the exit code is 1, unless a signal ended

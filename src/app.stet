@@ -1,4 +1,5 @@
-// The state of the interface, and what the planner can do to it. There are no ports here.
+// The state of the interface, and what the planner can do to it. There's no input or output here.
+import cores
 import unicode
 import ./advice
 import ./baselines
@@ -243,11 +244,14 @@ fn App.select(edit self, name: Str) {
   @row = @document.plan.network.find(name) else panic("the row was just put there")
 }
 
+// A signal came before the search had finished.
+pub data Interrupted {}
+
 pub fn App.suggest(edit self) {
   claim identical(@document, old @document)
 
   // What's offered is the advice on this plan, and the planner is told if that was cut short.
-  claim any advice.advise(asked) returned answer {
+  claim fails or any advice.advise(asked) returned answer {
     identical(asked, @document.plan.value)
       and if answer.suggestion is some(network) {
         @dialog is :proposal(offer)
@@ -258,8 +262,9 @@ pub fn App.suggest(edit self) {
       }
   }
 
+  // A signal is noticed only during a wait, so this waits while another thread searches.
   plan = @document.plan
-  answer = advice.advise(plan.value)
+  answer = cores.compute(() => advice.advise(plan.value)) else fail Interrupted {}
   network = answer.suggestion else {
     @notice = @why_no_suggestion(answer.is_cut_short)
     return

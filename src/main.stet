@@ -4,6 +4,7 @@
 import cli
 import io
 import screen_io { ScreenIo }
+import sockets
 import terminal
 import extra/term_ui as ui
 import ./app { App }
@@ -16,8 +17,8 @@ data Options { file: cli.File }
 
 Options is cli.Cli { file as "FILE" }
 
-// How long the program has to finish after a signal such as SIGTERM.
-const time_to_stop = 5s
+// How long the program has to finish after a signal such as SIGTERM. Any limit could lose the plan.
+const time_to_stop = forever
 
 const save_delay = 200ms
 const retry_delay = 2s
@@ -40,11 +41,21 @@ fn State.save(edit self, path: Path) {
 }
 
 // Work goes on after a failure, and the save is tried again.
+fn State.try_to_save(edit self, path: Path) {
+  @save(path) catch e { @app.save_failure = "{e}" }
+}
+
 fn autosave(edit state: State, path: Path) {
   delay = if state.app.save_failure is none { save_delay } else { retry_delay }
-  if state.has_changes() and ui.every("save", delay) {
-    state.save(path) catch e { state.app.save_failure = "{e}" }
-  }
+  if state.has_changes() and ui.every("save", delay) { state.try_to_save(path) }
+}
+
+// No timer runs during a search, so the plan is saved first.
+fn save_and_suggest(edit state: State, path: Path) {
+  if state.has_changes() { state.try_to_save(path) }
+
+  // After a signal, the keys that were typed ahead for the suggestion mustn't reach the table.
+  state.app.suggest() catch app.Interrupted {} { ui.quit() }
 }
 
 // Takes over the terminal, runs the view until it ends, and then puts the terminal back.
@@ -52,7 +63,7 @@ fn run_on_screen(edit state: State, path: Path) -> ui.Ending {
   options = ui.Options { theme: view.theme, uses_alt: false }
   (ending, received) = terminal.full_screen(time_to_stop, screen => with ScreenIo = screen.io() {
     ui.run(edit state, options, (edit draft, edit provider) => with ui.View = edit provider {
-      view.show(edit draft.app)
+      if view.show(edit draft.app) is :suggestion { save_and_suggest(edit draft, path) }
       autosave(edit draft, path)
     })
   })
@@ -74,17 +85,8 @@ fn keep_unsaved(path: Path, plan: Plan) -> LogLine {
   "in {spare}"
 }
 
-fn main() -> u8 {
-  // The limits have to allow any file, so this is what keeps the program to its own.
-  claim never uses files except [storage.open, PlanFile.save, storage.save_beside]
-
-  options = cli.read<Options>("light") catch e { return cli.report(e) }
-  path = options.file.path()
-  (file, plan) = storage.open(path) catch e {
-    return io.report(1, "light: can't open the plan: {e}")
-  }
-
-  var state = State { app: App.new(plan), file }
+// Returns the exit code.
+fn run_and_save(edit state: State, path: Path) -> u8 {
   exit_code = match run_on_screen(edit state, path) {
     :quit => u8(0)
     :interrupted => 130  // as a shell reports Ctrl-C
@@ -100,4 +102,19 @@ fn main() -> u8 {
   }
 
   exit_code
+}
+
+fn main() -> u8 {
+  // The limits have to allow any file, so this is what keeps the program to its own.
+  claim never uses files except [storage.open, PlanFile.save, storage.save_beside]
+
+  options = cli.read<Options>("light") catch e { return cli.report(e) }
+  path = options.file.path()
+  (file, plan) = storage.open(path) catch e {
+    return io.report(1, "light: can't open the plan: {e}")
+  }
+
+  // The screen catches these while it's shown. After that, they'd cut the last save short.
+  var state = State { app: App.new(plan), file }
+  sockets.ignore_signals([:term, :int, :hup, :quit], () => run_and_save(edit state, path))
 }

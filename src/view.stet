@@ -32,7 +32,10 @@ pub const theme = ui.Theme {
   inactive_selection: Style { bold: true },
 }
 
-pub fn show(edit app: App) {
+// Slow work that a key has asked for. It's left to the caller, which can save the plan first.
+pub type Request = suggestion
+
+pub fn show(edit app: App) -> Request? {
   // A notice stays until the next key.
   ui.intercept_keys(_ => {
     app.notice = none
@@ -52,12 +55,15 @@ pub fn show(edit app: App) {
     :budget => budget_page(edit app)
   }
 
-  if app.entry is not none { return entry_lines(edit app) }
+  if app.entry is not none {
+    entry_lines(edit app)
+    return none
+  }
 
   cell_keys(edit app)
   if ui.is_pressed(:tab) { app.turn_pages(1) }
   if ui.is_pressed(:tab, mods: :shift) { app.turn_pages(-1) }
-  if ui.is_pressed(:char('s')) { app.suggest() }
+  wants_suggestion = ui.is_pressed(:char('s'))
   if ui.is_pressed(:char('?')) { app.dialog = :help }
   if ui.is_pressed(:char('u')) { app.undo() }
   if ui.is_pressed(:char('r')) { app.redo() }
@@ -73,6 +79,8 @@ pub fn show(edit app: App) {
     :proposal(proposal) => suggestion_dialog(edit app, proposal)
     none => {}
   }
+
+  if wants_suggestion { :suggestion } else { none }
 }
 
 table page_keys(page: Page, on_reading: Bool) -> Str {

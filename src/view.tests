@@ -23,8 +23,16 @@ fn Screen.new(plan: Plan, size: (Int, Int) = (80, 24)) -> Screen {
 
 fn Screen.press(edit self, keys: Str) {
   @session.send_keys(keys, uses_alt: false)
+  @text = @render().text()
+}
+
+fn Screen.render(edit self) -> tui.Frame {
   edit app = @app
-  @text = @session.render((edit provider) => with ui.View = edit provider { show(edit app) }).text()
+  @session.render((edit provider) => with ui.View = edit provider {
+    if show(edit app) is :suggestion {
+      app.suggest() catch _ { panic("no signal was sent") }
+    }
+  })
 }
 
 // Returns the first line that starts with this text, with single spaces between its words.
@@ -1149,9 +1157,7 @@ test "expected light passes exactly at the upper limit, and is too bright beyond
 
 // The style in which this text is drawn.
 fn Screen.style_of(edit self, text: Str) -> Style? {
-  edit app = @app
-  frame = @session.render((edit provider) => with ui.View = edit provider { show(edit app) })
-  frame.runs().flat_map(line => line).first_where(run => run.text.contains(text))?.style
+  @render().runs().flat_map(line => line).first_where(run => run.text.contains(text))?.style
 }
 
 test "a home that's expected to fail is in the color of a failure" {
