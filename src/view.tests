@@ -1213,3 +1213,44 @@ test "a suggestion doesn't take a home's expected light out of range" {
   screen.press("s\r")
   expect screen.outcome_of(name).ends_with("ok") and screen.has_words("12 of 12 homes pass")
 }
+
+// The changes that `s` offers, and how many homes would then pass on paper.
+fn Screen.suggestion(edit self) -> Text {
+  @press("s")
+  :proposal(offer) = @app.dialog else return "none"
+  rows = offer.plan.network.rows
+  changes = offer.changed.map(at => "{rows[at].name} {rows[at].part}")
+  "{changes.join(", ")}: {on_paper(offer.summary)}"
+}
+
+const rest_of_road = "School 15/85, Bridge 30/70, Dairy 60/40: 12 of 12"
+
+test "a suggestion doesn't dim a home that reads too dim, and leaves its reading as typed" {
+  var screen = readings_screen(example(), [("Wanjiru", "-24.5")], "OLT")
+  expect screen.suggestion() == rest_of_road
+  screen.press("\r")
+  expect screen.outcome_of("Wanjiru") == "▼-24.5 -17.35 reads LOW"
+}
+
+test "a suggestion may take a reading exactly to the limit, and darkness restricts nothing" {
+  var unread = Screen.new(example())
+  free = unread.suggestion()
+  expect free.starts_with("Market 10/90, ")
+  (reading, offered): (Str, Text) =
+    each(("-20.991", "Market 15/85, {rest_of_road}"), ("-20.99", free), ("dark", free))
+  var screen = readings_screen(example(), [("Wanjiru", reading)], "OLT")
+  expect screen.suggestion() == offered
+}
+
+test "a reading doesn't take away the protection of a home's baseline" {
+  var screen = kept_screen([("Wanjiru", "-22")])
+  screen.enter("Wanjiru", :reading, each("-22", "-20", "dark"))
+  expect screen.suggestion() == "Market 15/85, {rest_of_road}"
+  screen.press("\r\tc" + back_tab)
+  expect screen.reading_of("Wanjiru") == "(-23.25)" and screen.has_words("12 of 12 homes pass")
+}
+
+test "a suggestion doesn't make a home's reading too bright" {
+  var screen = readings_screen(example(), [("Kiprop", "-14")], "OLT")
+  expect screen.suggestion() == "School 15/85, Bridge 25/75, Dairy 40/60: 12 of 12"
+}
