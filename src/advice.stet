@@ -174,16 +174,20 @@ fn best_entry(plan: Plan, most: Most?) -> Entry? {
 }
 
 // No home that passes on paper would fail, and none that fails would be further out. The same goes
-// for the expected light of a home with a baseline and no reading, which moves with its prediction.
+// for a home's reading and for its baseline's expected light, which move as its prediction does.
 pub spec fn is_harmless(plan: Plan, network: Network) -> Bool {
   network.rows.size == plan.network.rows.size and every at, row in plan.network.rows {
     before = light.reaching(plan.network, plan.budget, plan.stock, at)
     after = light.reaching(network, plan.budget, plan.stock, at)
     if row.part is :home {
       shortfall(plan, after) <= shortfall(plan, before)
-        and if row.reading is none and row.baseline is some(own) {
+        and (if row.baseline is some(own) {
           shortfall(plan, own.expected.units + after - before)
             <= shortfall(plan, own.expected.units)
+        })
+        and if row.reading is :dbm(measured) {
+          shortfall(plan, 1000 * measured.units + after - before)
+            <= shortfall(plan, 1000 * measured.units)
         }
     }
   }
@@ -195,6 +199,24 @@ pub proof fn passing_home_still_passes(plan: Plan, suggested: Network, at: Size)
   require at < plan.network.rows.size and plan.network.rows[at].part is :home
   claim if baselines.follow_road(plan, suggested) returns taken {
     if passes(plan, plan.network, at) { passes(plan, taken, at) }
+  }
+}
+
+// Nor does it fail when it's measured again, or when its reading is cleared.
+pub proof fn customer_keeps_light(plan: Plan, suggested: Network, at: Size) {
+  require is_harmless(plan, suggested) and layout.differs_only_in_splitters(plan.network, suggested)
+  require at < plan.network.rows.size and plan.network.rows[at].part is :home
+
+  spec home = plan.network.rows[at]
+  spec before = light.reaching(plan.network, plan.budget, plan.stock, at)
+  spec after = light.reaching(suggested, plan.budget, plan.stock, at)
+  claim if home.reading is :dbm(measured) and plan.budget.accepts(1000 * measured.units) {
+    plan.budget.accepts(1000 * measured.units + after - before)
+  }
+
+  claim if baselines.follow_road(plan, suggested) returns taken
+      and homes.should_pass(plan.budget, before, none, home.baseline) {
+    homes.should_pass(plan.budget, after, none, taken.rows[at].baseline)
   }
 }
 

@@ -8,6 +8,7 @@ import ./network { Baseline, Row }
 import ./parts { Splitter }
 import ./stock { Item, Stock }
 import ./baselines
+import ./decibels
 import ./edits
 import ./plain_search { most_passing }
 
@@ -184,19 +185,39 @@ fn typed_choices(plan: Plan) -> List<Network> {
 
 fn harmless_among(plan: Plan, networks: [Network]) -> List<Network> {
   (before, expected_before) = (home_spares(plan, plan.network), expected_spares(plan, plan.network))
+  measured_before = measured_spares(plan, plan.network)
   networks.filter(network => {
-    home_spares(plan, network).all((name, spare) => spare >= min(before[name], 0))
-      and expected_spares(plan, network)
-        .all((name, spare) => spare >= min(expected_before[name], 0))
+    is_no_worse(home_spares(plan, network), before)
+      and is_no_worse(expected_spares(plan, network), expected_before)
+      and is_no_worse(measured_spares(plan, network), measured_before)
   })
 }
 
-// What each home with a baseline and no reading would be expected to have to spare in this network.
+fn is_no_worse(spares: Map<Text, MicroDb>, before: Map<Text, MicroDb>) -> Bool {
+  spares.all((name, spare) => spare >= min(before[name], 0))
+}
+
+// What each home that has been measured would have to spare, if it were again in this network.
+fn measured_spares(plan: Plan, network: Network) -> Map<Text, MicroDb> {
+  var spares = Map<Text, MicroDb>()
+  if network.rows.all(each_row => each_row.reading is none) { return spares }
+  before = light.trace_levels(plan.network, plan.budget, plan.stock)
+  for at, level in light.trace_levels(network, plan.budget, plan.stock) {
+    home = network.rows[at]
+    (:home, :dbm(measured)) = (home.part, home.reading) else continue
+    gain = level - before[position(plan.network, home.name)]
+    spares[home.name] = plan.budget.spare(decibels.micro(measured) + gain)
+  }
+
+  spares
+}
+
+// What each home with a baseline would be expected to have to spare in this network.
 fn expected_spares(plan: Plan, network: Network) -> Map<Text, MicroDb> {
   var spares = Map<Text, MicroDb>()
   if network.baseline_count() == 0 { return spares }
   for moved in baselines.follow_road(plan, network).rows {
-    if moved.part is :home and moved.reading is none and moved.baseline is some(baseline) {
+    if moved.part is :home and moved.baseline is some(baseline) {
       spares[moved.name] = plan.budget.spare(baseline.expected.units)
     }
   }
@@ -237,7 +258,7 @@ test "no harmless choice from stock lets more homes pass than the advice" (seed:
   expect_most_homes(marginal_plan(seed))
 }
 
-test "nor does one where expected light can be harmed too" (seed: u64) {
+test "nor does one where expected light and readings can be harmed too" (seed: u64) {
   set_time_limit(120s)
   expect_most_homes(with_field_work(marginal_plan(seed), seed))
 }
@@ -288,7 +309,7 @@ test "on a tangle of forks, the advice agrees with the plain search" (seed: u64,
   _ = compare_with_plain_search(tangle(seed, launch))
 }
 
-test "it agrees on both where there are baselines" (seed: u64, launch: u8) {
+test "it agrees on both where there are baselines and readings" (seed: u64, launch: u8) {
   set_time_limit(120s)
   plan = each(district(seed, roads: 3, taps_per_road: 8), tangle(seed, launch))
   _ = compare_with_plain_search(with_field_work(plan, seed))
@@ -349,7 +370,7 @@ test "among choices that pass as many homes, the advice follows the order of pre
   expect_order_of_preference(marginal_plan(seed))
 }
 
-test "it follows that order where there are baselines" (seed: u64) {
+test "it follows that order where there are baselines and readings" (seed: u64) {
   set_time_limit(120s)
   expect_order_of_preference(with_field_work(marginal_plan(seed), seed))
 }

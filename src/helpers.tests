@@ -115,13 +115,17 @@ pub fn with_odd_baselines(network: Network, seed: u64) -> Network {
   Network.of(rows)
 }
 
-// Gives some rows a baseline within 6 dB of their light under this plan's budget, and a few a
-// reading.
+// Gives some rows a baseline within 6 dB of their light under this plan's budget, and some a
+// reading that's as near, or dark.
 pub fn with_field_work(plan: Plan, seed: u64) -> Plan {
   var rows = plan.network.rows, rng = random.new(~seed)
   share = F64(rng.between(1, 9)) / 10.0
   for at, level in plan.survey().levels {
-    if rng.chance(0.15) { rows[at].reading = :dbm(-20) }
+    if rng.chance(0.3) {
+      shown = Dbm.of(Db.units(level / 1000 + 500 * rng.between(-12, 12)))
+      rows[at].reading = if shown is some(dbm) and rng.chance(0.75) { :dbm(dbm) } else { :dark }
+    }
+
     if not rng.chance(share) { continue }
     expected = ExactDb.units(level + 500_000 * rng.between(-12, 12))
     rows[at].baseline = Baseline { measured: -20, expected }

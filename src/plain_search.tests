@@ -52,13 +52,14 @@ fn PlainSearch.fed(edit self, at: Size, sent: MicroDb) -> Tallies {
   tallies
 }
 
-// Whether this light would harm the home, on paper or in the light that it's expected to read.
+// Whether this light would harm the home: on paper, in what it's expected to read or in what it
+// reads.
 fn PlainSearch.harms(self, at: Size, level: MicroDb) -> Bool {
   (row, budget) = (@plan.network.rows[at], @plan.budget)
-  if budget.spare(level) < min(budget.spare(@levels[at]), 0) { return true }
-  (none, some(baseline)) = (row.reading, row.baseline) else return false
-  offset = baseline.expected.units - @levels[at]
-  budget.spare(level + offset) < min(budget.spare(baseline.expected.units), 0)
+  var lights: List<MicroDb> = [@levels[at]]
+  if row.baseline is some(baseline) { lights.push(baseline.expected.units) }
+  if row.reading is :dbm(measured) { lights.push(micro(measured)) }
+  lights.any(now => budget.spare(now + level - @levels[at]) < min(budget.spare(now), 0))
 }
 
 fn PlainSearch.with_any_splitter(edit self, at: Size, level: MicroDb) -> Tallies {
