@@ -15,8 +15,8 @@
 4. A suspect stretch is upstream of every weak reading that it's said to explain, and of no
    normal or strong reading.
 5. A suggestion changes only splitters and their legs, uses only splitters that are in stock, and
-   never makes a passing home fail or a failing home worse. Expected light follows it, as it does
-   any change to the road.
+   never takes a home's prediction, own expected light or measured light out of range, or further
+   out. Expected light follows it, as it does any change to the road. Readings stay as typed.
 6. A saved plan is never lost: not to a crash, a refused edit or a second copy of the program. It
    opens with just the rows that its file has.
 7. Unless it says that it was cut short, no harmless choice from stock lets more homes pass on paper
@@ -48,9 +48,10 @@
 - The Light column, the dB to spare, the tightest home, the room and a suggestion's order of
   preference are worked out on paper.
 - A choice is harmless if it takes no home out of the receiver's limits with the margin, or further
-  out. That goes for each home's prediction, and separately for the expected light of each home
-  that has a baseline and no reading, even one that fails on paper. No other baseline changes a
-  suggestion.
+  out. That goes separately for each home's prediction, for the expected light of its own baseline,
+  and for its reading, moved by as much as its prediction would be. It holds even for a home that
+  fails on paper. `dark`, a borrowed offset, and the readings and baselines of other rows restrict
+  nothing.
 - A suggestion may change any splitter, installed or not.
 - Light exactly at a limit, after the margin, passes. Sums are exact, and are rounded down to two
   places only to be shown.

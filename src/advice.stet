@@ -248,9 +248,7 @@ fn is_allowed(plan: Plan, network: Network) -> Bool {
     if row.part is not :home { continue }
     gain = after[at] - before[at]
     if harms(plan, before[at], gain) { return false }
-    if homes.judged_expectation(row) is some(expected) and harms(plan, expected, gain) {
-      return false
-    }
+    if homes.field_levels(row).any(level => harms(plan, level, gain)) { return false }
   }
 
   true

@@ -4,7 +4,7 @@ import ./helpers {
   Growth, district, example, grow, long_road, marginal_plan, ordinary_road, position, road, row,
   stock_of, with_field_work,
 }
-import ./network { Baseline, Row }
+import ./network { Baseline, Reading, Row }
 import ./parts { Splitter }
 import ./stock { Item, Stock }
 import ./baselines
@@ -109,10 +109,26 @@ test "the check refuses a change that takes a home's expected light out of range
   (expected, is_harmed): (ExactDbm, Bool) =
     each((-20.99, false), (-20.990001, true), (-25, true), (-7, false))
   rows[3].baseline = Baseline { measured: -20, expected }
-  rows[3].reading = each(none, :dark)
+  rows[3].reading = each(none, :dark, :dbm(-15))
+  plan = Plan { network: Network.of(rows) }
+  expect is_allowed(plan, layout.refit(plan.network, fitted)) != is_harmed
+}
+
+test "it refuses the same for a home's reading, but not for darkness or another row's reading" {
+  var rows = copy road().rows, fitted = road().parts()
+  fitted[1] = :splitter(:uneven(5))
+  (reading, is_harmed): (Reading, Bool) = each(
+    (:dbm(-20.99), false),
+    (:dbm(-20.991), true),
+    (:dbm(-25), true),
+    (:dbm(-7), false),
+    (:dark, false),
+  )
+  at = position(road(), each("A1", "A"))
+  rows[at].reading = reading
   plan = Plan { network: Network.of(rows) }
   expect is_allowed(plan, layout.refit(plan.network, fitted))
-    == (not is_harmed or rows[3].reading is :dark)
+    != (is_harmed and rows[at].part is :home)
 }
 
 test "the check counts the homes that a splitter lights, and wants them in stock" {

@@ -44,14 +44,15 @@ test "forgetting changes no light or room, and passes just the homes that a base
   expect Plan { ..plan, network }.survey() == survey
 }
 
-test "only the baseline of a home with no reading can change a suggestion" (seed: u64, pick: u8) {
+test "only a home's own baseline and measured light can change a suggestion" (seed: u64, pick: u8) {
   set_time_limit(120s)
   plan = measured_plan(seed)
   start = pick % plan.network.rows.size
   var rows = each(keep(plan, start), forget(plan.network, start)).rows
   for at, was in plan.network.rows {
-    is_unread = was.reading is none or rows[at].reading is none
-    if was.part is :home and is_unread { rows[at] = was }
+    // A home's first baseline protects it just as the reading that it was made from did.
+    if was.part is :home and was.baseline is not none { rows[at] = was }
+    if was.part is not :home or was.reading is :dark { rows[at].reading = none }
   }
 
   expect suggested_parts(Plan { ..plan, network: Network.of(rows) }) == suggested_parts(plan)

@@ -65,9 +65,16 @@ pub fn standing(
   }
 }
 
-// The expected light that this home has to pass on, if it's judged on one.
-pub fn judged_expectation(home: Row) -> MicroDb? {
-  if home.reading is none { home.baseline?.expected.units } else { none }
+// What a meter has shown of this home's light: its baseline's expected light, and its reading.
+// Darkness gives no figure.
+pub fn field_levels(home: Row) -> List<MicroDb> {
+  claim if home.baseline is some(own) { result.has(own.expected.units) }
+  claim if home.reading is :dbm(measured) { result.has(1000 * measured.units) }
+
+  var levels = List<MicroDb>()
+  if home.baseline is some(own) { levels.push(own.expected.units) }
+  if home.reading is :dbm(measured) { levels.push(micro(measured)) }
+  levels
 }
 
 test "a home's own reading can fail it, but can't pass it" {

@@ -32,10 +32,10 @@ pub fn of(layout: Layout, budget: Budget, aim: Aim) -> Outlook {
     // light.
     spare = if reach.within(passing).is_empty() { unharmed } else { max(aim.spare, unharmed) }
     var allowed = passing.narrowed_by(spare)
-    if home.expected is some(expected) {
-      // Its expected light moves with its prediction, and mustn't be harmed either.
-      unharmed_expected = passing.narrowed_by(min(budget.spare(expected), 0))
-      allowed = allowed.within(unharmed_expected.plus(home.level - expected))
+    for level in home.field_levels {
+      // These move with its prediction, and mustn't be harmed either.
+      unharmed_in_field = passing.narrowed_by(min(budget.spare(level), 0))
+      allowed = allowed.within(unharmed_in_field.plus(home.level - level))
     }
 
     outlook.add(home.link, Curve.only(allowed).plus(Curve.reward(passing, worth)))

@@ -871,15 +871,14 @@ test "expected light comes back exactly from far outside a meter's range, throug
 }
 
 test "a change that would put expected light out of range is refused" {
+  // A suggestion wouldn't dim a home with such a baseline, but it does dim a box.
+  (keys, name): (Text, Str) = each((right.repeat(3) + "1\r", "Wanjiru"), ("s\r", "Market box"))
   var rows = copy example().network.rows
-  rows[3].baseline = Baseline { measured: -15, expected: -100_000_000_000 }
-
-  // A suggestion would dim this home only if it's judged on a reading.
-  (keys, reading): (Text, Reading?) = each((right.repeat(3) + "1\r", none), ("s\r", :dbm(-15)))
-  rows[3].reading = reading
+  at = helpers.position(example().network, name)
+  rows[at].baseline = Baseline { measured: -15, expected: -100_000_000_000 }
   var screen = Screen.new(Plan { network: Network.of(rows) })
   screen.press(keys)
-  expect screen.text.contains("The light that's expected at Wanjiru would be out of range.")
+  expect screen.text.contains("The light that's expected at {name} would be out of range.")
   expect screen.app.document.revision == 0
 }
 
