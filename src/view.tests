@@ -1253,3 +1253,46 @@ test "a suggestion doesn't make a home's reading too bright" {
   var screen = readings_screen(example(), [("Kiprop", "-14")], "OLT")
   expect screen.suggestion() == "School 15/85, Bridge 25/75, Dairy 40/60: 12 of 12"
 }
+
+fn headlines_in_example(typed: [(Str, Str)]) -> List<Text> {
+  suspects_screen(example(), typed).headlines()
+}
+
+const dark_far_homes: List<(Str, Str)> = [("Kiprop", "dark"), ("Mwangi", "dark")]
+
+test "a dark reading that a measured loss could explain has no say in where a break lies" {
+  var screen = readings_screen(example(), [("Bridge", "-7.39")] + dark_far_homes, "Mwangi")
+  expect screen.headlines() == [
+    "3.00 dB lost between OLT and Bridge (3 weak readings)",
+    "All light lost between Bridge and Mwangi (1 weak reading)",
+  ]
+  expect screen.has_words("Ridge box ? Dairy") and screen.has_words("Mwangi ? Ridge box")
+}
+
+test "it has a say if the loss would leave it just enough light" {
+  (bridge, found) = each(
+    ("-6.448", "All light lost between Bridge and Mwangi (1 weak reading)"),
+    ("-6.447", "All light lost between Bridge and Dairy (2 weak readings)"),
+  )
+  expect headlines_in_example([("Bridge", bridge)] + dark_far_homes)[1..] == [found]
+}
+
+test "a dark reading that a break explains has no say in where a measured loss lies" {
+  dim: (Str, Str) = ("Wanjiru", "-20.35")
+  cut: Text = "All light lost between Market and Mwangi (1 weak reading)"
+  expect headlines_in_example([dim, ("Mwangi", "dark")])
+    == ["3.00 dB lost between OLT and Wanjiru (1 weak reading)", cut]
+  expect headlines_in_example([dim] + dark_far_homes)
+    == ["3.00 dB lost between OLT and Market (3 weak readings)", cut]
+  expect headlines_in_example([dim, ("Kiprop", "dark")])
+    == ["3.00 dB lost between OLT and Market (2 weak readings)"]
+}
+
+test "that goes for any dark reading beyond a break, even one that the loss could explain" {
+  expect headlines_in_example([("Wanjiru", "-20.35"), ("Dairy", "dark"), ("Kiprop", "dark")]) == [
+    "3.00 dB lost between OLT and Wanjiru (1 weak reading)",
+    "All light lost between Market and Dairy (2 weak readings)",
+  ]
+  expect headlines_in_example([("Wanjiru", "dark"), ("Mwangi", "dark")])
+    == ["All light lost between OLT and Market (2 weak readings)"]
+}
