@@ -22,16 +22,18 @@ fn expected_in(plan: Plan) -> List<MicroDb> {
   expectation.expected_light(plan.network, plan.survey().levels)
 }
 
-// The suspects once a receiver has been tried at each row but those that are `skipped`.
-fn suspects_with(network: Network, planted: [(Spot, MicroDb)], skipped: u64) -> List<Suspect> {
+// The plan once a receiver has been tried at each row but those that are `skipped`.
+fn read_with(network: Network, planted: [(Spot, MicroDb)], skipped: u64) -> Plan {
   var rows = network.rows
   for row, level in expected_in(Plan { network }) {
     lost = planted.sum(((fault, loss)) => lost_to(network, fault, loss, row))
     if ((skipped >> (row % 64)) & 1) == 0 { rows[row].reading = received(level - lost) }
   }
 
-  suspects_of(Plan { network: Network.of(rows) })
+  Plan { network: Network.of(rows) }
 }
+
+const whole_loss = 200_000_000
 
 test "one fault of any size gives one suspect at most, which holds the fault" (
   steps: List<Growth>,
@@ -46,7 +48,7 @@ test "one fault of any size gives one suspect at most, which holds the fault" (
   at = pick % network.rows.size
   fault: Spot = if is_in_part { :part(at) } else { :cable(at) }
   loss = (2 + Int(size % 30)) * 1_000_000
-  suspects = suspects_with(network, [(fault, loss)], skipped)
+  suspects = suspects_of(read_with(network, [(fault, loss)], skipped))
   expect suspects.size <= 1
   for suspect in suspects {
     expect suspect.stretch.has(fault) and (suspect.loss else loss) == loss
@@ -61,23 +63,116 @@ test "a break beyond a fault is found just when a receiver would otherwise have 
   network = grow(steps, fills_homes: true)
   cut = 1 + pick % (network.rows.size - 1)
   loss = (2 + Int(size % 28)) * 1_000_000
-  suspects = suspects_with(network, [(:cable(0), loss), (:cable(cut), 200_000_000)], skipped: 0)
+  suspects =
+    suspects_of(read_with(network, [(:cable(0), loss), (:cable(cut), whole_loss)], skipped: 0))
   levels = Plan { network }.survey().levels
   ends =
     suspects.filter(suspect => suspect.loss is none).filter_map(suspect => suspect.stretch.last())
   if received(levels[cut] - loss) is :dark {
     expect ends.is_empty()
-    return
+  } else {
+    expect ends == [Spot.cable(cut)]
+  }
+}
+
+fn is_beyond(network: Network, spot: Spot, row: Size) -> Bool { lost_to(network, spot, 1, row) > 0 }
+
+fn any_spot(network: Network, edit rng: random.Rng) -> Spot {
+  row = rng.below(network.rows.size)
+  if rng.chance(0.5) { :cable(row) } else { :part(row) }
+}
+
+// Skips about three rows in four.
+fn most_rows(edit rng: random.Rng) -> u64 { rng.next() | rng.next() }
+
+fn losses_in(suspects: [Suspect]) -> List<Suspect> {
+  suspects.filter(suspect => suspect.loss is not none)
+}
+
+fn breaks_in(suspects: [Suspect]) -> List<Suspect> {
+  suspects.filter(suspect => suspect.loss is none)
+}
+
+test "with a loss that's measured and a cut, no true reading takes the blame off either" (
+  seed: u64,
+) {
+  network = helpers.example().network
+  var rng = random.new(seed)
+  for _ in 0..20 {
+    (fault, cut) = (any_spot(network, edit rng), any_spot(network, edit rng))
+    loss = rng.between(2, 8) * 1_000_000
+    plan = read_with(network, [(fault, loss), (cut, whole_loss)], most_rows(edit rng))
+    suspects = suspects_of(plan)
+    (losses, breaks) = (losses_in(suspects), breaks_in(suspects))
+    if losses.is_empty() { continue }
+    expect losses.size == 1 and breaks.size <= 1
+    expect breaks.all(found => found.stretch.has(cut))
+
+    // A cut that darkens only what the loss could have isn't seen, and the two read like one fault.
+    is_cut_read = any at, row in plan.network.rows {
+      row.reading is :dark and is_beyond(network, cut, at)
+    }
+
+    if breaks.size == 1 or not is_cut_read { expect losses[0].stretch.has(fault) }
+  }
+}
+
+// The suspects once the dark readings at these rows are cleared.
+fn suspects_without_dark(plan: Plan, is_cleared: fn(Size) -> Bool) -> List<Suspect> {
+  var rows = plan.network.rows
+  for at, edit row in rows {
+    if row.reading is :dark and is_cleared(at) { row.reading = none }
   }
 
-  // If the fault has darkened the feeder's other branches, a break in the feeder looks the same.
-  feeder = network.feeds[cut]?.row else panic("only the first row is an OLT")
-  beside = List
-    .filled_by(network.rows.size, row => row)
-    .filter(row => row != cut and network.feeds[row]?.row == feeder)
-  is_shared = beside.any(row => received(levels[row]) is not :dark)
-    and beside.all(row => received(levels[row] - loss) is :dark)
-  expect ends == [if is_shared { Spot.part(feeder) } else { Spot.cable(cut) }]
+  suspects_of(Plan { ..plan, network: Network.of(rows) })
+}
+
+fn places(suspects: [Suspect]) -> List<(List<Spot>, MicroDb?)> {
+  suspects.map(suspect => (suspect.stretch, suspect.loss))
+}
+
+// Compares the suspects with those of fewer readings, by the rules in NOTES.md.
+fn expect_darkness_to_count_once(plan: Plan) {
+  (network, expected, suspects) = (plan.network, expected_in(plan), suspects_of(plan))
+  (losses, breaks) = (losses_in(suspects), breaks_in(suspects))
+  undimmed = suspects_without_dark(plan, row => {
+    could_lose = losses.filter(found => is_beyond(network, found.stretch[0], row))
+    expected[row] - could_lose.filter_map(found => found.loss).sum()
+      < micro(plan.budget.lower_limit)
+  })
+
+  expect places(breaks) == places(breaks_in(undimmed))
+
+  uncut = suspects_without_dark(plan, row => breaks.any(found => found.explains.has(row)))
+  expect places(losses) == places(uncut)
+
+  lit = suspects_without_dark(plan, _ => true)
+  expect losses.map(found => (found.stretch[0], found.loss))
+    == lit.map(found => (found.stretch[0], found.loss))
+
+  explained = suspects.flat_map(suspect => suspect.explains)
+  for suspect in suspects {
+    for row in explained {
+      expect suspect.explains.has(row) == suspect.stretch.all(spot => is_beyond(network, spot, row))
+    }
+  }
+}
+
+test "darkness that a loss could explain places no break, and what a break explains places no loss" (
+  steps: List<Growth>,
+  seed: u64,
+) {
+  set_time_limit(120s)
+  on_paper = each(grow(steps, fills_homes: true), helpers.example().network)
+  network = each(on_paper, with_odd_baselines(on_paper, ~seed))
+  expect_darkness_to_count_once(with_odd_readings(network, seed))
+
+  var rng = random.new(seed), planted = List<(Spot, MicroDb)>()
+  for _ in 0..3 {
+    planted.push((any_spot(network, edit rng), rng.between(2, 8) * 1_000_000))
+    planted.push((any_spot(network, edit rng), whole_loss))
+    expect_darkness_to_count_once(read_with(network, planted, most_rows(edit rng)))
+  }
 }
 
 fn findings_of(plan: Plan) -> List<Finding> { gather(plan, expected_in(plan)) }
@@ -117,8 +212,7 @@ fn disagreeing(plan: Plan, levels: [MicroDb], row: Size) -> List<Int> {
   List.filled_by(rows.size, other => other).filter(other => {
     :dbm(shown) = rows[other].reading else return false
     far = levels[other] - micro(shown)
-    is_beyond = lost_to(plan.network, :part(row), 1, other) > 0
-    is_beyond and (far <= tolerance or near - far > 2 * tolerance)
+    is_beyond(plan.network, :part(row), other) and (far <= tolerance or near - far > 2 * tolerance)
   })
 }
 
