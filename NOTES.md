@@ -12,8 +12,8 @@
 2. The light shown for a row is what was launched, less every loss on the way to it, as the table
    stands now.
 3. No splitter feeds more branches than it has outputs, and every row leads back to a transmitter.
-4. A suspect stretch is upstream of every weak reading that it's said to explain, and of no
-   normal or strong reading.
+4. The whole of a suspect stretch is upstream of every weak reading that it's said to explain, and
+   none of it is upstream of a normal or strong reading.
 5. A suggestion changes only splitters and their legs, uses only splitters that are in stock, and
    never takes a home's prediction, own expected light or measured light out of range, or further
    out. Expected light follows it, as it does any change to the road. Readings stay as typed.
@@ -120,8 +120,13 @@
 - Baselines and their expected light are saved exactly. So that sums can't overflow, a file or a
   change that would put that light beyond 100 billion dBm either way is refused.
 - A reading is weak or strong if it's off its expected light by more than the tolerance. `dark` is
-  weak, unless the expected light is itself below the receiver's lower limit. It's put down to the
-  suspects upstream, and to no break, if what they lose takes the expected light below that limit.
+  weak, unless the expected light is itself below the receiver's lower limit.
+- Measured losses could explain a dark reading if those whose stretches begin upstream of it would
+  take its expected light below that limit. Such a reading has no say in whether there's a break, or
+  where. A dark reading that a break explains has no say in where a measured loss lies.
+- A suspect explains the weak readings that are beyond its whole stretch. So part of a stretch may
+  be upstream of a dark reading that it doesn't explain. Suspects are listed in the table's order,
+  by where their stretches begin.
 - A weak reading is listed to be measured again if one beyond it is normal or strong, or falls short
   by less than it does, by more than twice the tolerance. For this, `dark` falls short by as much as
   its expected light is above the receiver's lower limit, and a `dark` beyond counts for nothing.

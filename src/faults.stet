@@ -3,7 +3,8 @@
 // A fault dims every reading beyond it alike. So the most that can have been lost on the way to a
 // spot is the least shortfall of any reading beyond it, and a fault lies wherever that amount rises
 // by more than the tolerance. But darkness shows no further fault where those upstream already
-// leave too little light to see.
+// leave too little light to see. And a dark reading helps to place either a break or the measured
+// losses, but never both.
 part proofs/faults
 
 import ./budget { Budget }
@@ -45,7 +46,8 @@ pub spec fn is_sound(network: Network, suspect: Suspect) -> Bool {
   }
 }
 
-// It explains all the readings beyond any of its spots, and each falls short by more than this.
+// It explains all the readings beyond its whole stretch, and each falls short by more than this.
+// Any other reading beyond one of its spots is dark.
 pub spec fn fits_readings(
   network: Network,
   shortfalls: [MicroDb?],
@@ -56,9 +58,17 @@ pub spec fn fits_readings(
     and (every row in suspect.explains {
       row < shortfalls.size and shortfalls[row] is some(found) and found > tolerance
     })
+    and (every row, shortfall in shortfalls {
+      if shortfall is not none
+          and every spot in suspect.stretch { is_upstream(network, spot, row) } {
+        suspect.explains.has(row)
+      }
+    })
     and every spot in suspect.stretch {
       every row, shortfall in shortfalls {
-        if shortfall is not none and is_upstream(network, spot, row) { suspect.explains.has(row) }
+        if shortfall is some(found) and is_upstream(network, spot, row) {
+          suspect.explains.has(row) or found == readings.total_loss
+        }
       }
     }
 }
@@ -95,23 +105,135 @@ pub fn find_suspects(
       or any suspect in result { suspect.explains.has(row) }
   }
 
-  evidence = gather_evidence(network, levels, shortfalls)
-  faults = place_faults(network, evidence, micro(budget.tolerance), micro(budget.lower_limit))
+  faults = locate_apart(network, budget, levels, shortfalls)
   explained = readings_beyond(network, faults, shortfalls)
   var suspects = List<Suspect>()
-  for last, loss in faults {
+  for last, fault in faults {
     explains =
       explained.get(last) else panic("a fault is placed only where there's a reading beyond")
-    suspect = Suspect { stretch: stretch_to(network, evidence, last), loss, explains }
-    prove fits_readings(network, shortfalls, 1000 * budget.tolerance.units, suspect) by {
+    suspects.push(Suspect { stretch: fault.stretch, loss: fault.loss, explains })
+  }
+
+  suspects.sorted_by(suspect => (suspect.stretch[0].row_of(), suspect.stretch[0] is :part(_)))
+}
+
+// Faults are kept in a Map, by the last spot of their stretch.
+data Fault { stretch: List<Spot>, loss: MicroDb? }
+
+// Locates the breaks and the measured losses, each by just the readings that have a say in them.
+fn locate_apart(
+  network: Network,
+  budget: Budget,
+  levels: [MicroDb],
+  shortfalls: [MicroDb?],
+) -> Map<Spot, Fault> {
+  require levels.size == network.rows.size, shortfalls.size == network.rows.size
+  claim are_placed(network, shortfalls, 1000 * budget.tolerance.units, result)
+  claim cover_readings(network, shortfalls, 1000 * budget.tolerance.units, result)
+
+  by_all = locate(network, budget, levels, shortfalls)
+  if by_all.all((_, fault) => fault.loss is not none) { return by_all }
+
+  // Darkness that the measured losses could explain doesn't show where a break is.
+  lost = measured_losses(network, by_all)
+  is_dimmed = List.filled_by(
+    levels.size,
+    row => is_too_dim(levels[row], lost[row], micro(budget.lower_limit)),
+  )
+  var faults = locate(network, budget, levels, without_dark(shortfalls, is_dimmed))
+  faults.retain((_, fault) => fault.loss is none)
+
+  // And darkness beyond a break doesn't show what was lost before it.
+  uncut = without_dark(shortfalls, are_beyond(network, faults))
+  losses = locate(network, budget, levels, uncut)
+  spec breaks = faults
+  for last, fault in losses {
+    invariant every spot, _ in breaks { faults.has(spot) }
+    invariant every spot, _ in losses { _rest.has(spot) or faults.has(spot) }
+
+    faults[last] = fault
+  }
+
+  proof cover_together(
+    network,
+    shortfalls,
+    uncut,
+    1000 * budget.tolerance.units,
+    breaks,
+    losses,
+    faults,
+  )
+  faults
+}
+
+// Leaves out the dark readings at these rows.
+fn without_dark(shortfalls: [MicroDb?], is_left_out: [Bool]) -> List<MicroDb?> {
+  require is_left_out.size == shortfalls.size
+
+  List<MicroDb?>.filled_by(shortfalls.size, row => {
+    if is_left_out[row] and shortfalls[row] == readings.total_loss { none } else { shortfalls[row] }
+  })
+}
+
+// Returns what the faults on the way to each row lose, breaks apart.
+fn measured_losses(network: Network, faults: Map<Spot, Fault>) -> List<MicroDb> {
+  var lost = List<MicroDb>()
+  for row, feed in network.feeds {
+    earlier = if feed is some(outlet) {
+      lost[outlet.row] + (faults.get(:part(outlet.row))?.loss else 0)
+    } else {
+      0
+    }
+
+    lost.push(earlier + (faults.get(:cable(row))?.loss else 0))
+  }
+
+  lost
+}
+
+// Returns whether each row is beyond the whole stretch of one of these faults.
+fn are_beyond(network: Network, faults: Map<Spot, Fault>) -> List<Bool> {
+  claim result.size == network.rows.size
+  claim every row, is_beyond in result {
+    if is_beyond { is_faulted(network, faults, row) }
+  }
+
+  var beyond = List<Bool>()
+  for row, feed in network.feeds {
+    beyond.push(
+      faults.has(:cable(row))
+        or (feed is some(outlet) and (beyond[outlet.row] or faults.has(:part(outlet.row))))
+    )
+  }
+
+  beyond
+}
+
+// Locates the faults, giving every one of these readings a say.
+fn locate(
+  network: Network,
+  budget: Budget,
+  levels: [MicroDb],
+  shortfalls: [MicroDb?],
+) -> Map<Spot, Fault> {
+  require levels.size == network.rows.size, shortfalls.size == network.rows.size
+  claim are_placed(network, shortfalls, 1000 * budget.tolerance.units, result)
+  claim cover_readings(network, shortfalls, 1000 * budget.tolerance.units, result)
+
+  evidence = gather_evidence(network, levels, shortfalls)
+  losses = place_faults(network, evidence, micro(budget.tolerance), micro(budget.lower_limit))
+  var faults = Map<Spot, Fault>()
+  for last, loss in losses {
+    stretch = stretch_to(network, evidence, last)
+    prove is_placed(network, shortfalls, 1000 * budget.tolerance.units, last, stretch) by {
       least_covers_readings(network, shortfalls, evidence, last)
       stretch_covers_readings(network, shortfalls, evidence, last)
     }
 
-    suspects.push(suspect)
+    faults[last] = Fault { stretch, loss }
   }
 
-  suspects
+  faults
 }
 
 fn before(network: Network, spot: Spot) -> Spot? {
@@ -131,7 +253,12 @@ fn Evidence.is_darkened_by(self, lost: MicroDb, lower_limit: MicroDb) -> Bool {
   // A break is never hidden where a receiver would still have had light.
   claim if @brightest - lost >= lower_limit { not result }
 
-  lost > 0 and @least == readings.total_loss and @brightest - lost < lower_limit
+  @least == readings.total_loss and is_too_dim(@brightest, lost, lower_limit)
+}
+
+// A loss takes this expected light below what a receiver can see.
+fn is_too_dim(expected: MicroDb, lost: MicroDb, lower_limit: MicroDb) -> Bool {
+  lost > 0 and expected - lost < lower_limit
 }
 
 // A spot with no reading beyond it is left out.
@@ -233,7 +360,7 @@ fn place_faults(
 // Returns the rows that have a reading beyond each fault, by walking back from each reading.
 fn readings_beyond(
   network: Network,
-  faults: Map<Spot, MicroDb?>,
+  faults: Map<Spot, Fault>,
   shortfalls: [MicroDb?],
 ) -> Map<Spot, List<Size>> {
   require shortfalls.size == network.rows.size
@@ -271,7 +398,7 @@ fn readings_beyond(
 
 // Returns the spots after the previous landmark, up to and including this one.
 fn stretch_to(network: Network, evidence: Map<Spot, Evidence>, last: Spot) -> List<Spot> {
-  claim not result.is_empty()
+  claim result.has(last)
   claim every row: Size {
     if is_upstream(network, last, row) {
       every spot in result { is_upstream(network, spot, row) }

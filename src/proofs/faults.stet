@@ -78,10 +78,78 @@ spec fn is_blamed(
   not here.is_landmark or here.least <= tolerance or has_fault_on_way(network, faults, spot)
 }
 
+// The stretch leads to `last`. Every reading beyond any of its spots is weak, and is dark unless
+// it's beyond `last` too.
+spec fn is_placed(
+  network: Network,
+  shortfalls: [MicroDb?],
+  tolerance: Int,
+  last: Spot,
+  stretch: [Spot],
+) -> Bool {
+  stretch.has(last) and every spot in stretch {
+    every row, shortfall in shortfalls {
+      (if is_upstream(network, last, row) { is_upstream(network, spot, row) })
+        and if shortfall is some(found) and is_upstream(network, spot, row) {
+          found > tolerance and (is_upstream(network, last, row) or found == readings.total_loss)
+        }
+    }
+  }
+}
+
+spec fn are_placed(
+  network: Network,
+  shortfalls: [MicroDb?],
+  tolerance: Int,
+  faults: Map<Spot, Fault>,
+) -> Bool {
+  every last, fault in faults {
+    is_placed(network, shortfalls, tolerance, last, fault.stretch)
+  }
+}
+
+spec fn is_faulted(network: Network, faults: Map<Spot, Fault>, row: Size) -> Bool {
+  any last, _ in faults { is_upstream(network, last, row) }
+}
+
+// Each weak reading is beyond a fault, unless one that isn't weak lies beyond it.
+spec fn cover_readings(
+  network: Network,
+  shortfalls: [MicroDb?],
+  tolerance: Int,
+  faults: Map<Spot, Fault>,
+) -> Bool {
+  every row, shortfall in shortfalls {
+    shortfall is none
+      or is_in_order(network, shortfalls, tolerance, row)
+      or is_faulted(network, faults, row)
+  }
+}
+
+// The breaks cover the readings that were left out, and the losses cover the rest.
+proof fn cover_together(
+  network: Network,
+  shortfalls: [MicroDb?],
+  uncut: [MicroDb?],
+  tolerance: Int,
+  breaks: Map<Spot, Fault>,
+  losses: Map<Spot, Fault>,
+  faults: Map<Spot, Fault>,
+) {
+  require uncut.size == shortfalls.size and every row, shortfall in uncut {
+    shortfall == shortfalls[row] or (shortfall is none and is_faulted(network, breaks, row))
+  }
+
+  require cover_readings(network, uncut, tolerance, losses)
+  require every spot, _ in breaks { faults.has(spot) }
+  require every spot, _ in losses { faults.has(spot) }
+  claim cover_readings(network, shortfalls, tolerance, faults)
+}
+
 // If the row has a reading, it's listed under each fault on its way.
 spec fn lists_reading(
   network: Network,
-  faults: Map<Spot, MicroDb?>,
+  faults: Map<Spot, Fault>,
   shortfalls: [MicroDb?],
   beyond: Map<Spot, List<Size>>,
   row: Size,
