@@ -1296,3 +1296,22 @@ test "that goes for any dark reading beyond a break, even one that the loss coul
   expect headlines_in_example([("Wanjiru", "dark"), ("Mwangi", "dark")])
     == ["All light lost between OLT and Market (2 weak readings)"]
 }
+
+test "s doesn't say that the splitters do well while a home fails on a reading or a baseline" {
+  var screen = Screen.new(example())
+  screen.press("s\rs")
+  expect screen.app.notice == :news("No change to suggest. The splitters in the table do well.")
+
+  screen.enter("Wanjiru", :reading, "-23.9")
+  screen.press("by")
+  screen.enter("Wanjiru", :connectors, "3")
+  expect screen.outcome_of("Wanjiru").ends_with("exp. LOW")
+  screen.press("s")
+  one = "No change to suggest on paper, but 1 home fails on a reading or baseline."
+  expect screen.has_words(one) and screen.style_of(one) == bad
+
+  screen.enter("Kamau", :reading, "-24.5")
+  screen.press("s")
+  two = "No change to suggest on paper, but 2 homes fail on a reading or baseline."
+  expect screen.has_words(two) and screen.style_of(two) == bad
+}
