@@ -262,6 +262,11 @@ pub fn App.suggest(edit self) {
       }
   }
 
+  // With nothing to offer, it reports a problem unless every home passes.
+  claim if succeeds and @dialog is none {
+    @notice is :problem(_) or @document.survey.summary.passing == @document.survey.summary.homes
+  }
+
   // A signal is noticed only during a wait, so this waits while another thread searches.
   plan = @document.plan
   answer = cores.compute(() => advice.advise(plan.value)) else fail Interrupted {}
