@@ -1,9 +1,7 @@
 # Notes
 
 ## Open questions
-- Should a suggestion work to bring in a home that shows "exp. LOW" or "exp. HIGH"? For now it only
-  keeps such a home from getting worse, as rule 5 asks, and still counts homes on paper. So `s` can
-  say that the splitters do well while one fails, as it can with "reads LOW".
+None.
 
 ## Rules that always hold
 1. A home passes only if its light lies between the receiver's lower and upper limits, with the
@@ -52,6 +50,9 @@
   and for its reading, moved by as much as its prediction would be. It holds even for a home that
   fails on paper. `dark`, a borrowed offset, and the readings and baselines of other rows restrict
   nothing.
+- A suggestion doesn't work to bring in a reading or expected light. `s` says that the splitters do
+  well only if every home passes. If they all pass only on paper, it says, as a problem, how many
+  fail on a reading or baseline.
 - A suggestion may change any splitter, installed or not.
 - Light exactly at a limit, after the margin, passes. Sums are exact, and are rounded down to two
   places only to be shown.

@@ -301,13 +301,16 @@ fn changed_rows(before: Network, after: Network) -> List<Size> {
 const cut_short_notice = "The search was cut short before it found anything better."
 
 fn App.why_no_suggestion(self, is_cut_short: Bool) -> Notice {
-  plan = @document.plan
+  (plan, summary) = (@document.plan, @document.survey.summary)
   if is_cut_short {
     :problem(cut_short_notice)
   } else if not plan.stock.has_all(plan.network.parts()) {
     :problem("The stock can't fill the table without harming a home. See the Stock page.")
-  } else if @document.survey.summary.failing_on_paper > 0 {
+  } else if summary.failing_on_paper > 0 {
     :problem("No choice from stock lets every home pass, and none was found that helps.")
+  } else if summary.passing != summary.homes {
+    failing = (summary.homes - summary.passing).with_noun("home fails", "homes fail")
+    :problem("No change to suggest on paper, but {failing} on a reading or baseline.")
   } else {
     :news("No change to suggest. The splitters in the table do well.")
   }
