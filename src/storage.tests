@@ -1,3 +1,4 @@
+import file_details
 import sim
 import system { FakeDisk }
 import ./helpers { road }
@@ -25,4 +26,11 @@ test "a file that someone has put back to an earlier save isn't overwritten" {
   io.save("road.json", Plan.new().to_json())
   expect file.save("road.json", helpers.example()) fails ChangedElsewhere {}
   expect open("road.json").1 == Plan.new()
+}
+
+test "a plan that's saved beside its file is private, whatever that file's mode" {
+  io.save("road.json", "someone else's")
+  file_details.chmod("road.json", each(0o600, 0o644))
+  spare = save_beside("road.json", helpers.example())
+  expect file_details.metadata(spare, follow: false)?.mode == 0o600
 }

@@ -1,6 +1,7 @@
 // Types into the built program, PROGRAM, on a terminal of its own, with plans for a city and a
 // town.
 import exec
+import file_details
 import io
 import net
 import settings
@@ -252,7 +253,11 @@ fn end_during_a_search(ending: Ending, can_save: Bool) {
   if io.exists("plan.json.unsaved-1") == can_save { panic("{ending} left the wrong files") }
   kept = io.read_text(if can_save { "plan.json" } else { "plan.json.unsaved-1" })
   if not kept.contains(`"meters": 4321`) { panic("{ending} lost the edit") }
-  if not can_save and io.read_text("plan.json") != plan + "\n" { panic("it overwrote the file") }
+  if can_save { return }
+  if io.read_text("plan.json") != plan + "\n" { panic("it overwrote the file") }
+  if file_details.metadata("plan.json.unsaved-1", follow: false)?.mode != 0o600 {
+    panic("the new file isn't private")
+  }
 }
 
 fn main() {
