@@ -149,6 +149,7 @@ None.
 - A plan that's still unsaved at the end goes to the first free name of FILE.unsaved-1,
   FILE.unsaved-2 and so on, and the message names it. It never replaces a file. Only if that fails
   too is the plan printed to standard output. Either way the exit code is 1, unless a signal ended
-  the program. The new file has the usual permissions of a new file, and not those of FILE.
+  the program. The new file is private to its owner (mode 600) from its creation, whatever FILE's
+  mode.
 - Undo goes back to when the program was started, and may use about 0.3 MB for each edit of 1,000
   rows.

@@ -55,16 +55,19 @@ pub fn PlanFile.save(edit self, path: Path, plan: Plan) {
 
 // Saves the plan under the first free name beside `path`, and returns that name.
 pub fn save_beside(path: Path, plan: Plan) -> Path {
-  // Any other way to write could replace a file.
-  claim never uses files except [io.save_new]
-  claim if succeeds { io.save_new(path: result) returned _ }
+  // Any other way to write could replace a file, or let others read the list of customers.
+  claim never uses files except [io.save_new_private]
+  claim if succeeds { io.save_new_private(path: result) returned _ }
 
   contents = plan.to_json()
   var number = 0
   loop {
     number += 1
     spare: Path = "{path}.unsaved-{number}"
-    io.save_new(spare, contents, wait: patience) catch io.Error { reason: :exists, .. } { continue }
+    io.save_new_private(spare, contents, wait: patience) catch io.Error { reason: :exists, .. } {
+      continue
+    }
+
     return spare
   }
 }
