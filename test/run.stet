@@ -206,13 +206,13 @@ fn suggest_for_a_city_with_baselines() {
   _ = take child
 }
 
-// Chains of 80 taps, with a margin that leaves a home no range to pass in. A search takes two
-// seconds or more for each.
-fn slow_plan(roads: Int) -> Text {
+// Chains of taps, with a margin that leaves a home no range to pass in. A search takes about two
+// seconds for a chain of 50, and over ten for six of 80.
+fn slow_plan(roads: Int, taps: Int) -> Text {
   var rows = List<Text>()
   for road in 0..roads {
     rows.push(`{"name": "` + "T{road}.0" + `", "part": "OLT", "cable": {"connectors": 2}}`)
-    for tap in 1..=80 {
+    for tap in 1..=taps {
       rows.push(row("T{road}.{tap}", "T{road}.{tap - 1}", "main", "20/80", 93 + 7 * tap))
       rows.push(row("H{road}.{tap}", "T{road}.{tap}", "tap", "home", 100))
     }
@@ -226,7 +226,12 @@ type Ending = closed_terminal | sigterm | ctrl_c
 // A simulated search takes no time, so only the built program can be ended during one.
 fn end_during_a_search(ending: Ending, can_save: Bool) {
   // Ctrl-C waits for the search, as any key does.
-  plan = slow_plan(roads: if ending is :ctrl_c { 1 } else { 6 })
+  plan = if ending is :ctrl_c {
+    slow_plan(roads: 1, taps: 50)
+  } else {
+    slow_plan(roads: 6, taps: 80)
+  }
+
   io.remove("plan.json.unsaved-1")
   child = open(plan)
   terminal = Exec.stream(child, :input) else panic("it has no terminal")
