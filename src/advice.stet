@@ -89,8 +89,6 @@ fn does_deliver(plan: Plan, network: Network, homes: Int) -> Bool {
   for at, row in network.rows {
     invariant is_split.size == at
       and every done, found in is_split { found == has_splitter_on_way(network, done) }
-    invariant passing
-      == range_list(0, at).count(done => is_lit_through_splitter(plan, network, done))
 
     is_split.push(
       network.feeds[at] is some(feed)

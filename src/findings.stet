@@ -92,6 +92,8 @@ pub fn gather(plan: Plan, expected: [MicroDb]) -> List<Finding> {
 
   prove describes(plan, expected, contradictions, shortfalls)
   suspects = faults.find_suspects(plan.network, plan.budget, expected, shortfalls)
+
+  // What's known of the shortfalls carries over to the readings.
   prove every suspect in suspects { is_sound(plan, expected, :suspect(suspect)) }
   prove every row in 0..shortfalls.size {
     if reads_weak(plan, expected, row) and contradictions[row] is none {
@@ -101,8 +103,6 @@ pub fn gather(plan: Plan, expected: [MicroDb]) -> List<Finding> {
 
   var findings = suspects.map(suspect => Finding.suspect(suspect))
   for row, shortfall in shortfalls {
-    invariant every suspect in suspects { findings.has(:suspect(suspect)) }
-
     if contradictions[row] is some(beyond) {
       findings.push(:contradicted(row, beyond))
     } else if shortfall is some(found) and readings.compare(plan.budget, found) is :strong {

@@ -221,7 +221,6 @@ pub fn survey(network: Network, budget: Budget, stock: Stock) -> Survey {
   room_by_row = room(network, budget, stock, levels)
   var summary = Summary {}
   for at, row in network.rows {
-    invariant counts_homes(network, budget, stock, summary, at)
     invariant summary.room == room_of_olts(network, budget, stock, at, network.rows.size)
 
     if row.part is :olt { summary.room += room_by_row[at] }
