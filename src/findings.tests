@@ -93,7 +93,7 @@ fn breaks_in(suspects: [Suspect]) -> List<Suspect> {
   suspects.filter(suspect => suspect.loss is none)
 }
 
-test "with a loss that's measured and a cut, no true reading takes the blame off either" (
+test "a measured loss and a cut each get a stretch that holds them, unless they read alike" (
   seed: u64,
 ) {
   network = helpers.example().network
@@ -108,12 +108,15 @@ test "with a loss that's measured and a cut, no true reading takes the blame off
     expect losses.size == 1 and breaks.size <= 1
     expect breaks.all(found => found.stretch.has(cut))
 
-    // A cut that darkens only what the loss could have isn't seen, and the two read like one fault.
-    is_cut_read = any at, row in plan.network.rows {
-      row.reading is :dark and is_beyond(network, cut, at)
+    // Darkness from the cut is put down to the loss, if that could explain it and no break does.
+    is_mistaken = any at, row in plan.network.rows {
+      row.reading is :dark
+        and is_beyond(network, cut, at)
+        and not breaks.any(found => found.explains.has(at))
+        and losses[0].explains.has(at)
     }
 
-    if breaks.size == 1 or not is_cut_read { expect losses[0].stretch.has(fault) }
+    if not is_mistaken { expect losses[0].stretch.has(fault) }
   }
 }
 

@@ -114,7 +114,8 @@ fn main() -> u8 {
     return io.report(1, "light: can't open the plan: {e}")
   }
 
-  // The screen catches these while it's shown. After that, they'd cut the last save short.
   var state = State { app: App.new(plan), file }
+
+  // The screen catches these while it's shown. After that, they'd cut the last save short.
   sockets.ignore_signals([:term, :int, :hup, :quit], () => run_and_save(edit state, path))
 }
