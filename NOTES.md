@@ -131,7 +131,8 @@ None.
 - A weak reading is listed to be measured again if one beyond it is normal or strong, or falls short
   by less than it does, by more than twice the tolerance. For this, `dark` falls short by as much as
   its expected light is above the receiver's lower limit, and a `dark` beyond counts for nothing.
-  The listing names the reading beyond that falls least short, or the first of those in the table.
+  The listing names the reading beyond that falls least short. Of those that tie, it names the first
+  in the table that has none of the others beyond it.
   The suspects are those that the readings give without the ones to be measured again.
 - A baseline isn't a reading, so it clears no stretch.
 - A message about a row says "expected" for "predicted" where the two differ at that row.
