@@ -45,6 +45,47 @@ fn Screen.has_words(self, words: Str) -> Bool { @text.words().list().join(" ").c
 
 fn road_screen() -> Screen { Screen.new(Plan { network: road() }) }
 
+fn screen_with_readings(plan: Plan, typed: [(Str, Str)]) -> Screen {
+  var screen = Screen.new(plan)
+  for (name, reading) in typed { screen.enter(name, :reading, reading) }
+  screen
+}
+
+fn Screen.turn_to(edit self, page: Page) {
+  @press("\t".repeat((Int(page) - Int(@app.page)).floor_mod(Page.all.size)))
+  expect @app.page == page
+}
+
+// Moves to a cell of the Network page.
+fn Screen.go_to(edit self, name: Str, field: Field) {
+  @turn_to(:network)
+  row = helpers.position(@app.document.plan.network, name)
+  @press(home + down.repeat(row) + left.repeat(Field.all.size) + right.repeat(Int(field)))
+}
+
+fn Screen.enter(edit self, name: Str, field: Field, entry: Str) {
+  @go_to(name, field)
+  @press(backspace + entry + "\r")
+}
+
+fn Screen.set_figure(edit self, figure: Figure, entry: Str) {
+  @turn_to(:budget)
+  @press(home + down.repeat(Int(figure)) + entry + "\r")
+}
+
+// Makes baselines of the readings at this row and beyond it.
+fn Screen.keep_from(edit self, name: Str) {
+  @go_to(name, :reading)
+  @press("by")
+}
+
+// Turns to the Suspects page, and returns the findings that it lists.
+fn Screen.headlines(edit self) -> List<Text> {
+  @turn_to(:suspects)
+  (above_pane, some(_)) = @text.cut_text("\n─") else return []
+  above_pane.lines()[2..].filter(line => not line.is_blank()).map(line => "{line.trim()}")
+}
+
 test "the table shows each row's light, a home's verdict and a splitter's room" {
   screen = road_screen()
   expect screen.line("3 of")
@@ -200,14 +241,9 @@ test "a loss can't be negative, or finer than the sums" {
   expect screen.text.contains("Enter a number of dB from 0 to 100")
 }
 
-fn stock_screen() -> Screen {
-  var screen = road_screen()
-  screen.press(back_tab + back_tab)
-  screen
-}
-
 test "the stock shows what the table needs, and what's short" {
-  var screen = stock_screen()
+  var screen = road_screen()
+  screen.turn_to(:stock)
   expect screen.line("10/90") == "10/90 any 0.66 10.2 1"
   screen.press(down.repeat(4) + "0\r")
   expect screen.line("10/90") == "10/90 0 0.66 10.2 1 short of 1"
@@ -216,7 +252,8 @@ test "the stock shows what the table needs, and what's short" {
 }
 
 test "a datasheet's loss changes the light, until the item is deleted" {
-  var screen = stock_screen()
+  var screen = road_screen()
+  screen.turn_to(:stock)
   screen.press(down.repeat(4) + right + right + "15\r")
   expect screen.line("3 of").ends_with("tightest: A2, 1.12 dB to spare")
   screen.press("d")
@@ -225,7 +262,8 @@ test "a datasheet's loss changes the light, until the item is deleted" {
 }
 
 test "a new splitter is listed once, with its smaller share first" {
-  var screen = stock_screen()
+  var screen = road_screen()
+  screen.turn_to(:stock)
   screen.press(end + "65/35\r")
   expect screen.line("35/65") == "35/65 any 2.07 4.76"
   screen.press(end + "35/65\r")
@@ -244,16 +282,12 @@ test "a reading is marked if it's weak or strong, and is saved with the plan" {
   expect Plan.from_json(plan.to_json()) == plan
 }
 
-// Types a reading for each row in turn, where "" is none.
-fn road_with_readings(typed: [Str]) -> Screen {
-  var screen = road_screen()
-  screen.press(right.repeat(6))
-  for reading in typed { screen.press(backspace + reading + "\r" + down) }
-  screen
-}
-
 test "weak readings point to a stretch, which is marked in the table" {
-  var screen = road_with_readings(["", "", "", "-18.1", "", "", "", "-16.6", "-3.8"])
+  var screen = screen_with_readings(Plan { network: road() }, [
+    ("A1", "-18.1"),
+    ("B1", "-16.6"),
+    ("End", "-3.8"),
+  ])
   expect screen.text.contains("Suspects (1)") and screen.line("T2").starts_with("T2 ? T1")
   expect screen.line("T1").starts_with("T1 OLT")
   screen.press("\t")
@@ -265,7 +299,12 @@ test "weak readings point to a stretch, which is marked in the table" {
 }
 
 test "readings that no fault explains are listed too, until they're cleared" {
-  var screen = road_with_readings(["", "", "-12", "-18", "dark", "", "", "-9"])
+  var screen = screen_with_readings(Plan { network: road() }, [
+    ("A", "-12"),
+    ("A1", "-18"),
+    ("A2", "dark"),
+    ("B1", "-9"),
+  ])
   screen.press("\t")
   expect screen.text.contains("All light lost between A and A2 (1 weak reading)")
   expect screen.text.contains("Measure A again")
@@ -450,15 +489,15 @@ test "anything that's written like a number means the same typed straight in, on
 
 test "a home that one fault leaves too dim to see isn't blamed on a break as well" {
   // B1 loses 12 dB, and that leaves A1 about -30 dBm, which its receiver shows as LOS.
-  var screen = road_with_readings(["", "", "", "LOS", "", "", "", "-24.55"])
+  var screen = screen_with_readings(Plan { network: road() }, [("A1", "LOS"), ("B1", "-24.55")])
   screen.press("\t")
   expect screen.line("12.00") == "12.00 dB lost between OLT and T1 (2 weak readings)"
   expect not screen.text.contains("All light lost")
 }
 
 test "a long name doesn't hide the mark of a suspect row" {
-  var screen = road_with_readings(["3", "-5"])
-  screen.press(home + down + left.repeat(6) + backspace + "Kiambu Road junction\r")
+  var screen = screen_with_readings(Plan { network: road() }, [("OLT", "3"), ("T1", "-5")])
+  screen.enter("T1", :row_name, "Kiambu Road junction")
   expect screen.line("Kiambu").contains(" ? OLT 10/90")
 }
 
@@ -474,48 +513,34 @@ test "a row's marks and verdict show whatever its name and the screen's width" (
   expect screen.has_words("? OLT home 0 0 0 ▼-30 -20.00 reads LOW")
 }
 
-// Moves to a cell of the Network page.
-fn Screen.go_to(edit self, name: Str, field: Field) {
-  row = helpers.position(@app.document.plan.network, name)
-  @press(home + down.repeat(row) + left.repeat(Field.all.size) + right.repeat(Int(field)))
-}
-
-// The Suspects page, once these readings have been typed into the plan.
-fn suspects_screen(plan: Plan, typed: [(Str, Str)]) -> Screen {
-  var screen = Screen.new(plan)
-  for (name, reading) in typed {
-    screen.go_to(name, :reading)
-    screen.press(reading + "\r")
-  }
-
-  screen.press("\t")
-  screen
-}
-
 test "a break isn't passed off as the small loss that an old reading beyond it shows" {
   church = each("dark", "-14.27", "-6.28")
-  var screen = suspects_screen(example(), [("Mutua", "-22.92"), ("Church", church)])
-  expect screen.line("2.00") == "2.00 dB lost between OLT and Mutua (1 weak reading)"
-  expect screen.line("Measure") == "Measure Church again (Mutua disagrees)"
+  var screen = screen_with_readings(example(), [("Mutua", "-22.92"), ("Church", church)])
+  expect screen.headlines() == [
+    "2.00 dB lost between OLT and Mutua (1 weak reading)",
+    "Measure Church again (Mutua disagrees)",
+  ]
   expect screen.text.contains("Suspects (2)")
   screen.press(down)
   expect screen.has_words("Church reads weak, but Mutua is beyond it")
 }
 
 test "weak readings that agree are put down to one loss" {
-  near = suspects_screen(example(), [("Mutua", "-22.92"), ("Church", "-6.27")])
-  expect near.line("2.00") == "2.00 dB lost between OLT and Church (2 weak readings)"
-  dark = suspects_screen(example(), [("Dairy box", "dark"), ("Kiprop", "-39.94")])
-  expect dark.line("15.00") == "15.00 dB lost between OLT and Dairy box (2 weak readings)"
+  var near = screen_with_readings(example(), [("Mutua", "-22.92"), ("Church", "-6.27")])
+  expect near.headlines() == ["2.00 dB lost between OLT and Church (2 weak readings)"]
+  var dark = screen_with_readings(example(), [("Dairy box", "dark"), ("Kiprop", "-39.94")])
+  expect dark.headlines() == ["15.00 dB lost between OLT and Dairy box (2 weak readings)"]
   expect near.text.contains("Suspects (1)") and dark.text.contains("Suspects (1)")
 }
 
 test "a home that a fault leaves exactly at its lower limit should see light, so darkness is a break" {
-  at_limit = suspects_screen(example(), [("Market", "-8.355"), ("Wanjiru", "dark")])
-  expect at_limit.line("9.65") == "9.65 dB lost between OLT and Market (2 weak readings)"
-  expect at_limit.line("All") == "All light lost between Market and Wanjiru (1 weak reading)"
-  below = suspects_screen(example(), [("Market", "-8.356"), ("Wanjiru", "dark")])
-  expect below.line("9.65") == "9.65 dB lost between OLT and Market (2 weak readings)"
+  var at_limit = screen_with_readings(example(), [("Market", "-8.355"), ("Wanjiru", "dark")])
+  expect at_limit.headlines() == [
+    "9.65 dB lost between OLT and Market (2 weak readings)",
+    "All light lost between Market and Wanjiru (1 weak reading)",
+  ]
+  var below = screen_with_readings(example(), [("Market", "-8.356"), ("Wanjiru", "dark")])
+  expect below.headlines() == ["9.65 dB lost between OLT and Market (2 weak readings)"]
   expect at_limit.text.contains("Suspects (2)") and below.text.contains("Suspects (1)")
 }
 
@@ -608,7 +633,8 @@ test "a capital begins no entry behind a dialog" {
 fn stock_after(ratio: Str, field: StockField, entry: Str) -> Screen {
   row = stock.Stock.common().items.find_where(item => "{item.splitter}" == ratio)
     else panic("{ratio} isn't a common splitter")
-  var screen = stock_screen()
+  var screen = road_screen()
+  screen.turn_to(:stock)
   screen.press(down.repeat(row) + right.repeat(Int(field)) + entry + "\r")
   screen
 }
@@ -644,8 +670,8 @@ fn Screen.read_explanation(edit self) -> Text {
 
 test "a long explanation can be read to its end" {
   var screen =
-    suspects_screen(Plan { network: Network.of(ordinary_road(14)) }, [("Box 14.5", "-50")])
-  expect screen.line("11.54") == "11.54 dB lost between T0 and Box 14.5 (1 weak reading)"
+    screen_with_readings(Plan { network: Network.of(ordinary_road(14)) }, [("Box 14.5", "-50")])
+  expect screen.headlines() == ["11.54 dB lost between T0 and Box 14.5 (1 weak reading)"]
   taps = List.filled_by(14, at => "the 1,200 m of cable to T{at + 1}; the 20/80 at T{at + 1}; ")
   whole = "Check the launch power and patch cord of T0; the output of T0; "
     + taps.join("")
@@ -706,10 +732,6 @@ test "a long explanation can be drawn after a resize to any size" (columns: u8, 
   expect screen.text.lines().size <= rows
 }
 
-fn Screen.headlines(self) -> List<Text> {
-  @app.document.findings.map(finding => headline(@app.document, finding))
-}
-
 const dimmed_market: List<(Str, Str)> = [
   ("Wanjiru", "-17.3"),
   ("Otieno", "-17.6"),
@@ -718,31 +740,29 @@ const dimmed_market: List<(Str, Str)> = [
 ]
 
 test "baselines show a fault that looks normal on paper, and outlast the readings" {
-  expect suspects_screen(example(), dimmed_market).headlines()
+  expect screen_with_readings(example(), dimmed_market).headlines()
     == ["Kamau reads stronger than predicted"]
-  expect suspects_screen(healthy_road(), dimmed_market).headlines()
+  expect screen_with_readings(healthy_road(), dimmed_market).headlines()
     == ["2.00 dB lost between Market and Market box (3 weak readings)"]
 
-  var screen = suspects_screen(healthy_road(), dimmed_market + [("Market box", "-4.25")])
+  var screen = screen_with_readings(healthy_road(), dimmed_market + [("Market box", "-4.25")])
   expect screen.headlines() == ["2.00 dB lost at Market box (3 weak readings)"]
   screen.press("c")
   expect screen.app.document.plan.value == healthy_road()
 }
 
-fn headlines_on_healthy_road(typed: [(Str, Str)]) -> List<Text> {
-  suspects_screen(healthy_road(), typed).headlines()
-}
-
 test "a reading is judged against its baseline, and other baselines clear no stretch" {
-  expect headlines_on_healthy_road([("Wanjiru", each("-16.3", "-15.3", "-14.3"))]) == []
-  expect headlines_on_healthy_road([("Wanjiru", "-14.299")])
+  expect screen_with_readings(healthy_road(), [("Wanjiru", each("-16.3", "-15.3", "-14.3"))])
+      .headlines()
+    == []
+  expect screen_with_readings(healthy_road(), [("Wanjiru", "-14.299")]).headlines()
     == ["Wanjiru reads stronger than expected"]
-  expect headlines_on_healthy_road([("Wanjiru", "-16.301")])
+  expect screen_with_readings(healthy_road(), [("Wanjiru", "-16.301")]).headlines()
     == ["1.00 dB lost between OLT and Wanjiru (1 weak reading)"]
 }
 
 test "a reading that's weak for its borrowed light is marked, and can be contradicted" {
-  var screen = suspects_screen(healthy_road(), [("Wanjiru", "-15.3"), ("Market box", "-6.25")])
+  var screen = screen_with_readings(healthy_road(), [("Wanjiru", "-15.3"), ("Market box", "-6.25")])
   expect screen.headlines() == ["Measure Market box again (Wanjiru disagrees)"]
   screen.press("\r")
   expect screen.has_words("▼-6.25 -6.30") and screen.has_words(" -15.3 -17.35")
@@ -750,7 +770,7 @@ test "a reading that's weak for its borrowed light is marked, and can be contrad
 
 test "a message says predicted at a row that the baselines don't reach" {
   plan = Plan { network: Network.of(healthy_road().network.rows + ordinary_road(1)) }
-  expect suspects_screen(plan, [("Mutua", "-10"), ("T1", "9")]).headlines()
+  expect screen_with_readings(plan, [("Mutua", "-10"), ("T1", "9")]).headlines()
     == ["Mutua reads stronger than expected", "T1 reads stronger than predicted"]
 }
 
@@ -807,11 +827,6 @@ test "all of a row's details can be read at 80x24, with the row still in sight" 
   expect table_text.contains("Last") and details.contains("q quit") and not details.contains("…")
   expect details.words().list().join("").contains("{name}gets") and screen.has_words(last_words)
   expect details.contains("Its baseline is") == (baseline is not none)
-}
-
-fn Screen.enter(edit self, name: Str, field: Field, entry: Str) {
-  @go_to(name, field)
-  @press(backspace + entry + "\r")
 }
 
 // What a passing home shows in the Reading column, which comes before its light, spare and "ok".
@@ -940,14 +955,6 @@ test "a row that's deleted or moved takes its losses out of the light that's exp
   expect screen.reading_of("Kamau") == "(-6.87)"
 }
 
-// The Network page at the row `start`, once these readings have been typed into the plan.
-fn readings_screen(plan: Plan, typed: [(Str, Str)], start: Str) -> Screen {
-  var screen = suspects_screen(plan, typed)
-  screen.press(back_tab)
-  screen.go_to(start, :reading)
-  screen
-}
-
 // What's in the open dialog, with single spaces between its words.
 fn Screen.question(self) -> Text {
   inside = @text.lines().filter_map(line => line.cut_text("│ ").1?.cut_text(" │").0)
@@ -971,6 +978,7 @@ test "b keeps a healthy road's readings as its baselines, after asking" {
 
   screen.press("by")
   expect screen.app.document.plan.value == healthy_road() and screen.headlines() == []
+  screen.turn_to(:network)
   expect screen.line("Wanjiru").ends_with("(-15.30) -17.35 6.34 ok")
   expect screen.has_words("10 of 12 homes pass · room for 26 more")
   screen.press("u")
@@ -986,16 +994,13 @@ fn Screen.row_named(self, name: Str) -> Row {
 }
 
 test "a reading that fails its home isn't kept, so the same homes pass" {
-  var screen = readings_screen(
-    example(),
-    [
-      ("Mutua", "dark"),
-      ("Njeri", each("-24.001", "-10.999")),
-      ("Kamau", "-24"),
-      ("Akinyi", "-23.5"),
-    ],
-    "OLT",
-  )
+  var screen = screen_with_readings(example(), [
+    ("Mutua", "dark"),
+    ("Njeri", each("-24.001", "-10.999")),
+    ("Kamau", "-24"),
+    ("Akinyi", "-23.5"),
+  ])
+  screen.go_to("OLT", :reading)
   failing = [screen.row_named("Mutua"), screen.row_named("Njeri")]
   expect screen.has_words("8 of 12 homes pass")
   screen.press("b")
@@ -1009,8 +1014,8 @@ test "a reading that fails its home isn't kept, so the same homes pass" {
 }
 
 test "b replaces only the baselines that it has readings for, at its row and beyond" {
-  var screen =
-    readings_screen(healthy_road(), [("Wanjiru", "-17.3"), ("Kamau", "-17")], "Market box")
+  var screen = screen_with_readings(healthy_road(), [("Wanjiru", "-17.3"), ("Kamau", "-17")])
+  screen.go_to("Market box", :reading)
   kamau = screen.row_named("Kamau")
   screen.press("b")
   expect screen.question()
@@ -1025,10 +1030,10 @@ test "b replaces only the baselines that it has readings for, at its row and bey
 test "darkness is weak just where the expected light is enough for a receiver" {
   (box, found): (Str, List<Text>) =
     each(("-15.865", ["All light lost between OLT and Akinyi (1 weak reading)"]), ("-15.866", []))
-  var screen = readings_screen(example(), [("Dairy box", box)], "Dairy box")
-  screen.press("by")
+  var screen = screen_with_readings(example(), [("Dairy box", box)])
+  screen.keep_from("Dairy box")
   screen.enter("Akinyi", :reading, "dark")
-  expect screen.headlines() == found and screen.line("Akinyi").ends_with("LOW")
+  expect screen.line("Akinyi").ends_with("LOW") and screen.headlines() == found
 }
 
 test "x forgets the baselines at its row and beyond, after asking, and the others borrow anew" {
@@ -1056,10 +1061,9 @@ test "x forgets the baselines at its row and beyond, after asking, and the other
 }
 
 test "with nothing to keep or forget, b and x say so without asking" {
-  var screen = each(
-    Screen.new(Plan { network: Network.empty() }),
-    readings_screen(healthy_road(), [("Wanjiru", "-15"), ("Church box", "dark")], "Church"),
-  )
+  var at_church = screen_with_readings(healthy_road(), [("Wanjiru", "-15"), ("Church box", "dark")])
+  at_church.go_to("Church", :reading)
+  var screen = each(Screen.new(Plan { network: Network.empty() }), at_church)
   revision = screen.app.document.revision
   (key, notice) = each(("b", "There's nothing to keep"), ("x", "There's nothing to forget"))
   screen.press(key)
@@ -1076,14 +1080,11 @@ test "a name that's too long for the screen leaves room for the table and the ot
   expect screen.has_words("It passes") and screen.has_words("q quit")
 }
 
-// The example, once these readings have been kept as baselines.
-fn kept_screen(typed: [(Str, Str)]) -> Screen {
-  var screen = readings_screen(example(), typed, "OLT")
-  screen.press("by")
+fn dim_road() -> Screen {
+  var screen = screen_with_readings(example(), [("Mutua", "-23.5"), ("Njeri", "-22")])
+  screen.keep_from("OLT")
   screen
 }
-
-fn dim_road() -> Screen { kept_screen([("Mutua", "-23.5"), ("Njeri", "-22")]) }
 
 // A smaller tap at the church leaves Mutua in range only on paper.
 fn dimmer_road() -> Screen {
@@ -1130,7 +1131,7 @@ test "a home is judged on its reading while it has one, whatever its baseline" {
   expect screen.outcome_of("Mutua") == "-23.9 -22.17 1.83 ok" and screen.has_words("10 of 12 homes")
   screen.enter("Mutua", :reading, "-24.5")
   expect screen.outcome_of("Mutua") == "-24.5 -22.17 reads LOW"
-  screen.press("\tc" + back_tab)
+  screen.press("\tc")
   expect screen.outcome_of("Mutua") == "(-24.75) -22.17 exp. LOW"
 }
 
@@ -1143,7 +1144,8 @@ test "a home passes again once a good reading is kept, or its baseline is forgot
 }
 
 test "expected light passes exactly at the upper limit, and is too bright beyond it" {
-  var screen = kept_screen([("Wanjiru", "-11.3")])
+  var screen = screen_with_readings(example(), [("Wanjiru", "-11.3")])
+  screen.keep_from("OLT")
   screen.enter("Wanjiru", :connectors, "1")
   expect screen.outcome_of("Wanjiru") == "(-11.00) -17.05 6.04 ok"
   screen.enter("Wanjiru", :meters, "79")
@@ -1161,15 +1163,11 @@ fn Screen.style_of(edit self, text: Str) -> Style? {
 
 test "a home that's expected to fail is in the color of a failure" {
   (measured, meters, verdict) = each(("-11", "79", "exp. HIGH"), ("-24", "81", "exp. LOW"))
-  var screen = kept_screen([("Wanjiru", measured)])
+  var screen = screen_with_readings(example(), [("Wanjiru", measured)])
+  screen.keep_from("OLT")
   screen.enter("Wanjiru", :meters, meters)
   screen.press(home)
   expect screen.style_of(verdict) == bad
-}
-
-// Types a figure into the Budget page, from the Network page.
-fn Screen.set_figure(edit self, figure: Figure, entry: Str) {
-  @press(back_tab + home + down.repeat(Int(figure)) + entry + "\r\t")
 }
 
 test "the margin applies to expected light, and more launch power on paper doesn't mend it" {
@@ -1184,14 +1182,16 @@ test "the margin applies to expected light, and more launch power on paper doesn
 }
 
 test "a home that fails on paper shows that, whatever its baseline" {
-  var screen = kept_screen([("Akinyi", "-23.5")])
+  var screen = screen_with_readings(example(), [("Akinyi", "-23.5")])
+  screen.keep_from("OLT")
   expect screen.outcome_of("Akinyi") == "(-23.50) -25.01 -1.01 LOW"
   screen.enter("Akinyi", :connectors, "4")
   expect screen.outcome_of("Akinyi") == "(-24.10) -25.61 -1.61 LOW"
 }
 
 test "a borrowed offset fails no home" {
-  var screen = kept_screen([("Church box", "-13.86")])
+  var screen = screen_with_readings(example(), [("Church box", "-13.86")])
+  screen.keep_from("OLT")
   expect screen.expectation_at("Mutua") == borrowed("-24.92")
   expect screen.outcome_of("Mutua") == "-20.92 3.08 ok" and screen.has_words("10 of 12 homes")
 }
@@ -1208,7 +1208,8 @@ test "the longest name leaves room to say why a home is expected to fail" {
 // With no baselines, the example's suggestion dims Wanjiru by 3.01 dB and brightens Mutua.
 test "a suggestion doesn't take a home's expected light out of range" {
   (name, measured) = each(("Wanjiru", "-22"), ("Wanjiru", "-24"), ("Mutua", "-11"))
-  var screen = kept_screen([(name, measured)])
+  var screen = screen_with_readings(example(), [(name, measured)])
+  screen.keep_from("OLT")
   screen.press("s\r")
   expect screen.outcome_of(name).ends_with("ok") and screen.has_words("12 of 12 homes pass")
 }
@@ -1225,7 +1226,7 @@ fn Screen.suggestion(edit self) -> Text {
 const rest_of_road = "School 15/85, Bridge 30/70, Dairy 60/40: 12 of 12"
 
 test "a suggestion doesn't dim a home that reads too dim, and leaves its reading as typed" {
-  var screen = readings_screen(example(), [("Wanjiru", "-24.5")], "OLT")
+  var screen = screen_with_readings(example(), [("Wanjiru", "-24.5")])
   expect screen.suggestion() == rest_of_road
   screen.press("\r")
   expect screen.outcome_of("Wanjiru") == "▼-24.5 -17.35 reads LOW"
@@ -1237,12 +1238,13 @@ test "a suggestion may take a reading exactly to the limit, and darkness restric
   expect free.starts_with("Market 10/90, ")
   (reading, offered): (Str, Text) =
     each(("-20.991", "Market 15/85, {rest_of_road}"), ("-20.99", free), ("dark", free))
-  var screen = readings_screen(example(), [("Wanjiru", reading)], "OLT")
+  var screen = screen_with_readings(example(), [("Wanjiru", reading)])
   expect screen.suggestion() == offered
 }
 
 test "a reading doesn't take away the protection of a home's baseline" {
-  var screen = kept_screen([("Wanjiru", "-22")])
+  var screen = screen_with_readings(example(), [("Wanjiru", "-22")])
+  screen.keep_from("OLT")
   screen.enter("Wanjiru", :reading, each("-22", "-20", "dark"))
   expect screen.suggestion() == "Market 15/85, {rest_of_road}"
   screen.press("\r\tc" + back_tab)
@@ -1250,22 +1252,19 @@ test "a reading doesn't take away the protection of a home's baseline" {
 }
 
 test "a suggestion doesn't make a home's reading too bright" {
-  var screen = readings_screen(example(), [("Kiprop", "-14")], "OLT")
+  var screen = screen_with_readings(example(), [("Kiprop", "-14")])
   expect screen.suggestion() == "School 15/85, Bridge 25/75, Dairy 40/60: 12 of 12"
-}
-
-fn headlines_in_example(typed: [(Str, Str)]) -> List<Text> {
-  suspects_screen(example(), typed).headlines()
 }
 
 const dark_far_homes: List<(Str, Str)> = [("Kiprop", "dark"), ("Mwangi", "dark")]
 
 test "a dark reading that a measured loss could explain has no say in where a break lies" {
-  var screen = readings_screen(example(), [("Bridge", "-7.39")] + dark_far_homes, "Mwangi")
+  var screen = screen_with_readings(example(), [("Bridge", "-7.39")] + dark_far_homes)
   expect screen.headlines() == [
     "3.00 dB lost between OLT and Bridge (3 weak readings)",
     "All light lost between Bridge and Mwangi (1 weak reading)",
   ]
+  screen.go_to("Mwangi", :reading)
   expect screen.has_words("Ridge box ? Dairy") and screen.has_words("Mwangi ? Ridge box")
 }
 
@@ -1274,26 +1273,32 @@ test "it has a say if the loss would leave it just enough light" {
     ("-6.448", "All light lost between Bridge and Mwangi (1 weak reading)"),
     ("-6.447", "All light lost between Bridge and Dairy (2 weak readings)"),
   )
-  expect headlines_in_example([("Bridge", bridge)] + dark_far_homes)[1..] == [found]
+  expect screen_with_readings(example(), [("Bridge", bridge)] + dark_far_homes).headlines()[1..]
+    == [found]
 }
 
 test "a dark reading that a break explains has no say in where a measured loss lies" {
   dim: (Str, Str) = ("Wanjiru", "-20.35")
   cut: Text = "All light lost between Market and Mwangi (1 weak reading)"
-  expect headlines_in_example([dim, ("Mwangi", "dark")])
+  expect screen_with_readings(example(), [dim, ("Mwangi", "dark")]).headlines()
     == ["3.00 dB lost between OLT and Wanjiru (1 weak reading)", cut]
-  expect headlines_in_example([dim] + dark_far_homes)
+  expect screen_with_readings(example(), [dim] + dark_far_homes).headlines()
     == ["3.00 dB lost between OLT and Market (3 weak readings)", cut]
-  expect headlines_in_example([dim, ("Kiprop", "dark")])
+  expect screen_with_readings(example(), [dim, ("Kiprop", "dark")]).headlines()
     == ["3.00 dB lost between OLT and Market (2 weak readings)"]
 }
 
 test "that goes for any dark reading beyond a break, even one that the loss could explain" {
-  expect headlines_in_example([("Wanjiru", "-20.35"), ("Dairy", "dark"), ("Kiprop", "dark")]) == [
-    "3.00 dB lost between OLT and Wanjiru (1 weak reading)",
-    "All light lost between Market and Dairy (2 weak readings)",
-  ]
-  expect headlines_in_example([("Wanjiru", "dark"), ("Mwangi", "dark")])
+  expect screen_with_readings(example(), [
+    ("Wanjiru", "-20.35"),
+    ("Dairy", "dark"),
+    ("Kiprop", "dark"),
+  ]).headlines()
+    == [
+      "3.00 dB lost between OLT and Wanjiru (1 weak reading)",
+      "All light lost between Market and Dairy (2 weak readings)",
+    ]
+  expect screen_with_readings(example(), [("Wanjiru", "dark"), ("Mwangi", "dark")]).headlines()
     == ["All light lost between OLT and Market (2 weak readings)"]
 }
 
