@@ -114,7 +114,7 @@ test "the check refuses a change that takes a home's expected light out of range
   expect is_allowed(plan, layout.refit(plan.network, fitted)) != is_harmed
 }
 
-test "it refuses the same for a home's reading, but not for darkness or another row's reading" {
+test "the check refuses harm to a home's reading, but not to darkness or another row's reading" {
   var rows = copy road().rows, fitted = road().parts()
   fitted[1] = :splitter(:uneven(5))
   (reading, is_harmed): (Reading, Bool) = each(
@@ -274,7 +274,9 @@ test "no harmless choice from stock lets more homes pass than the advice" (seed:
   expect_most_homes(marginal_plan(seed))
 }
 
-test "nor does one where expected light and readings can be harmed too" (seed: u64) {
+test "with baselines and readings, no harmless choice lets more homes pass than the advice" (
+  seed: u64,
+) {
   set_time_limit(120s)
   expect_most_homes(with_field_work(marginal_plan(seed), seed))
 }
@@ -325,14 +327,17 @@ test "on a tangle of forks, the advice agrees with the plain search" (seed: u64,
   _ = compare_with_plain_search(tangle(seed, launch))
 }
 
-test "it agrees on both where there are baselines and readings" (seed: u64, launch: u8) {
+test "with baselines and readings, the advice agrees with the plain search on roads and tangles" (
+  seed: u64,
+  launch: u8,
+) {
   set_time_limit(120s)
   plan = each(district(seed, roads: 3, taps_per_road: 8), tangle(seed, launch))
   _ = compare_with_plain_search(with_field_work(plan, seed))
 }
 
 // A search that always gave up would pass the last three tests.
-test "such roads and tangles are usually searched to the end" {
+test "long roads and tangles of forks are usually searched to the end" {
   seed = u64(each(0..10))
   expect not compare_with_plain_search(district(seed, roads: 3, taps_per_road: 8))
   expect not compare_with_plain_search(tangle(seed, launch: 100))
@@ -347,7 +352,7 @@ test "on 1,000 rows with no limit on the stock, the advice agrees with the plain
   expect plan.network.rows.size >= 1000 and not compare_with_plain_search(Plan { ..plan, stock })
 }
 
-test "on 1,000 rows with a scarce stock, it agrees too, though some searches give up" {
+test "on 1,000 rows with a scarce stock, the advice agrees with the plain search unless it gave up" {
   set_time_limit(120s)
   were_cut_short = List.filled_by(6, seed => compare_with_plain_search(town(seed)))
   expect were_cut_short.has(true) and were_cut_short.has(false)
@@ -386,12 +391,12 @@ test "among choices that pass as many homes, the advice follows the order of pre
   expect_order_of_preference(marginal_plan(seed))
 }
 
-test "it follows that order where there are baselines and readings" (seed: u64) {
+test "with baselines and readings, the advice follows the order of preference" (seed: u64) {
   set_time_limit(120s)
   expect_order_of_preference(with_field_work(marginal_plan(seed), seed))
 }
 
-test "it still does once a larger splitter has been put back" {
+test "the advice follows the order of preference once a larger splitter has been put back" {
   expect_order_of_preference(marginal_plan(each(845, 20_619, 21_084, 22_367)))
 }
 

@@ -89,7 +89,7 @@ test "an inserted joint changes no light, and can be removed again" (
   expect remove_row(inserted, chosen).rows == network.rows
 }
 
-test "a tap whose road ends there gets its cluster back on the tap leg too" {
+test "a tap whose road ends there gets its cluster back on the tap leg after being a 1:2" {
   ended = remove_row(road(), at("End"))
   even = replace_row(ended, at("T2"), row("T2", "T1", "1:2", 1000))
   expect replace_row(even, at("T2"), row("T2", "T1", "20/80", 1000)).rows == ended.rows

@@ -85,7 +85,7 @@ test "a home's own reading can fail it, but can't pass it" {
   expect standing(budget, micro(-25), :dbm(-20), none) == :too_dim
 }
 
-test "so can its baseline's expected light, and not what was measured" {
+test "a home can fail on its baseline's expected light, but not on what was measured" {
   (budget, measured) = (Budget {}, each(Dbm(-30), Dbm(-20)))
   (expected, on_expected): (ExactDbm, Standing) = each(
     (-24.000001, :expected_dim),

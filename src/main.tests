@@ -103,7 +103,7 @@ test "a file that isn't a plan is left alone" with scenarios {
   })
 }
 
-test "it says so if there's no terminal" with scenarios {
+test "the program says so if there's no terminal" with scenarios {
   scenarios.run(main, autostart: false, () => {
     result = run_command("road.json")
     expect result.exit_code == 1 and result.stderr.contains("can't use the terminal")

@@ -298,7 +298,7 @@ test "weak readings point to a stretch, which is marked in the table" {
   expect screen.text.contains("T2 gets 1.59 dBm.")
 }
 
-test "readings that no fault explains are listed too, until they're cleared" {
+test "readings that no fault explains are listed, until they're cleared" {
   var screen = screen_with_readings(Plan { network: road() }, [
     ("A", "-12"),
     ("A1", "-18"),
@@ -380,7 +380,7 @@ test "a road that can just be lit to its end keeps its room" {
     .has_words("45 of 45 homes pass · room for 28 more")
 }
 
-test "it says why there's no suggestion" {
+test "s says why there's no suggestion" {
   var short = Screen.new(Plan { network: road(), stock: stock.Stock { items: [] } })
   short.press("s")
   expect short.text.contains("The stock can't fill the table")
@@ -466,7 +466,7 @@ test "any reading can be typed straight in, at any row" (reading: Reading, downs
   expect_typed_straight_in(down.repeat(downs % 9) + right.repeat(6), shown)
 }
 
-test "so can each word for no light, however it's capitalized" {
+test "each word for no light can be typed straight in, however it's capitalized" {
   word = each("dark", "Dark", "DARK", "los", "Los", "LOS")
   expect_typed_straight_in(down.repeat(each(2, 3)) + right.repeat(6), word)
 }
@@ -829,31 +829,25 @@ test "all of a row's details can be read at 80x24, with the row still in sight" 
   expect details.contains("Its baseline is") == (baseline is not none)
 }
 
-// What a passing home shows in the Reading column, which comes before its light, spare and "ok".
-fn Screen.reading_of(edit self, name: Str) -> Text {
-  @go_to(name, :reading)
-  words = @line("{name} ").words().list()
-  words[words.size - 4]
-}
-
-fn Screen.wanjiru_and_kamau(edit self) -> Text { "{@reading_of("Wanjiru")} {@reading_of("Kamau")}" }
-
 test "expected light follows a change of splitter there and back, and the baseline stays" {
   var screen = Screen.new(healthy_road())
   screen.enter("Market", :part, "10/90")
-  expect screen.wanjiru_and_kamau() == "(-18.31) (-16.69)"
+  expect screen.outcome_of("Wanjiru").starts_with("(-18.31) ")
+  expect screen.outcome_of("Kamau").starts_with("(-16.69) ")
   expect screen.expectation_at("Wanjiru")
     == "It's expected to read -18.31 dBm. Its baseline is -15.30 dBm."
   screen.enter("Market", :part, "20/80")
-  expect screen.wanjiru_and_kamau() == "(-15.30) (-17.20)"
+  expect screen.outcome_of("Wanjiru").starts_with("(-15.30) ")
+  expect screen.outcome_of("Kamau").starts_with("(-17.20) ")
 }
 
-test "a suggestion is the same with baselines, and moves their expected light once it's taken" {
+test "a suggestion that harms no baseline is offered as without them, and moves their expected light" {
   var screen = Screen.new(healthy_road()), on_paper = Screen.new(example())
   screen.press("s\r")
   on_paper.press("s\r")
   expect screen.app.document.plan.network.parts() == on_paper.app.document.plan.network.parts()
-  expect screen.wanjiru_and_kamau() == "(-18.31) (-17.94)"
+  expect screen.outcome_of("Wanjiru").starts_with("(-18.31) ")
+  expect screen.outcome_of("Kamau").starts_with("(-17.94) ")
   screen.press("u")
   expect screen.app.document.plan.value == healthy_road()
 }
@@ -863,7 +857,8 @@ test "the budget and the stock only correct the paper, and a baseline follows a 
   box = example().stock.find(:even(8)) else panic("a 1:8 is a common splitter")
   screen.press(back_tab + "5\r" + back_tab + down.repeat(box) + right + "10\r\t\t")
   expect screen.line("Wanjiru").ends_with("(-15.30) -15.02 4.01 ok")
-  expect screen.wanjiru_and_kamau() == "(-15.30) (-17.20)"
+  expect screen.outcome_of("Wanjiru").starts_with("(-15.30) ")
+  expect screen.outcome_of("Kamau").starts_with("(-17.20) ")
   screen.enter("Wanjiru", :row_name, "Wambui")
   expect screen.expectation_at("Wambui")
     == "It's expected to read -15.30 dBm. Its baseline is -15.30 dBm."
@@ -874,15 +869,15 @@ fn Screen.reopened(self) -> Screen { Screen.new(Plan.from_json(@app.document.pla
 test "expected light comes back exactly from far outside a meter's range, through a file" {
   var first = Screen.new(healthy_road())
   first.enter("Market", :meters, "1000000")
-  expect first.reading_of("Wanjiru") == "(-264.50)"
+  expect first.outcome_of("Wanjiru").starts_with("(-264.50) ")
   var screen = first.reopened()
   screen.enter("Market", :meters, "3201")
   screen.enter("Market", :meters, "3200")
-  expect screen.reading_of("Wanjiru") == "(-15.30)"
+  expect screen.outcome_of("Wanjiru").starts_with("(-15.30) ")
   screen.enter("Wanjiru", :reading, "-16.3")
-  expect screen.reading_of("Wanjiru") == "-16.3"
+  expect screen.outcome_of("Wanjiru").starts_with("-16.3 ")
   screen.enter("Wanjiru", :reading, "-16.301")
-  expect screen.reading_of("Wanjiru") == "▼-16.301"
+  expect screen.outcome_of("Wanjiru").starts_with("▼-16.301 ")
 }
 
 test "a change that would put expected light out of range is refused" {
@@ -952,7 +947,7 @@ test "a row that's deleted or moved takes its losses out of the light that's exp
     == "It's expected to read -15.88 dBm. Its baseline is -17.60 dBm."
   screen.go_to("School box", :part)
   screen.press("dy")
-  expect screen.reading_of("Kamau") == "(-6.87)"
+  expect screen.outcome_of("Kamau").starts_with("(-6.87) ")
 }
 
 // What's in the open dialog, with single spaces between its words.
@@ -1021,7 +1016,8 @@ test "b replaces only the baselines that it has readings for, at its row and bey
   expect screen.question()
     .starts_with("Keep 1 reading as a baseline, at Market box and beyond? 1 is weak now.")
   screen.press("y")
-  expect screen.reading_of("Wanjiru") == "(-17.30)" and screen.reading_of("Otieno") == "(-15.60)"
+  expect screen.outcome_of("Wanjiru").starts_with("(-17.30) ")
+  expect screen.outcome_of("Otieno").starts_with("(-15.60) ")
   expect screen.row_named("Kamau") == kamau
     and kamau.reading is not none
     and kamau.baseline is not none
@@ -1248,7 +1244,8 @@ test "a reading doesn't take away the protection of a home's baseline" {
   screen.enter("Wanjiru", :reading, each("-22", "-20", "dark"))
   expect screen.suggestion() == "Market 15/85, {rest_of_road}"
   screen.press("\r\tc" + back_tab)
-  expect screen.reading_of("Wanjiru") == "(-23.25)" and screen.has_words("12 of 12 homes pass")
+  expect screen.outcome_of("Wanjiru").starts_with("(-23.25) ")
+    and screen.has_words("12 of 12 homes pass")
 }
 
 test "a suggestion doesn't make a home's reading too bright" {
@@ -1268,7 +1265,7 @@ test "a dark reading that a measured loss could explain has no say in where a br
   expect screen.has_words("Ridge box ? Dairy") and screen.has_words("Mwangi ? Ridge box")
 }
 
-test "it has a say if the loss would leave it just enough light" {
+test "a dark reading has a say in where a break lies if the measured loss leaves it just enough light" {
   (bridge, found) = each(
     ("-6.448", "All light lost between Bridge and Mwangi (1 weak reading)"),
     ("-6.447", "All light lost between Bridge and Dairy (2 weak readings)"),
@@ -1288,7 +1285,7 @@ test "a dark reading that a break explains has no say in where a measured loss l
     == ["3.00 dB lost between OLT and Market (2 weak readings)"]
 }
 
-test "that goes for any dark reading beyond a break, even one that the loss could explain" {
+test "a dark reading beyond a break places no measured loss, even if that loss could explain it" {
   expect screen_with_readings(example(), [
     ("Wanjiru", "-20.35"),
     ("Dairy", "dark"),
