@@ -1,0 +1,51 @@
+test "the stock shows what the table needs, and what's short" {
+  var screen = road_screen()
+  screen.turn_to(:stock)
+  expect screen.line("10/90") == "10/90 any 0.66 10.2 1"
+  screen.press(down.repeat(4) + "0\r")
+  expect screen.line("10/90") == "10/90 0 0.66 10.2 1 short of 1"
+  screen.press(backspace + "\r")
+  expect screen.line("10/90") == "10/90 any 0.66 10.2 1"
+}
+
+test "a datasheet's loss changes the light, until the item is deleted" {
+  var screen = road_screen()
+  screen.turn_to(:stock)
+  screen.press(down.repeat(4) + right + right + "15\r")
+  expect screen.line("3 of").ends_with("tightest: A2, 1.12 dB to spare")
+  screen.press("d")
+  expect screen.line("3 of").ends_with("tightest: B1, 1.54 dB to spare")
+  expect screen.line("In the table but").ends_with("typical losses: 10/90")
+}
+
+test "a new splitter is listed once, with its smaller share first" {
+  var screen = road_screen()
+  screen.turn_to(:stock)
+  screen.press(end + "65/35\r")
+  expect screen.line("35/65") == "35/65 any 2.07 4.76"
+  screen.press(end + "35/65\r")
+  expect screen.text.contains("35/65 is already listed.")
+}
+
+// Types into a cell of the common stock.
+fn stock_after(ratio: Str, field: StockField, entry: Str) -> Screen {
+  row = stock.Stock.common().items.find_where(item => "{item.splitter}" == ratio)
+    else panic("{ratio} isn't a common splitter")
+  var screen = road_screen()
+  screen.turn_to(:stock)
+  screen.press(down.repeat(row) + right.repeat(Int(field)) + entry + "\r")
+  screen
+}
+
+test "a loss that no splitter could have is refused, with the least that's allowed" {
+  tap = stock_after("10/90", :tap_loss, each("8.999", ".72", "0", "-10.2"))
+  expect tap.text.contains("The tap loss of 10/90 must be at least 9 dB.")
+  main = stock_after("1:8", :main_loss, "8")
+  expect main.text.contains("The main loss of 1:8 must be at least 8.031 dB.")
+  expect tap.app.document.revision == 0 and main.app.document.revision == 0
+}
+
+test "a loss that's within 1 dB of what its share costs is accepted" {
+  expect stock_after("10/90", :tap_loss, "9").line("10/90") == "10/90 any 0.66 9 1"
+  expect stock_after("1:8", :main_loss, "9").line("1:8") == "1:8 any 9 1"
+}
