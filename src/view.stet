@@ -1,5 +1,5 @@
 // What the screen shows, and what each key does. Each page is in a part of its own.
-part budget_page, dialogs, network_page, stock_page, suggestion_dialog, suspects_page
+part budget_page, details_pane, dialogs, network_page, stock_page, suggestion_dialog, suspects_page
 
 import unicode
 import extra/term_ui as ui
