@@ -1,6 +1,7 @@
-// A Session runs the view with no terminal.
-import ./helpers { example, healthy_readings, healthy_road, ordinary_road, road, stock_of }
-import ./network { Baseline, Cable, Name, Network, Reading, Row }
+// The helpers that the screen's tests share, and the tests of what holds on every page. Each page
+// and dialog has its own tests beside it, and they can use all that's declared here.
+import ./helpers { example, road }
+import ./network { Reading }
 import ./plan { Plan }
 
 const down = "\x1b[B"
@@ -12,13 +13,48 @@ const end = "\x1b[F"
 const escape = "\x1b"
 const backspace = "\x7f"
 
+// A Session runs the view with no terminal.
 type Screen { app: App, session: ui.Session, text: Text = "" }
+
+// ## Opening a screen
 
 fn Screen.new(plan: Plan, size: (Int, Int) = (80, 24)) -> Screen {
   var screen = Screen { app: App.new(plan), session: ui.Session.new(size, theme) }
   screen.press("")
   screen
 }
+
+fn road_screen() -> Screen { Screen.new(Plan { network: road() }) }
+
+fn example_at(name: Str, field: Field) -> Screen {
+  var screen = Screen.new(example())
+  screen.go_to(name, field)
+  screen
+}
+
+fn screen_with_readings(plan: Plan, typed: [(Str, Str)]) -> Screen {
+  var screen = Screen.new(plan)
+  for (name, reading) in typed { screen.enter(name, :reading, reading) }
+  screen
+}
+
+// The example, with baselines at two homes that leave them little to spare.
+fn dim_road() -> Screen {
+  var screen = screen_with_readings(example(), [("Mutua", "-23.5"), ("Njeri", "-22")])
+  screen.keep_from("OLT")
+  screen
+}
+
+// A smaller tap at the church leaves Mutua in range only on paper.
+fn dimmer_road() -> Screen {
+  var screen = dim_road()
+  screen.enter("Church", :part, "15/85")
+  screen
+}
+
+fn Screen.reopened(self) -> Screen { Screen.new(Plan.from_json(@app.document.plan.to_json())) }
+
+// ## Typing
 
 fn Screen.press(edit self, keys: Str) {
   @session.send_keys(keys, uses_alt: false)
@@ -32,22 +68,6 @@ fn Screen.render(edit self) -> tui.Frame {
       app.suggest() catch _ { panic("no signal was sent") }
     }
   })
-}
-
-// Returns the first line that starts with this text, with single spaces between its words.
-fn Screen.line(self, start: Str) -> Text {
-  lines = @text.lines().map(line => line.trim_suffix("│").trim_suffix("┃").words().list().join(" "))
-  lines.first_where(line => line.starts_with(start)) else "no {start} in:\n{@text}"
-}
-
-fn Screen.has_words(self, words: Str) -> Bool { @text.words().list().join(" ").contains(words) }
-
-fn road_screen() -> Screen { Screen.new(Plan { network: road() }) }
-
-fn screen_with_readings(plan: Plan, typed: [(Str, Str)]) -> Screen {
-  var screen = Screen.new(plan)
-  for (name, reading) in typed { screen.enter(name, :reading, reading) }
-  screen
 }
 
 fn Screen.turn_to(edit self, page: Page) {
@@ -78,12 +98,46 @@ fn Screen.keep_from(edit self, name: Str) {
   @press("by")
 }
 
+// ## Reading the screen
+
+// Returns the first line that starts with this text, with single spaces between its words.
+fn Screen.line(self, start: Str) -> Text {
+  lines = @text.lines().map(line => line.trim_suffix("│").trim_suffix("┃").words().list().join(" "))
+  lines.first_where(line => line.starts_with(start)) else "no {start} in:\n{@text}"
+}
+
+fn Screen.has_words(self, words: Str) -> Bool { @text.words().list().join(" ").contains(words) }
+
+// The style in which this text is drawn.
+fn Screen.style_of(edit self, text: Str) -> Style? {
+  @render().runs().flat_map(line => line).first_where(run => run.text.contains(text))?.style
+}
+
+// Selects a home, and returns its row of the table from the Reading column on.
+fn Screen.outcome_of(edit self, name: Str) -> Text {
+  @go_to(name, :reading)
+  after_part = @line("{name} ").cut_text(" home ").1 else panic("{name} isn't a home")
+  after_part.words().list()[3..].join(" ")
+}
+
+// The line of this row's details that gives its expected light, if there is one.
+fn Screen.expectation_at(edit self, name: Str) -> Text? {
+  @go_to(name, :reading)
+  if @text.contains("It's expected") { @line("It's expected") } else { none }
+}
+
+fn borrowed(light: Str) -> Text {
+  "It's expected to read {light} dBm, borrowed from other rows' baselines."
+}
+
 // Turns to the Suspects page, and returns the findings that it lists.
 fn Screen.headlines(edit self) -> List<Text> {
   @turn_to(:suspects)
   (above_pane, some(_)) = @text.cut_text("\n─") else return []
   above_pane.lines()[2..].filter(line => not line.is_blank()).map(line => "{line.trim()}")
 }
+
+// ## The whole screen
 
 test "the example has a road whose far end is too dim" {
   expect Screen.new(example()).line("10 of")
@@ -95,6 +149,8 @@ test "a screen of any size can be drawn" (columns: u8, rows: u8, downs: u8) {
   screen.press(down.repeat(downs % 30))
   expect screen.text.lines().size <= rows
 }
+
+// ## Undo and redo
 
 test "an edit updates the light at every home beyond it, and can be undone and redone" {
   var screen = road_screen()
@@ -115,6 +171,22 @@ test "redo can't replace an edit that was made after the undo" {
   expect screen.text.contains("There's nothing to redo.")
   expect screen.line("End").starts_with("End T2 joint 7 ")
 }
+
+test "whatever keys are pressed, undo leads back to the first plan" (choices: List<u8>) {
+  set_time_limit(120s)
+  var screen = road_screen()
+  for choice in choices {
+    events = screen.session.active_events()
+    screen.session.send_event(events[choice % events.size])
+    screen.press("")
+    expect screen.app.document.survey.value == screen.app.document.plan.survey()
+  }
+
+  while screen.app.document.undo() {}
+  expect screen.app.document.plan.value == Plan { network: road() }
+}
+
+// ## Entries
 
 test "an entry that's refused stays open with the reason, and Esc leaves the plan alone" {
   var screen = road_screen()
@@ -138,26 +210,7 @@ test "the arrows can't move an entry to another row" {
   expect screen.line("T1").starts_with("T1 OLT 10/90 7 ")
 }
 
-test "whatever keys are pressed, undo leads back to the first plan" (choices: List<u8>) {
-  set_time_limit(120s)
-  var screen = road_screen()
-  for choice in choices {
-    events = screen.session.active_events()
-    screen.session.send_event(events[choice % events.size])
-    screen.press("")
-    expect screen.app.document.survey.value == screen.app.document.plan.survey()
-  }
-
-  while screen.app.document.undo() {}
-  expect screen.app.document.plan.value == Plan { network: road() }
-}
-
-test "dark can be typed straight into a reading, as a number can" {
-  var screen = road_screen()
-  screen.press(down.repeat(3) + right.repeat(6) + "-18\r" + down + "dark\r")
-  expect screen.line("A2") == "A2 ? A home 200 0 0 ▼dark -18.08 reads LOW"
-  expect screen.text.contains("dark no light") and not screen.text.contains("d delete")
-}
+// ## Typing straight into a cell
 
 // After `way` has led to a cell, typing the entry straight in does just what it does once Backspace
 // has opened that cell.
@@ -167,16 +220,6 @@ fn expect_typed_straight_in(way: Str, entry: Str) {
   opened.press(way + backspace + entry + "\r")
   expect straight.app.document.plan.value == opened.app.document.plan.value
   expect straight.text == opened.text
-}
-
-test "any reading can be typed straight in, at any row" (reading: Reading, downs: u8) {
-  shown = row_cells.text(Row { name: "A", part: :home, reading }, :reading)
-  expect_typed_straight_in(down.repeat(downs % 9) + right.repeat(6), shown)
-}
-
-test "each word for no light can be typed straight in, however it's capitalized" {
-  word = each("dark", "Dark", "DARK", "los", "Los", "LOS")
-  expect_typed_straight_in(down.repeat(each(2, 3)) + right.repeat(6), word)
 }
 
 test "a number that's typed straight in keeps its leading point" {
@@ -195,10 +238,21 @@ test "anything that's written like a number means the same typed straight in, on
   expect_typed_straight_in(way, entry)
 }
 
-fn example_at(name: Str, field: Field) -> Screen {
-  var screen = Screen.new(example())
-  screen.go_to(name, field)
-  screen
+test "dark can be typed straight into a reading, as a number can" {
+  var screen = road_screen()
+  screen.press(down.repeat(3) + right.repeat(6) + "-18\r" + down + "dark\r")
+  expect screen.line("A2") == "A2 ? A home 200 0 0 ▼dark -18.08 reads LOW"
+  expect screen.text.contains("dark no light") and not screen.text.contains("d delete")
+}
+
+test "any reading can be typed straight in, at any row" (reading: Reading, downs: u8) {
+  shown = row_cells.text(Row { name: "A", part: :home, reading }, :reading)
+  expect_typed_straight_in(down.repeat(downs % 9) + right.repeat(6), shown)
+}
+
+test "each word for no light can be typed straight in, however it's capitalized" {
+  word = each("dark", "Dark", "DARK", "los", "Los", "LOS")
+  expect_typed_straight_in(down.repeat(each(2, 3)) + right.repeat(6), word)
 }
 
 test "a name that's typed straight in renames the row, and deletes none" {
@@ -219,41 +273,4 @@ test "any capital begins a name or a feeder, whatever commands the rest would sp
   set_time_limit(120s)
   capital = each("ABCDEFGHIJKLMNOPQRSTUVWXYZĨŨÉ".char_list())
   expect_typed_straight_in(down.repeat(3) + right.repeat(each(0, 1)), "{capital}dyahiousrq")
-}
-
-// The line of this row's details that gives its expected light, if there is one.
-fn Screen.expectation_at(edit self, name: Str) -> Text? {
-  @go_to(name, :reading)
-  if @text.contains("It's expected") { @line("It's expected") } else { none }
-}
-
-fn borrowed(light: Str) -> Text {
-  "It's expected to read {light} dBm, borrowed from other rows' baselines."
-}
-
-fn Screen.reopened(self) -> Screen { Screen.new(Plan.from_json(@app.document.plan.to_json())) }
-
-fn dim_road() -> Screen {
-  var screen = screen_with_readings(example(), [("Mutua", "-23.5"), ("Njeri", "-22")])
-  screen.keep_from("OLT")
-  screen
-}
-
-// A smaller tap at the church leaves Mutua in range only on paper.
-fn dimmer_road() -> Screen {
-  var screen = dim_road()
-  screen.enter("Church", :part, "15/85")
-  screen
-}
-
-// Selects a home, and returns its row of the table from the Reading column on.
-fn Screen.outcome_of(edit self, name: Str) -> Text {
-  @go_to(name, :reading)
-  after_part = @line("{name} ").cut_text(" home ").1 else panic("{name} isn't a home")
-  after_part.words().list()[3..].join(" ")
-}
-
-// The style in which this text is drawn.
-fn Screen.style_of(edit self, text: Str) -> Style? {
-  @render().runs().flat_map(line => line).first_where(run => run.text.contains(text))?.style
 }
