@@ -1,4 +1,4 @@
-import ./helpers { healthy_road, ordinary_road, road }
+import ./helpers { example, healthy_road, ordinary_road, road }
 import ./network { Baseline, Cable, Name }
 import ./plan { Plan }
 
@@ -17,6 +17,21 @@ test "the details allow for a new home's own cable, as the room does" {
   screen.press(down + down)
   expect screen.line("Outputs") == "Outputs: -23.53 dBm, 6 of 8 free. Too dim for a new home."
   expect screen.line("A ").ends_with("room 0")
+}
+
+test "a new OLT's details say that it's too bright for a home" {
+  var screen = Screen.new(example())
+  screen.press("o")
+  expect screen.line("Output")
+    == "Output: 3.00 dBm, 1 of 1 free. Too bright for a home without a splitter."
+}
+
+test "a home's details end with a gauge, which points off its end if the light is out of range" {
+  var screen = example_at("Akinyi", :row_name)
+  expect screen.line("-27.00") == "-27.00 ╌╌╌╌╌●╌╌━━━━━━━━━━━━━━━━━━━━━━━━━━━━━━━━╌╌╌╌╌╌╌╌ -8.00"
+  screen.set_figure(:launch, "0")
+  screen.go_to("Akinyi", :row_name)
+  expect screen.line("-27.00").starts_with("-27.00 ◀") and not screen.text.contains("●")
 }
 
 test "the details give a row's borrowed light, which isn't in the table" {

@@ -1,10 +1,10 @@
 import ./helpers { example, healthy_readings, healthy_road, road }
 import ./plan { Plan }
 
-// What's in the open dialog, with single spaces between its words.
-fn Screen.question(self) -> Text {
-  inside = @text.lines().filter_map(line => line.cut_text("│ ").1?.cut_text(" │").0)
-  inside.join(" ").words().list().join(" ")
+// The title in the open dialog's top border.
+fn Screen.dialog_title(self) -> Text? {
+  border = try @text.lines().filter_map(line => line.cut_text("╭").1?.cut_text("╮").0).first()
+  "{border.replace("─", "").trim()}"
 }
 
 fn Screen.row_named(self, name: Str) -> Row {
@@ -24,6 +24,16 @@ test "d asks before it deletes a row" {
   expect screen.text.contains("Deleted 1 row.") and not screen.text.contains("Wanjiru")
   screen.press("u")
   expect screen.app.document.plan.value == example()
+}
+
+test "the question about deleting names its keys, and a capital Y isn't a yes" {
+  var screen = example_at("Wanjiru", :row_name)
+  screen.press("d")
+  expect screen.dialog_title() == "Delete"
+  expect screen.question() == "Delete Wanjiru? y delete any other key keep"
+  expect screen.text.contains("y delete  any other key keep")
+  screen.press("Y")
+  expect screen.app.dialog is none and screen.app.document.plan.network.rows.size == 24
 }
 
 test "D asks about a row and all that it feeds" {
@@ -159,6 +169,29 @@ test "x forgets the baselines at its row and beyond, after asking, and the other
 
   screen.press("uu")
   expect screen.app.document.plan.value == healthy_road()
+}
+
+test "the questions about baselines name their keys, ignore Ctrl-A and say what a yes did" {
+  var screen = screen_with_readings(example(), [("Wanjiru", "-20.35"), ("Otieno", "-17.4")])
+  screen.go_to("OLT", :reading)
+  screen.press("b")
+  expect screen.dialog_title() == "Keep baselines"
+  expect screen.question().contains("1 is weak now. Keeping a weak reading hides a fault.")
+  expect screen.text.contains("y keep  any other key cancel")
+  screen.press("\x01")
+  expect screen.dialog_title() == "Keep baselines"
+  screen.press("y")
+  expect screen.text.contains("Kept 2 baselines. Press u to undo.")
+
+  screen.press("x")
+  expect screen.dialog_title() == "Forget baselines"
+  expect screen.text.contains("y forget  any other key cancel")
+  screen.press("y")
+  expect screen.text.contains("Forgot 2 baselines. Press u to undo.")
+  screen.press("u")
+  expect screen.text.contains("Undone.")
+  screen.press("r")
+  expect screen.text.contains("Redone.")
 }
 
 test "with nothing to keep or forget, b and x say so without asking" {

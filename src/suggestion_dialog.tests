@@ -21,6 +21,28 @@ test "a suggestion is shown beside the table's own splitters, and changes nothin
   expect screen.app.document.plan.value == example()
 }
 
+test "a suggestion warns that readings will be out of date, and c clears them once it's taken" {
+  var screen = screen_with_readings(example(), [("Kamau", "-19.1")])
+  screen.turn_to(:suspects)
+  expect screen.text.contains("No reading is weaker or stronger than it should be.")
+  screen.press("s")
+  expect screen.has_words("Least to spare, in dB -1.01 3.45")
+  expect screen.question()
+    .contains("The readings were taken with the old splitters, so they'll be out of date.")
+  screen.press("\r")
+  expect screen.text.contains("Changed 4 splitters. Press u to undo.")
+  screen.press("c")
+  expect screen.text.contains("Cleared all readings. Press u to undo.")
+}
+
+test "a suggestion that leaves a home failing says what else to try" {
+  var screen = Screen.new(example())
+  screen.enter("Akinyi", :meters, "200000")
+  screen.press("s")
+  expect screen.question()
+    .contains("Some homes still fail. Try more stock, more launch power or less cable.")
+}
+
 test "no key changes the plan behind a suggestion, so taking it can't undo an edit" {
   var screen = Screen.new(example())
   screen.press(right.repeat(3) + "9\r")

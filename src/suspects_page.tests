@@ -55,6 +55,33 @@ test "a break isn't passed off as the small loss that an old reading beyond it s
   expect screen.has_words("Church reads weak, but Mutua is beyond it")
 }
 
+test "of the readings that tie, Measure again names the first with none of the others beyond it" {
+  (others, named): (List<(Str, Str)>, Str) = each(
+    ([("Wanjiru", "-17.345"), ("Otieno", "-17.36")], "Wanjiru"),
+    ([("School", "-0.42")], "Market box"),
+  )
+  var screen =
+    screen_with_readings(example(), [("Market", "-3"), ("Market box", "-6.295")] + others)
+  expect screen.headlines() == ["Measure Market again ({named} disagrees)"]
+}
+
+test "suspects are listed first and then readings in doubt, each in the table's order" {
+  var screen = screen_with_readings(example(), [
+    ("Wanjiru", "dark"),
+    ("Otieno", "-17.4"),
+    ("Duka", "-15"),
+    ("School box", "-12"),
+    ("Kamau", "-19.1"),
+    ("Mutua", "-23.92"),
+  ])
+  expect screen.headlines() == [
+    "All light lost between Market box and Wanjiru (1 weak reading)",
+    "3.00 dB lost between School and Mutua (1 weak reading)",
+    "Duka reads stronger than predicted",
+    "Measure School box again (Kamau disagrees)",
+  ]
+}
+
 // ## Darkness
 
 const dark_far_homes: List<(Str, Str)> = [("Kiprop", "dark"), ("Mwangi", "dark")]

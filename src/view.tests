@@ -108,6 +108,12 @@ fn Screen.line(self, start: Str) -> Text {
 
 fn Screen.has_words(self, words: Str) -> Bool { @text.words().list().join(" ").contains(words) }
 
+// What's in the open dialog, with single spaces between its words.
+fn Screen.question(self) -> Text {
+  inside = @text.lines().filter_map(line => line.cut_text("│ ").1?.cut_text(" │").0)
+  inside.join(" ").words().list().join(" ")
+}
+
 // The style in which this text is drawn.
 fn Screen.style_of(edit self, text: Str) -> Style? {
   @render().runs().flat_map(line => line).first_where(run => run.text.contains(text))?.style
