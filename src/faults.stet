@@ -429,35 +429,3 @@ fn stretch_to(network: Network, evidence: Map<Spot, Evidence>, last: Spot) -> Li
 
   stretch.reversed()
 }
-
-// Returns, for each row, the row at or beyond it that has the least shortfall, and that amount.
-pub fn least_shortfalls(network: Network, shortfalls: [MicroDb?]) -> List<(Size, MicroDb)?> {
-  require shortfalls.size == network.rows.size
-  claim result.size == shortfalls.size and are_measured(network, shortfalls, result)
-  claim every row, found in result {
-    every beyond, shortfall in shortfalls {
-      if shortfall is some(amount) and is_upstream(network, :cable(row), beyond) {
-        is_at_most(found, amount)
-      }
-    }
-  } by {
-    least_reaches_back(network, result, row, beyond)
-  }
-
-  var least = List<(Size, MicroDb)?>.filled_by(shortfalls.size, row => (row, try shortfalls[row]))
-  for row in reverse 0..shortfalls.size {
-    invariant least.size == shortfalls.size and are_measured(network, shortfalls, least)
-    invariant every at, shortfall in shortfalls {
-      if shortfall is some(amount) { is_at_most(least[at], amount) }
-    }
-
-    // A row comes after its feeder, so it has heard from all its branches before its own turn.
-    invariant reach_feeders(network, least, from: row)
-
-    feed = network.feeds[row] else continue
-    here = least[row] else continue
-    if not (least[feed.row] is some(other) and other.1 < here.1) { least[feed.row] = here }
-  }
-
-  least
-}

@@ -1,7 +1,10 @@
 // What the field readings show: the suspect stretches, and then the readings that are in doubt.
 // Readings are judged against `expected`, which has each row's expected light.
+part proofs/findings
+
 import ./decibels { MicroDb, micro }
 import ./faults { Spot, Suspect }
+import ./network { Network }
 import ./plan { Plan }
 import ./readings
 
@@ -152,7 +155,7 @@ fn find_contradictions(plan: Plan, expected: [MicroDb]) -> List<Size?> {
     if rows[at].reading is :dbm(shown) { expected[at] - micro(shown) } else { none }
   })
 
-  least = faults.least_shortfalls(plan.network, measured)
+  least = least_shortfalls(plan.network, measured)
   List<Size?>.filled_by(rows.size, at => {
     (beyond, shortfall) = try least[at]
     if readings.disagrees(plan.budget, rows[at].reading, expected[at], shortfall) {
@@ -161,6 +164,39 @@ fn find_contradictions(plan: Plan, expected: [MicroDb]) -> List<Size?> {
       none
     }
   })
+}
+
+// Returns, for each row, the row at or beyond it that has the least shortfall, and that amount. Of
+// those that tie, it's the first in the table that has none of the others beyond it.
+fn least_shortfalls(network: Network, shortfalls: [MicroDb?]) -> List<(Size, MicroDb)?> {
+  require shortfalls.size == network.rows.size
+  claim result.size == shortfalls.size and are_measured(network, shortfalls, result)
+  claim every row, found in result {
+    every beyond, shortfall in shortfalls {
+      if shortfall is some(amount) and faults.is_upstream(network, :cable(row), beyond) {
+        is_at_most(found, amount)
+      }
+    }
+  } by {
+    least_reaches_back(network, result, row, beyond)
+  }
+
+  var least = List<(Size, MicroDb)?>.filled_by(shortfalls.size, row => (row, try shortfalls[row]))
+  for row in reverse 0..shortfalls.size {
+    invariant least.size == shortfalls.size and are_measured(network, shortfalls, least)
+    invariant every at, shortfall in shortfalls {
+      if shortfall is some(amount) { is_at_most(least[at], amount) }
+    }
+
+    // A row comes after its feeder, so it has heard from all its branches before its own turn.
+    invariant reach_feeders(network, least, from: row)
+
+    feed = network.feeds[row] else continue
+    here = least[row] else continue
+    if not (least[feed.row] is some(other) and other.1 < here.1) { least[feed.row] = here }
+  }
+
+  least
 }
 
 // The row at which to start looking.
