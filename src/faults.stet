@@ -31,17 +31,22 @@ pub spec fn is_upstream(network: Network, spot: Spot, row: Size) -> Bool {
   spot == :part(feed.row) or is_upstream(network, spot, feed.row)
 }
 
-pub data Suspect {
+// A loss of light somewhere on a stretch. A Map of faults has each under its stretch's last spot.
+pub data Fault {
   // The readings can't tell these spots apart. They're in the order that the light meets them.
   stretch: List<Spot>,
-  // What's lost here, beyond what the suspects upstream lose. None means all of the light.
-  loss: MicroDb?,
-  // The rows whose readings it explains.
-  explains: List<Size>,
+  // What's lost here, beyond what the faults upstream lose. At a break it's `readings.total_loss`,
+  // as a dark reading's shortfall is.
+  loss: MicroDb,
 }
 
+pub fn Fault.is_break(self) -> Bool { @loss == readings.total_loss }
+
+// A fault, and the rows whose readings it explains.
+pub data Suspect { fault: Fault, explains: List<Size> }
+
 pub spec fn is_sound(network: Network, suspect: Suspect) -> Bool {
-  not suspect.stretch.is_empty() and every spot in suspect.stretch {
+  not suspect.fault.stretch.is_empty() and every spot in suspect.fault.stretch {
     every row in suspect.explains { is_upstream(network, spot, row) }
   }
 }
@@ -60,11 +65,11 @@ pub spec fn fits_readings(
     })
     and (every row, shortfall in shortfalls {
       if shortfall is not none
-          and every spot in suspect.stretch { is_upstream(network, spot, row) } {
+          and every spot in suspect.fault.stretch { is_upstream(network, spot, row) } {
         suspect.explains.has(row)
       }
     })
-    and every spot in suspect.stretch {
+    and every spot in suspect.fault.stretch {
       every row, shortfall in shortfalls {
         if shortfall is some(found) and is_upstream(network, spot, row) {
           suspect.explains.has(row) or found == readings.total_loss
@@ -111,14 +116,14 @@ pub fn find_suspects(
   for last, fault in faults {
     explains =
       explained.get(last) else panic("a fault is placed only where there's a reading beyond")
-    suspects.push(Suspect { stretch: fault.stretch, loss: fault.loss, explains })
+    suspects.push(Suspect { fault, explains })
   }
 
-  suspects.sorted_by(suspect => (suspect.stretch[0].row_of(), suspect.stretch[0] is :part(_)))
+  suspects.sorted_by(suspect => {
+    first = suspect.fault.stretch[0]
+    (first.row_of(), first is :part(_))
+  })
 }
-
-// Faults are kept in a Map, by the last spot of their stretch.
-data Fault { stretch: List<Spot>, loss: MicroDb? }
 
 // Locates the breaks and the measured losses, each by just the readings that have a say in them.
 fn locate_apart(
@@ -132,7 +137,7 @@ fn locate_apart(
   claim cover_readings(network, shortfalls, 1000 * budget.tolerance.units, result)
 
   by_all = locate(network, budget, levels, shortfalls)
-  if by_all.all((_, fault) => fault.loss is not none) { return by_all }
+  if by_all.all((_, fault) => not fault.is_break()) { return by_all }
 
   // Darkness that the measured losses could explain doesn't show where a break is.
   lost = measured_losses(network, by_all)
@@ -141,7 +146,7 @@ fn locate_apart(
     row => is_too_dim(levels[row], lost[row], micro(budget.lower_limit)),
   )
   var faults = locate(network, budget, levels, without_dark(shortfalls, is_dimmed))
-  faults.retain((_, fault) => fault.loss is none)
+  faults.retain((_, fault) => fault.is_break())
 
   // And darkness beyond a break doesn't show what was lost before it.
   uncut = without_dark(shortfalls, are_beyond(network, faults))
@@ -180,15 +185,19 @@ fn measured_losses(network: Network, faults: Map<Spot, Fault>) -> List<MicroDb> 
   var lost = List<MicroDb>()
   for row, feed in network.feeds {
     earlier = if feed is some(outlet) {
-      lost[outlet.row] + (faults.get(:part(outlet.row))?.loss else 0)
+      lost[outlet.row] + measured_loss_at(faults, :part(outlet.row))
     } else {
       0
     }
 
-    lost.push(earlier + (faults.get(:cable(row))?.loss else 0))
+    lost.push(earlier + measured_loss_at(faults, :cable(row)))
   }
 
   lost
+}
+
+fn measured_loss_at(faults: Map<Spot, Fault>, last: Spot) -> MicroDb {
+  if faults.get(last) is some(fault) and not fault.is_break() { fault.loss } else { 0 }
 }
 
 // Returns whether each row is beyond the whole stretch of one of these faults.
@@ -221,16 +230,12 @@ fn locate(
   claim cover_readings(network, shortfalls, 1000 * budget.tolerance.units, result)
 
   evidence = gather_evidence(network, levels, shortfalls)
-  losses = place_faults(network, evidence, micro(budget.tolerance), micro(budget.lower_limit))
-  var faults = Map<Spot, Fault>()
-  for last, loss in losses {
-    stretch = stretch_to(network, evidence, last)
-    prove is_placed(network, shortfalls, 1000 * budget.tolerance.units, last, stretch) by {
-      least_covers_readings(network, shortfalls, evidence, last)
-      stretch_covers_readings(network, shortfalls, evidence, last)
-    }
-
-    faults[last] = Fault { stretch, loss }
+  faults = place_faults(network, evidence, micro(budget.tolerance), micro(budget.lower_limit))
+  prove every last, fault in faults {
+    is_placed(network, shortfalls, 1000 * budget.tolerance.units, last, fault.stretch)
+  } by {
+    least_covers_readings(network, shortfalls, evidence, last)
+    stretch_covers_readings(network, shortfalls, evidence, last)
   }
 
   faults
@@ -308,20 +313,22 @@ fn pass_back(edit evidence: Map<Spot, Evidence>, network: Network, spot: Spot) {
   }
 }
 
-// Returns the landmark at which each suspect stretch ends, with its loss, in the table's order.
+// Walks out from the OLTs, and ends a fault at each landmark where more has been lost than the
+// faults on the way account for.
 fn place_faults(
   network: Network,
   evidence: Map<Spot, Evidence>,
   tolerance: MicroDb,
   lower_limit: MicroDb,
-) -> Map<Spot, MicroDb?> {
+) -> Map<Spot, Fault> {
   proved require tolerance >= 0
   claim every spot, _ in result { evidence.get(spot) is some(here) and here.least > tolerance }
+  claim every last, fault in result { is_stretch_to(network, evidence, last, fault.stretch) }
   claim every row in 0..network.rows.size {
     is_blamed(network, evidence, tolerance, result, :cable(row))
   }
 
-  var faults = Map<Spot, MicroDb?>(), blamed = Map<Spot, MicroDb>()
+  var faults = Map<Spot, Fault>(), blamed = Map<Spot, MicroDb>()
   for row in 0..network.rows.size {
     invariant every _, amount in blamed { amount >= 0 }
     invariant every done, amount in blamed {
@@ -349,7 +356,8 @@ fn place_faults(
         and not here.is_darkened_by(so_far, lower_limit)
       blamed[spot] = if is_fault { here.least } else { so_far }
       if is_fault {
-        faults[spot] = if here.least == readings.total_loss { none } else { here.least - so_far }
+        loss = if here.least == readings.total_loss { here.least } else { here.least - so_far }
+        faults[spot] = Fault { stretch: stretch_to(network, evidence, spot), loss }
       }
     }
   }
@@ -398,14 +406,7 @@ fn readings_beyond(
 
 // Returns the spots after the previous landmark, up to and including this one.
 fn stretch_to(network: Network, evidence: Map<Spot, Evidence>, last: Spot) -> List<Spot> {
-  claim result.has(last)
-  claim every row: Size {
-    if is_upstream(network, last, row) {
-      every spot in result { is_upstream(network, spot, row) }
-    }
-  }
-
-  claim every spot in result { is_in_stretch(network, evidence, spot, last) }
+  claim is_stretch_to(network, evidence, last, result)
 
   var stretch: List<Spot> = [last], spot = last
   while before(network, spot) is some(earlier) and not evidence[earlier].is_landmark {

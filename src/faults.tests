@@ -18,12 +18,12 @@ fn suspects_for(found: [(Str, Int)]) -> List<Text> {
   }
 
   suspects_in(network, shortfalls).map(suspect => {
-    spots = suspect.stretch.map(spot => match spot {
+    spots = suspect.fault.stretch.map(spot => match spot {
       :cable(row) => "-{network.rows[row].name}"
       :part(row) => "[{network.rows[row].name}]"
     })
 
-    loss = if suspect.loss is some(amount) { "{amount / 1_000_000}" } else { "all" }
+    loss = if suspect.fault.is_break() { "all" } else { "{suspect.fault.loss / 1_000_000}" }
     "{spots.join("")} loses {loss}: {suspect.explains.map(row => "{network.rows[row].name}").join(" ")}"
   })
 }
@@ -96,7 +96,8 @@ test "a planted fault is found, with its loss, if any reading lies beyond it" (
   suspects = suspects_in(network, shortfalls)
   expect suspects.size == min(dimmed.size, 1)
   for suspect in suspects {
-    expect suspect.stretch.has(planted) and suspect.loss == 4_000_000 and suspect.explains == dimmed
+    expect suspect.fault.stretch.has(planted) and suspect.fault.loss == 4_000_000
+    expect suspect.explains == dimmed
   }
 }
 
@@ -117,7 +118,7 @@ test "a suspect explains every reading beyond it, and a weak reading is left out
   suspects = suspects_in(network, shortfalls)
   for suspect in suspects {
     expect not suspect.explains.is_empty() and suspect.explains.all(row => weak.has(row))
-    for spot in suspect.stretch {
+    for spot in suspect.fault.stretch {
       expect suspect.explains == read.filter(row => ways[row].has(spot))
     }
   }

@@ -21,7 +21,7 @@ pub spec fn is_sound(plan: Plan, expected: [MicroDb], finding: Finding) -> Bool 
       and (every row in suspect.explains {
         reads_weak(plan, expected, row) and not is_contradicted(plan, expected, row)
       })
-      and every spot in suspect.stretch { not is_cleared(plan, expected, spot) }
+      and every spot in suspect.fault.stretch { not is_cleared(plan, expected, spot) }
     :contradicted(row, beyond) => contradicts(plan, expected, beyond, row)
     :too_strong(row) => reads_strong(plan, expected, row)
   }
@@ -202,7 +202,7 @@ fn least_shortfalls(network: Network, shortfalls: [MicroDb?]) -> List<(Size, Mic
 // The row at which to start looking.
 pub fn Finding.first_row(self) -> Size {
   match self {
-    :suspect(suspect) => suspect.stretch[0].row_of()
+    :suspect(suspect) => suspect.fault.stretch[0].row_of()
     :contradicted(row, _) | :too_strong(row) => row
   }
 }

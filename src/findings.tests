@@ -2,6 +2,7 @@ import random
 import ./budget { Budget }
 import ./decibels { Db, Dbm, micro }
 import ./expectation
+import ./faults { Fault }
 import ./helpers { Growth, grow, with_odd_baselines }
 import ./network { Network, Reading }
 
@@ -51,7 +52,8 @@ test "one fault of any size gives one suspect at most, which holds the fault" (
   suspects = suspects_of(read_with(network, [(fault, loss)], skipped))
   expect suspects.size <= 1
   for suspect in suspects {
-    expect suspect.stretch.has(fault) and (suspect.loss else loss) == loss
+    expect suspect.fault.stretch.has(fault)
+      and (suspect.fault.is_break() or suspect.fault.loss == loss)
   }
 }
 
@@ -66,8 +68,7 @@ test "a break beyond a fault is found just when a receiver would otherwise have 
   suspects =
     suspects_of(read_with(network, [(:cable(0), loss), (:cable(cut), whole_loss)], skipped: 0))
   levels = Plan { network }.survey().levels
-  ends =
-    suspects.filter(suspect => suspect.loss is none).filter_map(suspect => suspect.stretch.last())
+  ends = breaks_in(suspects).filter_map(suspect => suspect.fault.stretch.last())
   if received(levels[cut] - loss) is :dark {
     expect ends.is_empty()
   } else {
@@ -86,11 +87,11 @@ fn any_spot(network: Network, edit rng: random.Rng) -> Spot {
 fn most_rows(edit rng: random.Rng) -> u64 { rng.next() | rng.next() }
 
 fn losses_in(suspects: [Suspect]) -> List<Suspect> {
-  suspects.filter(suspect => suspect.loss is not none)
+  suspects.filter(suspect => not suspect.fault.is_break())
 }
 
 fn breaks_in(suspects: [Suspect]) -> List<Suspect> {
-  suspects.filter(suspect => suspect.loss is none)
+  suspects.filter(suspect => suspect.fault.is_break())
 }
 
 test "a measured loss and a cut each get a stretch that holds them, unless they read alike" (
@@ -106,7 +107,7 @@ test "a measured loss and a cut each get a stretch that holds them, unless they 
     (losses, breaks) = (losses_in(suspects), breaks_in(suspects))
     if losses.is_empty() { continue }
     expect losses.size == 1 and breaks.size <= 1
-    expect breaks.all(found => found.stretch.has(cut))
+    expect breaks.all(found => found.fault.stretch.has(cut))
 
     // Darkness from the cut is put down to the loss, if that could explain it and no break does.
     is_mistaken = any at, row in plan.network.rows {
@@ -116,7 +117,7 @@ test "a measured loss and a cut each get a stretch that holds them, unless they 
         and losses[0].explains.has(at)
     }
 
-    if not is_mistaken { expect losses[0].stretch.has(fault) }
+    if not is_mistaken { expect losses[0].fault.stretch.has(fault) }
   }
 }
 
@@ -130,33 +131,31 @@ fn suspects_without_dark(plan: Plan, is_cleared: fn(Size) -> Bool) -> List<Suspe
   suspects_of(Plan { ..plan, network: Network.of(rows) })
 }
 
-fn places(suspects: [Suspect]) -> List<(List<Spot>, MicroDb?)> {
-  suspects.map(suspect => (suspect.stretch, suspect.loss))
-}
+fn faults_of(suspects: [Suspect]) -> List<Fault> { suspects.map(suspect => suspect.fault) }
 
 // Compares the suspects with those of fewer readings, by the rules in NOTES.md.
 fn expect_darkness_to_count_once(plan: Plan) {
   (network, expected, suspects) = (plan.network, expected_in(plan), suspects_of(plan))
   (losses, breaks) = (losses_in(suspects), breaks_in(suspects))
   undimmed = suspects_without_dark(plan, row => {
-    could_lose = losses.filter(found => is_beyond(network, found.stretch[0], row))
-    expected[row] - could_lose.filter_map(found => found.loss).sum()
-      < micro(plan.budget.lower_limit)
+    could_lose = losses.filter(found => is_beyond(network, found.fault.stretch[0], row))
+    expected[row] - could_lose.sum(found => found.fault.loss) < micro(plan.budget.lower_limit)
   })
 
-  expect places(breaks) == places(breaks_in(undimmed))
+  expect faults_of(breaks) == faults_of(breaks_in(undimmed))
 
   uncut = suspects_without_dark(plan, row => breaks.any(found => found.explains.has(row)))
-  expect places(losses) == places(uncut)
+  expect faults_of(losses) == faults_of(uncut)
 
   lit = suspects_without_dark(plan, _ => true)
-  expect losses.map(found => (found.stretch[0], found.loss))
-    == lit.map(found => (found.stretch[0], found.loss))
+  expect losses.map(found => (found.fault.stretch[0], found.fault.loss))
+    == lit.map(found => (found.fault.stretch[0], found.fault.loss))
 
   explained = suspects.flat_map(suspect => suspect.explains)
   for suspect in suspects {
     for row in explained {
-      expect suspect.explains.has(row) == suspect.stretch.all(spot => is_beyond(network, spot, row))
+      expect suspect.explains.has(row)
+        == suspect.fault.stretch.all(spot => is_beyond(network, spot, row))
     }
   }
 }

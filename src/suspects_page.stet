@@ -54,14 +54,10 @@ fn headline(document: Document, finding: Finding) -> Text {
   network = document.plan.network
   match finding {
     :suspect(suspect) => {
-      loss = if suspect.loss is some(amount) {
-        "{decibels.text(amount)} dB lost"
-      } else {
-        "All light lost"
-      }
-
+      fault = suspect.fault
+      loss = if fault.is_break() { "All light lost" } else { "{decibels.text(fault.loss)} dB lost" }
       count = suspect.explains.size.with_noun("weak reading", "weak readings")
-      "{loss} {whereabouts(network, suspect)} ({count})"
+      "{loss} {whereabouts(network, fault.stretch)} ({count})"
     }
     :contradicted(row, beyond) =>
       "Measure {network.rows[row].name} again ({network.rows[beyond].name} disagrees)"
@@ -72,8 +68,8 @@ fn headline(document: Document, finding: Finding) -> Text {
   }
 }
 
-fn whereabouts(network: Network, suspect: Suspect) -> Text {
-  (first, last) = (suspect.stretch[0], suspect.stretch[suspect.stretch.size - 1])
+fn whereabouts(network: Network, stretch: [Spot]) -> Text {
+  (first, last) = (stretch[0], stretch[stretch.size - 1])
   start = if first is :cable(row) and network.feeds[row] is some(feed) {
     feed.row
   } else {
@@ -87,7 +83,7 @@ fn whereabouts(network: Network, suspect: Suspect) -> Text {
 fn explanation(network: Network, finding: Finding) -> Text {
   match finding {
     :suspect(suspect) => {
-      places = suspect.stretch.map(spot => spot_text(network, spot)).join("; ")
+      places = suspect.fault.stretch.map(spot => spot_text(network, spot)).join("; ")
       rows = suspect.explains.map(row => "{network.rows[row].name}").join(", ")
       "Check {places}.\nIt explains the weak readings at {rows}."
     }
@@ -109,6 +105,6 @@ fn spot_text(network: Network, spot: Spot) -> Text {
 // Whether a suspect stretch passes through this row's cable or its part.
 fn is_suspected(document: Document, row: Size) -> Bool {
   document.findings.any(finding => {
-    finding is :suspect(suspect) and suspect.stretch.any(spot => spot.row_of() == row)
+    finding is :suspect(suspect) and suspect.fault.stretch.any(spot => spot.row_of() == row)
   })
 }

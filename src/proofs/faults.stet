@@ -62,7 +62,7 @@ spec fn is_measured(
   }
 }
 
-spec fn has_fault_on_way(network: Network, faults: Map<Spot, MicroDb?>, spot: Spot) -> Bool {
+spec fn has_fault_on_way(network: Network, faults: Map<Spot, Fault>, spot: Spot) -> Bool {
   any fault, _ in faults { leads_to(network, fault, spot) }
 }
 
@@ -71,7 +71,7 @@ spec fn is_blamed(
   network: Network,
   evidence: Map<Spot, Evidence>,
   tolerance: Int,
-  faults: Map<Spot, MicroDb?>,
+  faults: Map<Spot, Fault>,
   spot: Spot,
 ) -> Bool {
   here = evidence.get(spot) else return true
@@ -175,6 +175,22 @@ spec fn is_in_stretch(
       and evidence.get(earlier) is some(there)
       and not there.is_landmark
       and is_in_stretch(network, evidence, spot, earlier))
+}
+
+// The stretch has `last`, and only spots that are on the way to it, after the previous landmark.
+spec fn is_stretch_to(
+  network: Network,
+  evidence: Map<Spot, Evidence>,
+  last: Spot,
+  stretch: [Spot],
+) -> Bool {
+  stretch.has(last)
+    and (every row: Size {
+      if is_upstream(network, last, row) {
+        every spot in stretch { is_upstream(network, spot, row) }
+      }
+    })
+    and every spot in stretch { is_in_stretch(network, evidence, spot, last) }
 }
 
 proof fn upstream_leads_to_cable(network: Network, spot: Spot, row: Size) {
