@@ -2,9 +2,10 @@
 //
 // A fault dims every reading beyond it alike. So the most that can have been lost on the way to a
 // spot is the least shortfall of any reading beyond it, and a fault lies wherever that amount rises
-// by more than the tolerance. But darkness shows no further fault where those upstream already
-// leave too little light to see. And a dark reading helps to place either a break or the measured
-// losses, but never both.
+// by more than the tolerance. `locate` finds those.
+//
+// A dark reading gives no figure. It may come of a break, or of measured losses that leave too
+// little light to see, and it helps to place only one of the two. `locate_apart` sees to that.
 part proofs/faults
 
 import ./budget { Budget }
@@ -90,8 +91,8 @@ pub spec fn is_in_order(
   }
 }
 
-// `levels` has each row's expected light, and `shortfalls` how far its reading is below that, if it
-// has one.
+// `levels` has each row's expected light, and `shortfalls` how far its reading is below that. A
+// shortfall of none means that the row has no reading with a say.
 pub fn find_suspects(
   network: Network,
   budget: Budget,
@@ -125,7 +126,49 @@ pub fn find_suspects(
   })
 }
 
+// Returns the rows that have a reading beyond each fault, by walking back from each reading.
+fn readings_beyond(
+  network: Network,
+  faults: Map<Spot, Fault>,
+  shortfalls: [MicroDb?],
+) -> Map<Spot, List<Size>> {
+  require shortfalls.size == network.rows.size
+  claim every spot, rows in result {
+    every row in rows { is_upstream(network, spot, row) }
+  }
+
+  claim every _, rows in result {
+    not rows.is_empty()
+      and every row in rows { row < shortfalls.size and shortfalls[row] is not none }
+  }
+
+  claim every row in 0..shortfalls.size { lists_reading(network, faults, shortfalls, result, row) }
+
+  var beyond = Map<Spot, List<Size>>()
+  for row, shortfall in shortfalls {
+    if shortfall is none { continue }
+    var spot = Spot.cable(row)
+    loop {
+      invariant is_upstream(network, spot, row)
+      invariant every done in 0..row { lists_reading(network, faults, shortfalls, beyond, done) }
+      invariant every fault, _ in faults {
+        if is_upstream(network, fault, row) {
+          leads_to(network, fault, spot) or (beyond.get(fault) is some(rows) and rows.has(row))
+        }
+      }
+
+      if faults.has(spot) { beyond.get_or_insert(spot, []).push(row) }
+      spot = before(network, spot) else break
+    }
+  }
+
+  beyond
+}
+
+// ## Which dark readings have a say
+
 // Locates the breaks and the measured losses, each by just the readings that have a say in them.
+// That takes up to three passes, since who has a say in one depends on where the other lies.
 fn locate_apart(
   network: Network,
   budget: Budget,
@@ -136,19 +179,20 @@ fn locate_apart(
   claim are_placed(network, shortfalls, 1000 * budget.tolerance.units, result)
   claim cover_readings(network, shortfalls, 1000 * budget.tolerance.units, result)
 
+  // The first pass finds how large each measured loss is and where its stretch begins, which no
+  // dark reading affects. If it finds no break, every reading has a say in where those stretches
+  // end too.
   by_all = locate(network, budget, levels, shortfalls)
   if by_all.all((_, fault) => not fault.is_break()) { return by_all }
 
-  // Darkness that the measured losses could explain doesn't show where a break is.
-  lost = measured_losses(network, by_all)
-  is_dimmed = List.filled_by(
-    levels.size,
-    row => is_too_dim(levels[row], lost[row], micro(budget.lower_limit)),
-  )
-  var faults = locate(network, budget, levels, without_dark(shortfalls, is_dimmed))
+  // The second places the breaks, without the darkness that those losses could explain.
+  undimmed = without_dark(shortfalls, are_dimmed_out(network, budget, levels, by_all))
+  var faults = locate(network, budget, levels, undimmed)
   faults.retain((_, fault) => fault.is_break())
 
-  // And darkness beyond a break doesn't show what was lost before it.
+  // The third places the measured losses, without the darkness that those breaks explain. That's
+  // every reading beyond a break, and a fault ends only where there's a reading beyond. So none of
+  // these has the same last spot as a break, and none takes a break's place in the Map.
   uncut = without_dark(shortfalls, are_beyond(network, faults))
   losses = locate(network, budget, levels, uncut)
   spec breaks = faults
@@ -171,13 +215,28 @@ fn locate_apart(
   faults
 }
 
-// Leaves out the dark readings at these rows.
-fn without_dark(shortfalls: [MicroDb?], is_left_out: [Bool]) -> List<MicroDb?> {
-  require is_left_out.size == shortfalls.size
+// Whether measured losses could explain darkness where this much light is expected. It's asked in
+// two places, and neither can do the other's job:
+// - `place_faults` asks it of all the readings beyond a spot, so as not to put a break where the
+//   losses explain every one. It has to ask as it goes, since it's still finding those losses.
+// - `are_dimmed_out` asks it of each reading, once the losses are known. One that they explain may
+//   share a spot with one that they don't, and mustn't cut short the stretch of that one's break.
+fn is_dimmed_out(expected: MicroDb, lost: MicroDb, lower_limit: MicroDb) -> Bool {
+  lost > 0 and expected - lost < lower_limit
+}
 
-  List<MicroDb?>.filled_by(shortfalls.size, row => {
-    if is_left_out[row] and shortfalls[row] == readings.total_loss { none } else { shortfalls[row] }
-  })
+// Returns whether the measured losses among these faults could explain darkness at each row.
+fn are_dimmed_out(
+  network: Network,
+  budget: Budget,
+  levels: [MicroDb],
+  faults: Map<Spot, Fault>,
+) -> List<Bool> {
+  lost = measured_losses(network, faults)
+  List.filled_by(
+    levels.size,
+    row => is_dimmed_out(levels[row], lost[row], micro(budget.lower_limit)),
+  )
 }
 
 // Returns what the faults on the way to each row lose, breaks apart.
@@ -217,6 +276,17 @@ fn are_beyond(network: Network, faults: Map<Spot, Fault>) -> List<Bool> {
 
   beyond
 }
+
+// Leaves out the dark readings at these rows.
+fn without_dark(shortfalls: [MicroDb?], is_left_out: [Bool]) -> List<MicroDb?> {
+  require is_left_out.size == shortfalls.size
+
+  List<MicroDb?>.filled_by(shortfalls.size, row => {
+    if is_left_out[row] and shortfalls[row] == readings.total_loss { none } else { shortfalls[row] }
+  })
+}
+
+// ## One pass
 
 // Locates the faults, giving every one of these readings a say.
 fn locate(
@@ -258,12 +328,7 @@ fn Evidence.is_darkened_by(self, lost: MicroDb, lower_limit: MicroDb) -> Bool {
   // A break is never hidden where a receiver would still have had light.
   claim if @brightest - lost >= lower_limit { not result }
 
-  @least == readings.total_loss and is_too_dim(@brightest, lost, lower_limit)
-}
-
-// A loss takes this expected light below what a receiver can see.
-fn is_too_dim(expected: MicroDb, lost: MicroDb, lower_limit: MicroDb) -> Bool {
-  lost > 0 and expected - lost < lower_limit
+  @least == readings.total_loss and is_dimmed_out(@brightest, lost, lower_limit)
 }
 
 // A spot with no reading beyond it is left out.
@@ -363,45 +428,6 @@ fn place_faults(
   }
 
   faults
-}
-
-// Returns the rows that have a reading beyond each fault, by walking back from each reading.
-fn readings_beyond(
-  network: Network,
-  faults: Map<Spot, Fault>,
-  shortfalls: [MicroDb?],
-) -> Map<Spot, List<Size>> {
-  require shortfalls.size == network.rows.size
-  claim every spot, rows in result {
-    every row in rows { is_upstream(network, spot, row) }
-  }
-
-  claim every _, rows in result {
-    not rows.is_empty()
-      and every row in rows { row < shortfalls.size and shortfalls[row] is not none }
-  }
-
-  claim every row in 0..shortfalls.size { lists_reading(network, faults, shortfalls, result, row) }
-
-  var beyond = Map<Spot, List<Size>>()
-  for row, shortfall in shortfalls {
-    if shortfall is none { continue }
-    var spot = Spot.cable(row)
-    loop {
-      invariant is_upstream(network, spot, row)
-      invariant every done in 0..row { lists_reading(network, faults, shortfalls, beyond, done) }
-      invariant every fault, _ in faults {
-        if is_upstream(network, fault, row) {
-          leads_to(network, fault, spot) or (beyond.get(fault) is some(rows) and rows.has(row))
-        }
-      }
-
-      if faults.has(spot) { beyond.get_or_insert(spot, []).push(row) }
-      spot = before(network, spot) else break
-    }
-  }
-
-  beyond
 }
 
 // Returns the spots after the previous landmark, up to and including this one.
