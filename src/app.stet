@@ -26,22 +26,16 @@ pub table Page | title: Str {
 // The plan as it would be with the suggested splitters. `changed` has the rows that differ.
 pub data Proposal { plan: Frozen<Plan>, changed: List<Size>, summary: Summary, is_cut_short: Bool }
 
-// What would be left if the row with this name were deleted.
-pub data Deletion { name: Text, includes_branches: Bool, remaining: Frozen<Network> }
+// A change that waits for a yes. It begins at the row with this name, and would leave this network.
+// `count` is how many rows it would delete, or how many baselines it would keep or forget.
+pub data Question { topic: Topic, name: Text, count: Size, network: Frozen<Network> }
 
-// The network as it would be with `count` readings kept as baselines, from the row with this name
-// on.
-pub data Keeping { name: Text, count: Size, weak: Size, network: Frozen<Network> }
+pub type Topic =
+  | delete(includes_branches: Bool)
+  | keep(weak: Size)  // how many of the readings are weak now
+  | forget
 
-// The same, with `count` baselines forgotten.
-pub data Forgetting { name: Text, count: Size, network: Frozen<Network> }
-
-pub type Dialog =
-  | help
-  | proposal(Proposal)
-  | deletion(Deletion)
-  | keeping(Keeping)
-  | forgetting(Forgetting)
+pub type Dialog = help | proposal(Proposal) | question(Question)
 
 pub data App {
   document: Document,
@@ -175,12 +169,20 @@ fn App.set_row_cell(edit self, entry: Str) {
   @select(changed.name)
 }
 
-pub type Reshape = add_home | add_joint | add_olt | insert | delete | delete_with_branches
+// A new row is called by its stem and a number until it's renamed.
+pub table Addition | name_stem: Str {
+  home             | "Home"
+  joint            | "Pole"
+  inserted_joint   | "Pole"
+  olt              | "OLT"
+}
 
-// A deletion is only offered here, and waits for `confirm_deletion`.
+pub type Reshape = add(Addition) | delete(includes_branches: Bool)
+
+// A deletion is only offered here, and waits for `confirm`.
 pub fn App.reshape(edit self, how: Reshape) {
   claim if App.try_reshape failed _ { identical(@document, old @document) }
-  claim @document.plan.network.rows.size >= old @document.plan.network.rows.size
+  claim edits.loses_no_row(old @document.plan.network, @document.plan.network)
 
   @try_reshape(how) catch e {
     @notice = :problem(match e {
@@ -191,48 +193,45 @@ pub fn App.reshape(edit self, how: Reshape) {
 }
 
 fn App.try_reshape(edit self, how: Reshape) {
-  plan = @document.plan
-  network = plan.network
-  if network.rows.is_empty() and how is not :add_olt {
+  if @document.plan.network.rows.is_empty() and how is not :add(:olt) {
     @notice = :problem("The table is empty. Press o to add an OLT.")
     return
   }
 
-  name = edits.fresh_name(network, name_stem(how))
-  edited = match how {
-    :add_home => edits.add_branch(network, @row, name, :home, plan.budget.drop)
-    :add_joint => edits.add_branch(network, @row, name, :joint, Cable {})
-    :add_olt => edits.add_olt(network, name)
-    :insert => edits.insert_joint(network, @row, name)
-    :delete => edits.remove_row(network, @row)
-    :delete_with_branches => edits.remove_with_branches(network, @row)
+  match how {
+    :add(addition) => @add_row(addition)
+    :delete(includes_branches) => @offer_to_delete(includes_branches)
+  }
+}
+
+fn App.add_row(edit self, addition: Addition) {
+  claim edits.loses_no_row(old @document.plan.network, @document.plan.network)
+
+  plan = @document.plan
+  name = edits.fresh_name(plan.network, addition.name_stem)
+  edited = match addition {
+    :home => edits.add_branch(plan.network, @row, name, :home, plan.budget.drop)
+    :joint => edits.add_branch(plan.network, @row, name, :joint, Cable {})
+    :inserted_joint => edits.insert_joint(plan.network, @row, name)
+    :olt => edits.add_olt(plan.network, name)
   }
 
-  reshaped = baselines.follow_road(plan.value, edited)
-  if reshaped.rows.size < network.rows.size {
-    @dialog = :deletion(Deletion {
-      name: network.rows[@row].name,
-      includes_branches: how is :delete_with_branches,
-      remaining: Frozen.of(reshaped),
-    })
+  @set_network(baselines.follow_road(plan.value, edited))
+  @select(name)
+}
+
+fn App.offer_to_delete(edit self, includes_branches: Bool) {
+  claim identical(@document, old @document)
+
+  plan = @document.plan
+  remaining = if includes_branches {
+    edits.remove_with_branches(plan.network, @row)
   } else {
-    @set_network(reshaped)
-    @select(name)
+    edits.remove_row(plan.network, @row)
   }
-}
 
-pub fn App.confirm_deletion(edit self) {
-  :deletion(deletion) = @dialog.take() else return
-  deleted = @document.plan.network.rows.size - deletion.remaining.rows.size
-  @set_network(deletion.remaining.value)
-  @notice = :news("Deleted {deleted.with_noun("row", "rows")}. Press u to undo.")
-}
-
-// What a new row is called until it's renamed.
-table name_stem(how: Reshape) -> Str {
-  :add_home => "Home"
-  :add_olt  => "OLT"
-  else      => "Pole"
+  count = plan.network.rows.size - remaining.rows.size
+  @ask(:delete(includes_branches), count, baselines.follow_road(plan.value, remaining))
 }
 
 fn App.set_network(edit self, take network: Network) {
@@ -342,7 +341,7 @@ pub fn App.clear_readings(edit self) {
   @notice = :news("Cleared all readings. Press u to undo.")
 }
 
-// The readings are kept only by `confirm_keeping`.
+// The readings are kept only by `confirm`.
 pub fn App.offer_to_keep(edit self) {
   claim identical(@document, old @document)
 
@@ -360,17 +359,10 @@ pub fn App.offer_to_keep(edit self) {
     return
   }
 
-  name = network.rows[@row].name
-  @dialog = :keeping(Keeping { name, count, weak, network: Frozen.of(network) })
+  @ask(:keep(weak), count, network)
 }
 
-pub fn App.confirm_keeping(edit self) {
-  :keeping(keeping) = @dialog.take() else return
-  @set_network(keeping.network.value)
-  @notice = :news("Kept {keeping.count.with_noun("baseline", "baselines")}. Press u to undo.")
-}
-
-// The baselines are forgotten only by `confirm_forgetting`.
+// The baselines are forgotten only by `confirm`.
 pub fn App.offer_to_forget(edit self) {
   claim identical(@document, old @document)
 
@@ -381,14 +373,26 @@ pub fn App.offer_to_forget(edit self) {
     return
   }
 
-  name = network.rows[@row].name
-  @dialog = :forgetting(Forgetting { name, count, network: Frozen.of(network) })
+  @ask(:forget, count, network)
 }
 
-pub fn App.confirm_forgetting(edit self) {
-  :forgetting(forgetting) = @dialog.take() else return
-  @set_network(forgetting.network.value)
-  @notice = :news("Forgot {forgetting.count.with_noun("baseline", "baselines")}. Press u to undo.")
+// Asks about a change that begins at the selected row.
+fn App.ask(edit self, topic: Topic, count: Size, take network: Network) {
+  name: Text = @document.plan.network.rows[@row].name
+  @dialog = :question(Question { topic, name, count, network: Frozen.of(network) })
+}
+
+// Makes the change that the open question asks about.
+pub fn App.confirm(edit self) {
+  :question(question) = @dialog.take() else return
+  @set_network(question.network.value)
+  done = match question.topic {
+    :delete(_) => "Deleted {question.count.with_noun("row", "rows")}"
+    :keep(_) => "Kept {question.count.with_noun("baseline", "baselines")}"
+    :forget => "Forgot {question.count.with_noun("baseline", "baselines")}"
+  }
+
+  @notice = :news("{done}. Press u to undo.")
 }
 
 pub fn App.delete_item(edit self) {

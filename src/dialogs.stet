@@ -1,12 +1,13 @@
 // The questions that wait for an answer, and the list of keys.
 part of view
 
-// Returns true once the answer is yes. The key that asked may be part of a word, if the planner
-// forgets to press Enter first. So any key but y cancels, before the rest of the word can confirm.
-fn confirms(edit app: App, title: Str, question: Str, keys: Str) -> Bool {
+// The key that asked may be part of a word, if the planner forgets to press Enter first. So any key
+// but y cancels, before the rest of the word can confirm.
+fn question_dialog(edit app: App, question: Question) {
+  (title, keys) = title_and_keys(question.topic)
   var is_confirmed = false
   ui.dialog("question", title, () => {
-    ui.text(question)
+    ui.text(question_text(question))
     ui.label(keys, style: muted)
     ui.on_event(event => {
       :key(key, mods) = event else return false
@@ -16,36 +17,31 @@ fn confirms(edit app: App, title: Str, question: Str, keys: Str) -> Bool {
     })
   })
 
-  is_confirmed
+  if is_confirmed { app.confirm() }
 }
 
-fn deletion_dialog(edit app: App, deletion: Deletion) {
-  branches = if deletion.includes_branches { " and all that it feeds" } else { "" }
-  question = "Delete {deletion.name}{branches}?"
-  if confirms(edit app, "Delete", question, "y delete  any other key keep") {
-    app.confirm_deletion()
-  }
+table title_and_keys(topic: Topic) -> (Str, Str) {
+  :delete(_) => ("Delete", "y delete  any other key keep")
+  :keep(_)   => ("Keep baselines", "y keep  any other key cancel")
+  :forget    => ("Forget baselines", "y forget  any other key cancel")
 }
 
-fn keeping_dialog(edit app: App, keeping: Keeping) {
-  count = keeping.count.with_noun("reading as a baseline", "readings as baselines")
-  question = "Keep {count}, at {keeping.name} and beyond?\n" + weak_warning(keeping.weak)
-  if confirms(edit app, "Keep baselines", question, "y keep  any other key cancel") {
-    app.confirm_keeping()
+fn question_text(question: Question) -> Text {
+  (name, count) = (question.name, question.count)
+  match question.topic {
+    :delete(false) => "Delete {name}?"
+    :delete(true) => "Delete {name} and all that it feeds?"
+    :keep(weak) => {
+      kept = count.with_noun("reading as a baseline", "readings as baselines")
+      "Keep {kept}, at {name} and beyond?\n{weak_warning(weak)}"
+    }
+    :forget => "Forget {count.with_noun("baseline", "baselines")}, at {name} and beyond?"
   }
 }
 
 fn weak_warning(weak: Size) -> Text {
   if weak == 0 { return "None is weak now." }
   "{weak.with_noun("is", "are")} weak now. Keeping a weak reading hides a fault."
-}
-
-fn forgetting_dialog(edit app: App, forgetting: Forgetting) {
-  count = forgetting.count.with_noun("baseline", "baselines")
-  question = "Forget {count}, at {forgetting.name} and beyond?"
-  if confirms(edit app, "Forget baselines", question, "y forget  any other key cancel") {
-    app.confirm_forgetting()
-  }
 }
 
 const key_guide: List<(Str, Str)> = [

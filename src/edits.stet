@@ -13,6 +13,13 @@ pub fn Obstacle.message(self) -> Text {
   }
 }
 
+// Every row is still there, by name.
+pub spec fn loses_no_row(before: Network, after: Network) -> Bool {
+  every was in before.rows {
+    any now in after.rows { now.name == was.name }
+  }
+}
+
 // Returns the first of "Home 1", "Home 2" and so on that no row has.
 pub fn fresh_name(network: Network, stem: Str) -> Name {
   var number = 1
@@ -55,6 +62,8 @@ pub fn free_leg(network: Network, row: Size) -> Leg? {
 
 // Adds a row on a free output of the row at `at`. If that's a home, the new row goes beside it.
 pub fn add_branch(network: Network, at: Size, name: Name, part: Part, cable: Cable) -> Network {
+  claim if succeeds { loses_no_row(network, result) }
+
   feeder = if network.rows[at].part is :home and network.feeds[at] is some(feed) {
     feed.row
   } else {
@@ -67,11 +76,15 @@ pub fn add_branch(network: Network, at: Size, name: Name, part: Part, cable: Cab
 }
 
 pub fn add_olt(network: Network, name: Name) -> Network {
+  claim if succeeds { loses_no_row(network, result) }
+
   Network.of(network.rows + [Row { name, part: :olt }])
 }
 
 // Puts a joint between a row and its feeder. The joint has no cable yet, so no light changes.
 pub fn insert_joint(network: Network, at: Size, name: Name) -> Network {
+  claim if succeeds { loses_no_row(network, result) }
+
   var rows = network.rows
   joint = Row { name, fed_by: rows[at].fed_by, leg: rows[at].leg, part: :joint, baseline: none }
   (rows[at].fed_by, rows[at].leg) = (name, :main)

@@ -38,18 +38,18 @@ fn network_page(edit app: App) {
 
   // This comes first, so that the D of a name isn't taken for a command.
   if Field.all[app.column] is :row_name | :fed_by { capital_keys(edit app) }
-  if ui.is_pressed(:char('a')) { app.reshape(:add_joint) }
-  if ui.is_pressed(:char('h')) { app.reshape(:add_home) }
-  if ui.is_pressed(:char('i')) { app.reshape(:insert) }
-  if ui.is_pressed(:char('o')) { app.reshape(:add_olt) }
+  if ui.is_pressed(:char('a')) { app.reshape(:add(:joint)) }
+  if ui.is_pressed(:char('h')) { app.reshape(:add(:home)) }
+  if ui.is_pressed(:char('i')) { app.reshape(:add(:inserted_joint)) }
+  if ui.is_pressed(:char('o')) { app.reshape(:add(:olt)) }
   if ui.is_pressed(:char('b')) { app.offer_to_keep() }
   if ui.is_pressed(:char('x')) { app.offer_to_forget() }
   if is_on_reading(app) {
     // Readings are typed straight in, and "dark" and "LOS" are readings too.
     entry_keys(edit app, "dDlL")
   } else {
-    if ui.is_pressed(:char('d')) { app.reshape(:delete) }
-    if count > 0 and ui.is_pressed(:char('D')) { app.reshape(:delete_with_branches) }
+    if ui.is_pressed(:char('d')) { app.reshape(:delete(includes_branches: false)) }
+    if count > 0 and ui.is_pressed(:char('D')) { app.reshape(:delete(includes_branches: true)) }
   }
 }
 

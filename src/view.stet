@@ -4,7 +4,7 @@ part budget_page, details_pane, dialogs, network_page, stock_page, suggestion_di
 import unicode
 import extra/term_ui as ui
 import extra/tui { Run, Style }
-import ./app { App, Deletion, Forgetting, Keeping, Notice, Page, Proposal }
+import ./app { App, Notice, Page, Proposal, Question, Topic }
 import ./budget { Budget }
 import ./budget_cells { Figure }
 import ./decibels { MicroDb }
@@ -73,9 +73,7 @@ pub fn show(edit app: App) -> Request? {
   ui.label("{keys}  s suggest  u undo  ? help  q quit", style: muted)
   match app.dialog {
     :help => help_dialog(edit app)
-    :deletion(deletion) => deletion_dialog(edit app, deletion)
-    :keeping(keeping) => keeping_dialog(edit app, keeping)
-    :forgetting(forgetting) => forgetting_dialog(edit app, forgetting)
+    :question(question) => question_dialog(edit app, question)
     :proposal(proposal) => suggestion_dialog(edit app, proposal)
     none => {}
   }
