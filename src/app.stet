@@ -1,7 +1,6 @@
 // The state of the interface, and what the planner can do to it. There's no input or output here.
-import cores
 import unicode
-import ./advice
+import ./advice { Advice }
 import ./baselines
 import ./budget_cells { Figure }
 import ./document { Document }
@@ -243,37 +242,31 @@ fn App.select(edit self, name: Str) {
   @row = @document.plan.network.find(name) else panic("the row was just put there")
 }
 
-// A signal came before the search had finished.
-pub data Interrupted {}
+// This advice on that plan is what's offered, and the planner is told if it was cut short. With
+// nothing to offer, a problem is reported unless every home passes.
+pub spec fn App.shows_advice(self, plan: Plan, answer: Advice) -> Bool {
+  if answer.suggestion is some(network) {
+    @dialog is :proposal(offer)
+      and identical(offer.plan.value, Plan { ..plan, network })
+      and offer.is_cut_short == answer.is_cut_short
+  } else {
+    summary = @document.survey.summary
+    (@notice == :problem(cut_short_notice)) == answer.is_cut_short
+      and (@notice is :problem(_) or summary.passing == summary.homes)
+  }
+}
 
-pub fn App.suggest(edit self) {
+// Offers the suggestion in this advice on the current plan, or says why there's none.
+pub fn App.show_advice(edit self, answer: Advice) {
   claim identical(@document, old @document)
+  claim @shows_advice(@document.plan.value, answer)
 
-  // What's offered is the advice on this plan, and the planner is told if that was cut short.
-  claim fails or any advice.advise(asked) returned answer {
-    identical(asked, @document.plan.value)
-      and if answer.suggestion is some(network) {
-        @dialog is :proposal(offer)
-          and identical(offer.plan.value, Plan { ..asked, network })
-          and offer.is_cut_short == answer.is_cut_short
-      } else {
-        (@notice == :problem(cut_short_notice)) == answer.is_cut_short
-      }
-  }
-
-  // With nothing to offer, it reports a problem unless every home passes.
-  claim if succeeds and @dialog is none {
-    @notice is :problem(_) or @document.survey.summary.passing == @document.survey.summary.homes
-  }
-
-  // A signal is noticed only during a wait, so this waits while another thread searches.
-  plan = @document.plan
-  answer = cores.compute(() => advice.advise(plan.value)) else fail Interrupted {}
   network = answer.suggestion else {
     @notice = @why_no_suggestion(answer.is_cut_short)
     return
   }
 
+  plan = @document.plan
   suggested = Plan { network, budget: plan.budget, stock: plan.stock }
   summary = suggested.survey().summary
   @dialog = :proposal(Proposal {

@@ -2,11 +2,13 @@
 //
 // Plans a fiber network in a full-screen table. The plan is saved in FILE as it changes.
 import cli
+import cores
 import io
 import screen_io { ScreenIo }
 import sockets
 import terminal
 import extra/term_ui as ui
+import ./advice
 import ./app { App }
 import ./plan { Plan }
 import ./storage { PlanFile }
@@ -50,12 +52,27 @@ fn autosave(edit state: State, path: Path) {
   if state.has_changes() and ui.every("save", delay) { state.try_to_save(path) }
 }
 
+// A signal came before the search had finished.
+data Interrupted {}
+
+fn suggest(edit app: App) {
+  claim identical(app.document, old app.document)
+  claim fails or any advice.advise(asked) returned answer {
+    identical(asked, app.document.plan.value) and app.shows_advice(asked, answer)
+  }
+
+  // A signal is noticed only during a wait, so this waits while another thread searches.
+  plan = app.document.plan
+  answer = cores.compute(() => advice.advise(plan.value)) else fail Interrupted {}
+  app.show_advice(answer)
+}
+
 // No timer runs during a search, so the plan is saved first.
 fn save_and_suggest(edit state: State, path: Path) {
   if state.has_changes() { state.try_to_save(path) }
 
   // After a signal, the keys that were typed ahead for the suggestion mustn't reach the table.
-  state.app.suggest() catch app.Interrupted {} { ui.quit() }
+  suggest(edit state.app) catch Interrupted {} { ui.quit() }
 }
 
 // Takes over the terminal, runs the view until it ends, and then puts the terminal back.

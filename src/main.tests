@@ -202,6 +202,18 @@ test "an edit is saved before a search begins, in case that's a long one" with s
   })
 }
 
+test "s offers a suggestion for the plan, and one that's taken is saved" with scenarios {
+  scenarios.run(main, autostart: false, () => {
+    write_file("road.json", helpers.example().to_json())
+    app = start()
+    press(app, "s", "Suggested splitters")
+    press(app, "\r", "12 of 12 homes pass")
+    app.type_text("q")
+    expect app.wait_for_exit(1s) == 0
+    expect Plan.from_json(read_file("road.json") else "").survey().summary.passing == 12
+  })
+}
+
 test "two copies that can't save, and end at once, each get a file of their own" with scenarios {
   scenarios.run(main, autostart: false, () => {
     (first, second) = (start(), start())

@@ -1,5 +1,6 @@
 // The helpers that the screen's tests share, and the tests of what holds on every page. Each page
 // and dialog has its own tests beside it, and they can use all that's declared here.
+import ./advice
 import ./helpers { example, road }
 import ./network { Reading }
 import ./plan { Plan }
@@ -64,9 +65,7 @@ fn Screen.press(edit self, keys: Str) {
 fn Screen.render(edit self) -> tui.Frame {
   edit app = @app
   @session.render((edit provider) => with ui.View = edit provider {
-    if show(edit app) is :suggestion {
-      app.suggest() catch _ { panic("no signal was sent") }
-    }
+    if show(edit app) is :suggestion { app.show_advice(advice.advise(app.document.plan.value)) }
   })
 }
 
