@@ -152,6 +152,7 @@ fn App.set_cell(edit self, entry: Str) {
         stock_cells.with_new_item(plan.stock, entry)
       }
 
+      // allow(slow-guard): this checks each listed loss, once for each entry on the Stock page.
       @document.change(Plan { ..plan.value, stock })
     }
     :budget => {
@@ -391,6 +392,9 @@ pub fn App.confirm(edit self) {
 pub fn App.delete_item(edit self) {
   plan = @document.plan
   deleted = plan.stock.items.get(@row) else return
+
+  // allow(slow-guard): this compares every pair of items, once for each deletion. The usual stock
+  // has 17, and there are only 1,073 splitters that it could list.
   stock = Stock { items: plan.stock.items.filter(item => item.splitter != deleted.splitter) }
   @notice = :news("Deleted {deleted.splitter} from the stock. Press u to undo.")
   @document.change(Plan { ..plan.value, stock })
