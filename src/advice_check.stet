@@ -74,8 +74,8 @@ pub fn is_allowed(plan: Plan, network: Network) -> Bool {
   for at, row in plan.network.rows {
     if row.part is not :home { continue }
     gain = after[at] - before[at]
-    if harms(plan, before[at], gain) { return false }
-    if homes.field_levels(row).any(level => harms(plan, level, gain)) { return false }
+    protected = homes.protected_levels(row, before[at])
+    if protected.any(figure => figure is some(level) and harms(plan, level, gain)) { return false }
   }
 
   true

@@ -5,6 +5,7 @@ import ./decibels { MicroDb }
 pub data Window { low: MicroDb, high: MicroDb }
 
 pub const no_light = Window { low: 1 << 60, high: -(1 << 60) }
+pub const any_light = Window { low: -(1 << 60), high: 1 << 60 }
 
 pub fn Window.has(self, level: MicroDb) -> Bool { @low <= level <= @high }
 pub fn Window.is_empty(self) -> Bool { @low > @high }

@@ -65,16 +65,16 @@ pub fn standing(
   }
 }
 
-// What a meter has shown of this home's light: its baseline's expected light, and its reading.
-// Darkness gives no figure.
-pub fn field_levels(home: Row) -> List<MicroDb> {
+// The figures for a home's light that a suggestion mustn't harm: its prediction, its baseline's
+// expected light and its reading. They all move alike when a splitter changes. Darkness gives none.
+pub fn protected_levels(home: Row, predicted: MicroDb) -> [MicroDb?; 3] {
+  claim result.has(predicted)
   claim if home.baseline is some(own) { result.has(own.expected.units) }
   claim if home.reading is :dbm(measured) { result.has(1000 * measured.units) }
 
-  var levels = List<MicroDb>()
-  if home.baseline is some(own) { levels.push(own.expected.units) }
-  if home.reading is :dbm(measured) { levels.push(micro(measured)) }
-  levels
+  expected: MicroDb? = home.baseline?.expected.units
+  read: MicroDb? = if home.reading is :dbm(measured) { micro(measured) } else { none }
+  [predicted, expected, read]
 }
 
 test "a home's own reading can fail it, but can't pass it" {

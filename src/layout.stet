@@ -34,8 +34,8 @@ pub type Supply = linked(Link) | from_olt(level: MicroDb)
 // A row that has a splitter. It comes after the site that feeds it.
 pub data Site { row: Size, fitted: Splitter, supply: Supply, choices: List<Choice> }
 
-// `level` is its prediction now, and `field_levels` has its own expected light and its reading.
-pub data Home { link: Link, level: MicroDb, field_levels: List<MicroDb> }
+// `level` is its prediction now, and `protected` has all of its figures that mustn't be harmed.
+pub data Home { link: Link, level: MicroDb, protected: [MicroDb?; 3] }
 
 // `open_ends` are the joints that feed nothing yet. Homes and joints with no splitter on their way
 // are left out, since no choice affects them.
@@ -129,7 +129,8 @@ pub fn of(plan: Plan, scope: Scope) -> Layout {
     }
 
     if row.part is :home and upstream is some(link) {
-      layout.homes.push(Home { link, level: levels[at], field_levels: homes.field_levels(row) })
+      level = levels[at]
+      layout.homes.push(Home { link, level, protected: homes.protected_levels(row, level) })
     }
 
     if row.part is :joint and upstream is some(link) and branches[at].sum() == 0 {

@@ -1,7 +1,7 @@
 // Works back from the homes to the best score that each site could reach, for any light that it
 // might get, if the stock never ran out. A search can do no better, so this tells it where to look.
 import ./budget { Budget }
-import ./curve { Curve, Window, no_light, span_of }
+import ./curve { Curve, Window, any_light, no_light, span_of }
 import ./decibels { MicroDb }
 import ./layout { Choice, Layout, Link }
 import ./parts { Leg }
@@ -26,16 +26,15 @@ pub fn of(layout: Layout, budget: Budget, aim: Aim) -> Outlook {
   worth = if aim.counts_room { home_worth(layout) } else { 1 }
   for home in layout.homes {
     reach = reaches[home.link.site][Int(home.link.leg)].plus(-home.link.loss)
-    unharmed = min(budget.spare(home.level), 0)
 
     // A home that no choice could make pass isn't held to the aim, or it would take the others'
     // light.
-    spare = if reach.within(passing).is_empty() { unharmed } else { max(aim.spare, unharmed) }
-    var allowed = passing.narrowed_by(spare)
-    for level in home.field_levels {
-      // These move with its prediction, and mustn't be harmed either.
-      unharmed_in_field = passing.narrowed_by(min(budget.spare(level), 0))
-      allowed = allowed.within(unharmed_in_field.plus(home.level - level))
+    could_pass = not reach.within(passing).is_empty()
+    var allowed = if could_pass { passing.narrowed_by(aim.spare) } else { any_light }
+    for figure in home.protected {
+      level = figure else continue
+      unharmed = passing.narrowed_by(min(budget.spare(level), 0))
+      allowed = allowed.within(unharmed.plus(home.level - level))
     }
 
     outlook.add(home.link, Curve.only(allowed).plus(Curve.reward(passing, worth)))
