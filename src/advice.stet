@@ -8,7 +8,7 @@ import ./ranking { Most }
 import ./search
 
 // `suggestion` has the plan's rows in the same order. It's none if nothing better was found. Unless
-// it was cut short, no harmless choice from stock lets more homes pass.
+// it was cut short, no harmless choice from stock lets more homes pass on paper.
 pub data Advice { suggestion: Network?, is_cut_short: Bool }
 
 pub fn advise(plan: Plan) -> Advice {

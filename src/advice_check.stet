@@ -17,21 +17,21 @@ pub spec fn is_harmless(plan: Plan, network: Network) -> Bool {
     before = light.reaching(plan.network, plan.budget, plan.stock, at)
     after = light.reaching(network, plan.budget, plan.stock, at)
     if row.part is :home {
-      shortfall(plan, after) <= shortfall(plan, before)
+      outside_by(plan, after) <= outside_by(plan, before)
         and (if row.baseline is some(own) {
-          shortfall(plan, own.expected.units + after - before)
-            <= shortfall(plan, own.expected.units)
+          outside_by(plan, own.expected.units + after - before)
+            <= outside_by(plan, own.expected.units)
         })
         and if row.reading is :dbm(measured) {
-          shortfall(plan, 1000 * measured.units + after - before)
-            <= shortfall(plan, 1000 * measured.units)
+          outside_by(plan, 1000 * measured.units + after - before)
+            <= outside_by(plan, 1000 * measured.units)
         }
     }
   }
 }
 
 // How far this light is outside the receiver's limits and the margin.
-spec fn shortfall(plan: Plan, level: Int) -> Int {
+spec fn outside_by(plan: Plan, level: Int) -> Int {
   too_dim = 1000 * (plan.budget.lower_limit.units + plan.budget.margin.units) - level
   too_bright = level - 1000 * (plan.budget.upper_limit.units - plan.budget.margin.units)
   max(max(too_dim, too_bright), 0)

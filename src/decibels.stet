@@ -19,7 +19,7 @@ pub const hundredth: MicroDb = 10_000
 
 pub fn micro(amount: Dbm) -> MicroDb { amount.units * 1000 }
 
-// Shows two places. It rounds down, so that a shortfall never looks like zero.
+// Shows two places. It rounds down, so that a home that just fails never shows zero to spare.
 pub fn text(amount: MicroDb) -> Text { Rounded.units(amount.floor_div(hundredth)).text() }
 
 expect text(micro(-24.5)) == "-24.50" and text(9_999) == "0.00" and text(-1) == "-0.01"

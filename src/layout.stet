@@ -209,8 +209,8 @@ pub spec fn swaps_only_splitters(network: Network, fitted: [Part]) -> Bool {
   }
 }
 
-// Both have the same rows in the same order, with the same names, feeders, cables and readings. A
-// row changes legs only if its feeder gains or loses a tap leg.
+// Both have the same rows in the same order, with the same names, feeders, cables, readings and
+// baselines. A row changes legs only if its feeder gains or loses a tap leg.
 pub spec fn differs_only_in_splitters(before: Network, after: Network) -> Bool {
   after.rows.size == before.rows.size and every at, was in before.rows {
     now = after.rows[at]

@@ -68,7 +68,8 @@ fn Entry.of(plan: Plan, take fitted: List<Part>) -> Entry? {
 // Less light than this isn't worth a new splitter.
 const worthwhile_gain: MicroDb = 100_000
 
-// Larger is better. Homes come first, then the worst shortfall, then room, and then light to spare.
+// Larger is better. Homes come first, then how far out the worst one is, then room, and then light
+// to spare.
 fn Entry.rank(self) -> (Int, Int, Int, Int) {
   spare = (@summary.tightest?.1 else 0).floor_div(worthwhile_gain)
   (-@summary.failing_on_paper, min(spare, 0), @summary.room, spare)

@@ -63,7 +63,7 @@ spec fn score_after(best: Fitting?, at_least: Int) -> Int {
 }
 
 // Returns fittings that let as many homes pass as `start`, but have more room or leave the tightest
-// home more. No room is given up to lessen a shortfall within a `step`.
+// home more. No room is given up to bring a home in by less than a `step`.
 pub fn improvements(
   layout: Layout,
   budget: Budget,
@@ -78,8 +78,8 @@ pub fn improvements(
   // A fitting that has to keep its room as well can't leave more, unless some were missed.
   most_spare = if is_cut_short { mid_window } else { brightest.aim.spare }
 
-  // The least shortfall comes before room. But the home that's furthest out may be one that an aim
-  // leaves out, and then room is worth more than the shortfall of the others.
+  // Bringing in the home that's furthest out comes before room. But that home may be one that an
+  // aim leaves out, and then room is worth more than bringing in the others.
   var fittings = List<Fitting>(), at_least = start.score * outlook.home_worth(layout)
   for spare in [min(brightest.aim.spare, 0).floor_div(step) * step, start.aim.spare] {
     search.effort = usual_effort / 2
