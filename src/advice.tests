@@ -1,8 +1,8 @@
 import ./budget { Budget }
 import ./decibels { Db, MicroDb }
 import ./helpers {
-  Growth, district, example, grow, long_road, marginal_plan, ordinary_road, position, road, row,
-  stock_of, with_field_work,
+  Growth, district, example, grow, home_spares, long_road, marginal_plan, ordinary_road, position,
+  road, row, stock_of, with_field_work,
 }
 import ./network { Baseline, Reading, Row }
 import ./parts { Part, Splitter }
@@ -192,15 +192,6 @@ fn expected_spares(plan: Plan, network: Network) -> Map<Text, MicroDb> {
     if moved.part is :home and moved.baseline is some(baseline) {
       spares[moved.name] = plan.budget.spare(baseline.expected.units)
     }
-  }
-
-  spares
-}
-
-fn home_spares(plan: Plan, network: Network) -> Map<Text, MicroDb> {
-  var spares = Map<Text, MicroDb>()
-  for at, level in light.trace_levels(network, plan.budget, plan.stock) {
-    if network.rows[at].part is :home { spares[network.rows[at].name] = plan.budget.spare(level) }
   }
 
   spares

@@ -1,4 +1,4 @@
-import ./helpers { Growth, grow, healthy_road, position, with_odd_baselines }
+import ./helpers { Growth, grow, healthy_road, is_beyond, position, with_odd_baselines }
 import ./plan { Plan }
 
 fn offset_at(plan: Plan, name: Str) -> MicroDb {
@@ -12,12 +12,6 @@ test "a row borrows the median of three or more baselines beyond it, and otherwi
   expect offset_at(plan, each("OLT", "Market", "School", "School box", "Mutua")) == 1_875_000
 }
 
-// Follows the names in the table.
-fn is_beyond(network: Network, row: Size, start: Size) -> Bool {
-  feeder = position(network, network.rows[row].fed_by else return false)
-  feeder == start or is_beyond(network, feeder, start)
-}
-
 fn own_offset(network: Network, levels: [MicroDb], row: Size) -> MicroDb? {
   (try network.rows[row].baseline).expected.units - levels[row]
 }
@@ -28,7 +22,7 @@ fn plain_offset(network: Network, levels: [MicroDb], row: Size) -> MicroDb {
 
   offsets = List
     .filled_by(levels.size, other => other)
-    .filter(other => is_beyond(network, other, row))
+    .filter(other => is_beyond(network, :part(row), other))
     .filter_map(other => own_offset(network, levels, other))
     .sorted()
   if offsets.size >= 3 {

@@ -1,4 +1,4 @@
-import ./helpers { Growth, grow, position, road }
+import ./helpers { Growth, grow, is_beyond, position, road }
 
 // Every row is predicted to get 0 dBm, so only a break leaves one dark.
 fn suspects_in(network: Network, shortfalls: [MicroDb?]) -> List<Suspect> {
@@ -65,17 +65,6 @@ test "no stretch is blamed for a weak reading that a normal one beyond it contra
   expect suspects_for([("A", 4), ("A1", 0)]) == []
 }
 
-// Lists the spots on the way to a row, by following the names in the table.
-fn way_to(network: Network, row: Size) -> List<Spot> {
-  var way: List<Spot> = [:cable(row)], at = row
-  while network.rows[at].fed_by is some(feeder) {
-    at = position(network, feeder)
-    way += [Spot.part(at), Spot.cable(at)]
-  }
-
-  way
-}
-
 test "a planted fault is found, with its loss, if any reading lies beyond it" (
   steps: List<Growth>,
   pick: u8,
@@ -88,7 +77,7 @@ test "a planted fault is found, with its loss, if any reading lies beyond it" (
   var shortfalls = List<MicroDb?>(), dimmed = List<Size>()
   for row in 0..network.rows.size {
     is_read = ((skipped >> (row % 64)) & 1) == 0
-    is_dimmed = is_read and way_to(network, row).has(planted)
+    is_dimmed = is_read and is_beyond(network, planted, row)
     if is_dimmed { dimmed.push(row) }
     shortfalls.push(if is_dimmed { 4_000_000 } else if is_read { 0 } else { none })
   }
@@ -111,7 +100,6 @@ test "a suspect explains every reading beyond it, and a weak reading is left out
     if level > 6 { none } else { (level - 1) * 1_000_000 }
   })
 
-  ways = List.filled_by(network.rows.size, row => way_to(network, row))
   read = List.filled_by(network.rows.size, row => row).filter(row => shortfalls[row] is not none)
   weak = read.filter(row => shortfalls[row] is some(found) and found > 1_000_000)
 
@@ -119,12 +107,13 @@ test "a suspect explains every reading beyond it, and a weak reading is left out
   for suspect in suspects {
     expect not suspect.explains.is_empty() and suspect.explains.all(row => weak.has(row))
     for spot in suspect.fault.stretch {
-      expect suspect.explains == read.filter(row => ways[row].has(spot))
+      expect suspect.explains == read.filter(row => is_beyond(network, spot, row))
     }
   }
 
   for row in weak {
-    is_contradicted = read.any(other => ways[other].has(:cable(row)) and not weak.has(other))
+    is_contradicted =
+      read.any(other => is_beyond(network, :cable(row), other) and not weak.has(other))
     expect suspects.any(suspect => suspect.explains.has(row)) != is_contradicted
   }
 }

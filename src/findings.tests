@@ -3,15 +3,8 @@ import ./budget { Budget }
 import ./decibels { Db, Dbm, micro }
 import ./expectation
 import ./faults { Fault }
-import ./helpers { Growth, grow, with_odd_baselines }
+import ./helpers { Growth, grow, is_beyond, with_odd_baselines }
 import ./network { Network, Reading }
-
-// What a row loses to a fault at this spot, by following the names in the table.
-fn lost_to(network: Network, fault: Spot, loss: MicroDb, row: Size) -> MicroDb {
-  if fault == :cable(row) { return loss }
-  feeder = helpers.position(network, network.rows[row].fed_by else return 0)
-  if fault == :part(feeder) { loss } else { lost_to(network, fault, loss, feeder) }
-}
 
 // A receiver shows nothing below its lower limit.
 fn received(level: MicroDb) -> Reading {
@@ -27,7 +20,7 @@ fn expected_in(plan: Plan) -> List<MicroDb> {
 fn read_with(network: Network, planted: [(Spot, MicroDb)], skipped: u64) -> Plan {
   var rows = network.rows
   for row, level in expected_in(Plan { network }) {
-    lost = planted.sum(((fault, loss)) => lost_to(network, fault, loss, row))
+    lost = planted.sum(((fault, loss)) => if is_beyond(network, fault, row) { loss } else { 0 })
     if ((skipped >> (row % 64)) & 1) == 0 { rows[row].reading = received(level - lost) }
   }
 
@@ -75,8 +68,6 @@ test "a break beyond a fault is found just when a receiver would otherwise have 
     expect ends == [Spot.cable(cut)]
   }
 }
-
-fn is_beyond(network: Network, spot: Spot, row: Size) -> Bool { lost_to(network, spot, 1, row) > 0 }
 
 fn any_spot(network: Network, edit rng: random.Rng) -> Spot {
   row = rng.below(network.rows.size)

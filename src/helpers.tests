@@ -1,7 +1,9 @@
 // Short ways to build networks in tests.
 import random
 import ./budget { Budget }
-import ./decibels { Db, Dbm, ExactDb, micro }
+import ./decibels { Db, Dbm, ExactDb, MicroDb, micro }
+import ./faults { Spot }
+import ./light
 import ./network { Baseline, Cable, Meters, Name, Network, Row }
 import ./parts { Part, Splitter, outputs }
 import ./plan { Plan }
@@ -70,6 +72,24 @@ pub fn grow(steps: [Growth], fills_homes: Bool = false) -> Network {
 
 pub fn position(network: Network, name: Str) -> Size {
   network.find(name) else panic("there's no row called {name}")
+}
+
+// Whether the light at this row has come through that spot. It follows the names in the table, so
+// that it shares nothing with the code that's tested.
+pub fn is_beyond(network: Network, spot: Spot, at: Size) -> Bool {
+  if spot == :cable(at) { return true }
+  feeder = position(network, network.rows[at].fed_by else return false)
+  spot == :part(feeder) or is_beyond(network, spot, feeder)
+}
+
+// What each home would have to spare on paper in this network, by its name.
+pub fn home_spares(plan: Plan, network: Network) -> Map<Text, MicroDb> {
+  var spares = Map<Text, MicroDb>()
+  for at, level in light.trace_levels(network, plan.budget, plan.stock) {
+    if network.rows[at].part is :home { spares[network.rows[at].name] = plan.budget.spare(level) }
+  }
+
+  spares
 }
 
 const example_file: [u8] = embed "../example.json"

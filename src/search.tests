@@ -1,4 +1,4 @@
-import ./helpers { Growth, grow, long_road, ordinary_road, row, stock_of }
+import ./helpers { Growth, grow, home_spares, long_road, ordinary_road, row, stock_of }
 import ./network { Network }
 import ./plan { Plan }
 
@@ -13,15 +13,6 @@ fn search(plan: Plan, effort: Size = usual_effort) -> Found {
   Found { splitters: brightest?.splitters, is_cut_short: outcome.is_cut_short }
 }
 
-fn home_spares(plan: Plan) -> List<MicroDb> {
-  var spares = List<MicroDb>()
-  for at, level in plan.survey().levels {
-    if plan.network.rows[at].part is :home { spares.push(plan.budget.spare(level)) }
-  }
-
-  spares
-}
-
 // Puts these splitters, in order, in place of the plan's own.
 fn fitted_with(plan: Plan, splitters: [Splitter]) -> Plan {
   var fitted = plan.network.parts(), next = 0
@@ -32,6 +23,10 @@ fn fitted_with(plan: Plan, splitters: [Splitter]) -> Plan {
   }
 
   Plan { ..plan, network: layout.refit(plan.network, fitted) }
+}
+
+fn least_spare(plan: Plan, splitters: [Splitter]) -> MicroDb? {
+  home_spares(plan, fitted_with(plan, splitters).network).values().min()
 }
 
 // Lists every way to fill the sites, within the stock.
@@ -61,10 +56,10 @@ test "the search does as well as trying everything" (
   ])
   budget = Budget { launch: decibels.Db.units((Int(launch % 16) - 10) * 1000) }
   plan = Plan { network: grow(steps, fills_homes: true), budget, stock }
-  before = home_spares(plan)
+  before = home_spares(plan, plan.network)
   harmless = every_fitting(plan).filter(fitting => {
-    after = home_spares(fitted_with(plan, fitting))
-    List.filled_by(before.size, at => at).all(at => after[at] >= min(before[at], 0))
+    after = home_spares(plan, fitted_with(plan, fitting).network)
+    before.all((name, spare) => after[name] >= min(spare, 0))
   })
 
   outcome = search(plan)
@@ -72,9 +67,8 @@ test "the search does as well as trying everything" (
   found = outcome.splitters else return
   expect harmless.has(found)
 
-  best =
-    harmless.filter_map(fitting => home_spares(fitted_with(plan, fitting)).min()).max() else return
-  least = home_spares(fitted_with(plan, found)).min() else panic("there are homes")
+  best = harmless.filter_map(fitting => least_spare(plan, fitting)).max() else return
+  least = least_spare(plan, found) else panic("there are homes")
   if best >= 0 {
     expect least.floor_div(hundredth) == best.floor_div(hundredth)
   }
