@@ -2,7 +2,7 @@ import ./budget { Budget }
 import ./decibels { Db, MicroDb }
 import ./helpers {
   Growth, district, example, grow, home_spares, long_road, marginal_plan, ordinary_road, position,
-  road, row, stock_of, with_field_work,
+  road, row, stock_of, with_baselines_and_readings_nearby,
 }
 import ./network { Baseline, Reading, Row }
 import ./parts { Part, Splitter }
@@ -225,7 +225,7 @@ test "with baselines and readings, no harmless choice lets more homes pass than 
   seed: u64,
 ) {
   set_time_limit(120s)
-  expect_most_homes(with_field_work(marginal_plan(seed), seed))
+  expect_most_homes(with_baselines_and_readings_nearby(marginal_plan(seed), seed))
 }
 
 test "a few taps that many sites want go where the most homes pass" (seed: u64) {
@@ -280,7 +280,7 @@ test "with baselines and readings, the advice agrees with the plain search on ro
 ) {
   set_time_limit(120s)
   plan = each(district(seed, roads: 3, taps_per_road: 8), tangle(seed, launch))
-  _ = compare_with_plain_search(with_field_work(plan, seed))
+  _ = compare_with_plain_search(with_baselines_and_readings_nearby(plan, seed))
 }
 
 // A search that always gave up would pass the last three tests.
@@ -340,7 +340,7 @@ test "among choices that pass as many homes, the advice follows the order of pre
 
 test "with baselines and readings, the advice follows the order of preference" (seed: u64) {
   set_time_limit(120s)
-  expect_order_of_preference(with_field_work(marginal_plan(seed), seed))
+  expect_order_of_preference(with_baselines_and_readings_nearby(marginal_plan(seed), seed))
 }
 
 test "the advice follows the order of preference once a larger splitter has been put back" {

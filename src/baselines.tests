@@ -1,19 +1,14 @@
-import random
 import ./advice
-import ./decibels { Db, Dbm }
 import ./document { Document }
-import ./helpers { marginal_plan, stock_of, with_odd_baselines }
+import ./helpers { marginal_plan, stock_of, with_baselines_only, with_readings_across_limits }
 
-// A small plan with some baselines. Most rows have a reading, from too dim to too bright.
-fn measured_plan(seed: u64) -> Plan {
+// A small plan that has some baselines already.
+fn plan_with_readings_to_keep(seed: u64) -> Plan {
   plan = marginal_plan(seed)
-  var rows = with_odd_baselines(plan.network, seed).rows, rng = random.new(~seed)
-  for edit row in rows {
-    if rng.chance(0.1) { row.reading = :dark }
-    if rng.chance(0.7) { row.reading = :dbm(Db.units(-500 * rng.between(16, 54))) }
+  Plan {
+    ..plan,
+    network: with_readings_across_limits(with_baselines_only(plan.network, seed), seed),
   }
-
-  Plan { ..plan, network: Network.of(rows) }
 }
 
 fn suggested_parts(plan: Plan) -> List<Text>? {
@@ -21,7 +16,7 @@ fn suggested_parts(plan: Plan) -> List<Text>? {
 }
 
 test "keeping changes no light, room or verdict" (seed: u64, pick: u8) {
-  plan = measured_plan(seed)
+  plan = plan_with_readings_to_keep(seed)
   kept = Plan { ..plan, network: keep(plan, pick % plan.network.rows.size) }
   expect kept.survey() == plan.survey()
 }
@@ -30,7 +25,7 @@ test "forgetting changes no light or room, and passes just the homes that a base
   seed: u64,
   pick: u8,
 ) {
-  plan = measured_plan(seed)
+  plan = plan_with_readings_to_keep(seed)
   network = forget(plan.network, pick % plan.network.rows.size)
   var survey = plan.survey()
   for at, was in plan.network.rows {
@@ -46,7 +41,7 @@ test "forgetting changes no light or room, and passes just the homes that a base
 
 test "only a home's own baseline and measured light can change a suggestion" (seed: u64, pick: u8) {
   set_time_limit(120s)
-  plan = measured_plan(seed)
+  plan = plan_with_readings_to_keep(seed)
   start = pick % plan.network.rows.size
   var rows = each(keep(plan, start), forget(plan.network, start)).rows
   for at, was in plan.network.rows {
@@ -62,7 +57,7 @@ test "a reading that equals its baseline is normal, whatever is done to the pape
   seed: u64,
   budget: Budget,
 ) {
-  plan = measured_plan(seed)
+  plan = plan_with_readings_to_keep(seed)
   var rows = keep(plan, 0).rows, kept = List<Size>()
   for at, was in plan.network.rows {
     if rows[at].reading != was.reading { kept.push(at) }

@@ -1,4 +1,4 @@
-import ./helpers { Growth, grow, healthy_road, is_beyond, position, with_odd_baselines }
+import ./helpers { Growth, grow, healthy_road, is_beyond, position, with_baselines_only }
 import ./plan { Plan }
 
 fn offset_at(plan: Plan, name: Str) -> MicroDb {
@@ -34,7 +34,7 @@ fn plain_offset(network: Network, levels: [MicroDb], row: Size) -> MicroDb {
 }
 
 test "every row's expected light is what the plain rule gives" (steps: List<Growth>, seed: u64) {
-  network = with_odd_baselines(grow(steps, fills_homes: true), seed)
+  network = with_baselines_only(grow(steps, fills_homes: true), seed)
   levels = Plan { network }.survey().levels
   expect expected_light(network, levels)
     == List.filled_by(levels.size, row => levels[row] + plain_offset(network, levels, row))

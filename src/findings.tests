@@ -1,19 +1,16 @@
 import random
 import ./budget { Budget }
 import ./decibels { Db, Dbm, micro }
-import ./expectation
 import ./faults { Fault }
-import ./helpers { Growth, grow, is_beyond, with_odd_baselines }
+import ./helpers {
+  Growth, expected_in, grow, is_beyond, with_baselines_only, with_mostly_weak_readings,
+}
 import ./network { Network, Reading }
 
 // A receiver shows nothing below its lower limit.
 fn received(level: MicroDb) -> Reading {
   if level < micro(Budget {}.lower_limit) { return :dark }
   :dbm(Dbm.of(Db.units(level / 1000)) else panic("it's within the receiver's range"))
-}
-
-fn expected_in(plan: Plan) -> List<MicroDb> {
-  expectation.expected_light(plan.network, plan.survey().levels)
 }
 
 // The plan once a receiver has been tried at each row but those that are `skipped`.
@@ -38,7 +35,7 @@ test "one fault of any size gives one suspect at most, which holds the fault" (
   seed: u64,
 ) {
   on_paper = grow(steps, fills_homes: true)
-  network = each(on_paper, with_odd_baselines(on_paper, seed))
+  network = each(on_paper, with_baselines_only(on_paper, seed))
   at = pick % network.rows.size
   fault: Spot = if is_in_part { :part(at) } else { :cable(at) }
   loss = (2 + Int(size % 30)) * 1_000_000
@@ -157,8 +154,8 @@ test "darkness that a loss could explain places no break, and what a break expla
 ) {
   set_time_limit(120s)
   on_paper = each(grow(steps, fills_homes: true), helpers.example().network)
-  network = each(on_paper, with_odd_baselines(on_paper, ~seed))
-  expect_darkness_to_count_once(with_odd_readings(network, seed))
+  network = each(on_paper, with_baselines_only(on_paper, ~seed))
+  expect_darkness_to_count_once(with_mostly_weak_readings(network, seed))
 
   var rng = random.new(seed), planted = List<(Spot, MicroDb)>()
   for _ in 0..3 {
@@ -172,24 +169,6 @@ fn findings_of(plan: Plan) -> List<Finding> { gather(plan, expected_in(plan)) }
 
 fn suspects_of(plan: Plan) -> List<Suspect> {
   findings_of(plan).filter_map(finding => if finding is :suspect(suspect) { suspect } else { none })
-}
-
-// Each row has no reading, a dark one, or one that's short by a number of half dB. The expected
-// light is in whole thousandths, so readings often differ by exactly twice the tolerance.
-fn with_odd_readings(network: Network, seed: u64) -> Plan {
-  var rows = network.rows, rng = random.new(seed)
-  for row, level in expected_in(Plan { network }) {
-    if rng.chance(0.4) { continue }
-    shown = Dbm.of(Db.units(level / 1000 - 500 * rng.between(-3, 24)))
-    rows[row].reading = if shown is some(dbm) and rng.chance(0.75) { :dbm(dbm) } else { :dark }
-  }
-
-  budget = Budget {
-    tolerance: Db.units(500 * rng.below(4)),
-    lower_limit: Db.units(-500 * rng.below(55)),
-  }
-
-  Plan { network: Network.of(rows), budget }
 }
 
 // The rows whose readings disagree with a weak one at this row, by comparing it with each.
@@ -214,7 +193,7 @@ test "a reading is listed just when one beyond it disagrees, and the others give
   seed: u64,
 ) {
   on_paper = grow(steps, fills_homes: true)
-  plan = with_odd_readings(each(on_paper, with_odd_baselines(on_paper, ~seed)), seed)
+  plan = with_mostly_weak_readings(each(on_paper, with_baselines_only(on_paper, ~seed)), seed)
   (found, levels) = (findings_of(plan), expected_in(plan))
   var trusted = copy plan.network.rows
   for row in 0..trusted.size {

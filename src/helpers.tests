@@ -2,6 +2,7 @@
 import random
 import ./budget { Budget }
 import ./decibels { Db, Dbm, ExactDb, MicroDb, micro }
+import ./expectation
 import ./faults { Spot }
 import ./light
 import ./network { Baseline, Cable, Meters, Name, Network, Row }
@@ -74,6 +75,10 @@ pub fn position(network: Network, name: Str) -> Size {
   network.find(name) else panic("there's no row called {name}")
 }
 
+pub fn expected_in(plan: Plan) -> List<MicroDb> {
+  expectation.expected_light(plan.network, plan.survey().levels)
+}
+
 // Whether the light at this row has come through that spot. It follows the names in the table, so
 // that it shares nothing with the code that's tested.
 pub fn is_beyond(network: Network, spot: Spot, at: Size) -> Bool {
@@ -114,41 +119,6 @@ pub fn healthy_road() -> Plan {
       measured,
       expected: ExactDb.units(micro(measured)),
     }
-  }
-
-  Plan { ..plan, network: Network.of(rows) }
-}
-
-// Gives a few, some or most of the rows a baseline. Their offsets are in half dB, so many are tied.
-pub fn with_odd_baselines(network: Network, seed: u64) -> Network {
-  var rows = network.rows, rng = random.new(seed)
-  share = F64(rng.between(1, 9)) / 10.0
-  for at, level in Plan { network }.survey().levels {
-    if not rng.chance(share) { continue }
-    expected = level + 500_000 * rng.between(-8, 8)
-
-    // One that no meter could show was measured before the road changed.
-    measured = Dbm.of(Db.units(expected / 1000)) else -20
-    rows[at].baseline = Baseline { measured, expected: ExactDb.units(expected) }
-  }
-
-  Network.of(rows)
-}
-
-// Gives some rows a baseline within 6 dB of their light under this plan's budget, and some a
-// reading that's as near, or dark.
-pub fn with_field_work(plan: Plan, seed: u64) -> Plan {
-  var rows = plan.network.rows, rng = random.new(~seed)
-  share = F64(rng.between(1, 9)) / 10.0
-  for at, level in plan.survey().levels {
-    if rng.chance(0.3) {
-      shown = Dbm.of(Db.units(level / 1000 + 500 * rng.between(-12, 12)))
-      rows[at].reading = if shown is some(dbm) and rng.chance(0.75) { :dbm(dbm) } else { :dark }
-    }
-
-    if not rng.chance(share) { continue }
-    expected = ExactDb.units(level + 500_000 * rng.between(-12, 12))
-    rows[at].baseline = Baseline { measured: -20, expected }
   }
 
   Plan { ..plan, network: Network.of(rows) }
@@ -263,3 +233,86 @@ pub fn district(seed: u64, roads: Int, taps_per_road: Int) -> Plan {
   ])
   Plan { network: Network.of(rows), stock }
 }
+
+// ## Random baselines and readings
+
+// Baselines within 4 dB of the light under the usual budget, and no readings.
+pub fn with_baselines_only(network: Network, seed: u64) -> Network {
+  var rng = random.new(seed)
+  scatter_baselines(Plan { network }, spread: 8, edit rng)
+}
+
+// Baselines, and a few readings, within 6 dB of the light under this plan's own budget. So in a
+// marginal plan, they often limit a suggestion.
+pub fn with_baselines_and_readings_nearby(plan: Plan, seed: u64) -> Plan {
+  var rng = random.new(~seed)
+  network = scatter_baselines(plan, spread: 12, edit rng)
+  scatter = Scatter { share: 0.3, dark_share: 0.25, lowest: -12, highest: 12 }
+  Plan { ..plan, network: scatter_readings(network, plan.survey().levels, scatter, edit rng) }
+}
+
+// Readings from 12 dB below their expected light to 1.5 dB above it, under a random tolerance and
+// lower limit. They often differ by exactly twice the tolerance.
+pub fn with_mostly_weak_readings(network: Network, seed: u64) -> Plan {
+  var rng = random.new(seed)
+  scatter = Scatter { share: 0.6, dark_share: 0.25, lowest: -24, highest: 3 }
+  read = scatter_readings(network, expected_in(Plan { network }), scatter, edit rng)
+  budget = Budget {
+    tolerance: Db.units(500 * rng.below(4)),
+    lower_limit: Db.units(-500 * rng.below(55)),
+  }
+
+  Plan { network: read, budget }
+}
+
+// Readings from -27 to -8 dBm, whatever a row's light, so that a home's may fail it either way.
+pub fn with_readings_across_limits(network: Network, seed: u64) -> Network {
+  var rng = random.new(~seed)
+  scatter = Scatter { share: 0.73, dark_share: 0.04, lowest: -54, highest: -16 }
+  scatter_readings(network, List.filled(network.rows.size, 0), scatter, edit rng)
+}
+
+// Baselines and readings are drawn in steps of this much, so that many are tied.
+const half_db: MicroDb = 500_000
+
+// Gives a few, some or most of the rows a baseline, up to `spread` steps from their light.
+fn scatter_baselines(plan: Plan, spread: Int, edit rng: random.Rng) -> Network {
+  var rows = plan.network.rows
+  share = F64(rng.between(1, 9)) / 10.0
+  for at, level in plan.survey().levels {
+    if not rng.chance(share) { continue }
+    expected = level + half_db * rng.between(-spread, spread)
+
+    // Some were measured before the road changed, as any that no meter could show must have been.
+    measured = if on_meter(expected) is some(dbm) and rng.chance(0.5) { dbm } else { Dbm(-20) }
+    rows[at].baseline = Baseline { measured, expected: ExactDb.units(expected) }
+  }
+
+  Network.of(rows)
+}
+
+// What share of the rows get a reading, what share of those are dark, and how many steps the others
+// are above their row's level.
+data Scatter { share: F64, dark_share: F64, lowest: Int, highest: Int }
+
+fn scatter_readings(
+  network: Network,
+  levels: [MicroDb],
+  scatter: Scatter,
+  edit rng: random.Rng,
+) -> Network {
+  var rows = network.rows
+  for at, level in levels {
+    if not rng.chance(scatter.share) { continue }
+    shown = on_meter(level + half_db * rng.between(scatter.lowest, scatter.highest))
+    rows[at].reading = if shown is some(dbm) and not rng.chance(scatter.dark_share) {
+      :dbm(dbm)
+    } else {
+      :dark
+    }
+  }
+
+  Network.of(rows)
+}
+
+fn on_meter(level: MicroDb) -> Dbm? { Dbm.of(Db.units(level / 1000)) }
