@@ -2,7 +2,6 @@
 // order.
 import ./budget { Budget }
 import ./decibels { ExactDb, ExactDbm, micro }
-import ./edits
 import ./homes
 import ./light
 import ./network { Baseline, Network, Refusal, Row }
@@ -42,7 +41,7 @@ spec fn is_kept(budget: Budget, was: Row, now: Row) -> Bool {
 pub fn keep(plan: Plan, start: Size) -> Network {
   claim is_same_road(plan.network, result)
   claim every at, was in plan.network.rows {
-    if light.is_at_or_beyond(plan.network, start, at) {
+    if plan.network.is_at_or_beyond(start, at) {
       is_kept(plan.budget, was, result.rows[at])
     } else {
       result.rows[at] == was
@@ -57,7 +56,7 @@ pub fn keep(plan: Plan, start: Size) -> Network {
     }
   }
 
-  is_reached = edits.at_or_beyond(plan.network, start)
+  is_reached = plan.network.at_or_beyond(start)
   var kept = plan.network
   for at, row in plan.network.rows {
     :dbm(measured) = row.reading else continue
@@ -75,11 +74,11 @@ pub fn forget(network: Network, start: Size) -> Network {
   claim is_same_road(network, result)
   claim every at, was in network.rows {
     result.rows[at]
-      == if light.is_at_or_beyond(network, start, at) { Row { ..was, baseline: none } } else { was }
+      == if network.is_at_or_beyond(start, at) { Row { ..was, baseline: none } } else { was }
   }
 
   var remaining = network
-  for at, is_reached in edits.at_or_beyond(network, start) {
+  for at, is_reached in network.at_or_beyond(start) {
     if is_reached { remaining.set_baseline(at, none) }
   }
 

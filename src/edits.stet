@@ -1,5 +1,4 @@
 // Changes to the shape of a network. Each returns a new network, or fails and changes nothing.
-import ./light
 import ./network { Cable, JointCount, Meters, Name, Network, Outlet, Row }
 import ./parts { Leg, Part, outputs }
 
@@ -124,22 +123,9 @@ pub fn without_readings(network: Network) -> Network {
   }
 }
 
-// Says of each row whether it's the one at `start` or downstream of it.
-pub fn at_or_beyond(network: Network, start: Size) -> List<Bool> {
-  claim result.size == network.rows.size
-  claim every at, found in result { found == light.is_at_or_beyond(network, start, at) }
-
-  var is_reached = List<Bool>()
-  for at, feed in network.feeds {
-    is_reached.push(at == start or (feed is some(outlet) and is_reached[outlet.row]))
-  }
-
-  is_reached
-}
-
 // Removes a row and everything downstream of it.
 pub fn remove_with_branches(network: Network, removed: Size) -> Network {
-  is_gone = at_or_beyond(network, removed)
+  is_gone = network.at_or_beyond(removed)
   var kept = List<Row>()
   for at, row in network.rows {
     if not is_gone[at] { kept.push(row) }

@@ -70,13 +70,6 @@ pub spec fn room_at(network: Network, budget: Budget, stock: Stock, at: Int) -> 
     + room_on(network, budget, stock, Outlet { row, leg: :tap })
 }
 
-pub spec fn is_at_or_beyond(network: Network, start: Int, at: Int) -> Bool {
-  decreases at
-
-  at == start
-    or (network.feeds.get(at) is some(some(feed)) and is_at_or_beyond(network, start, feed.row))
-}
-
 // The room at `start` and at all that it feeds, among the first `count` rows.
 pub spec fn room_from(
   network: Network,
@@ -85,7 +78,7 @@ pub spec fn room_from(
   start: Int,
   count: Int,
 ) -> Int {
-  range_list(0, count).sum(at => if is_at_or_beyond(network, start, at) {
+  range_list(0, count).sum(at => if network.is_at_or_beyond(start, at) {
     room_at(network, budget, stock, at)
   } else {
     0

@@ -124,6 +124,26 @@ pub fn Network.free_outputs(self, outlet: Outlet) -> Size {
   outputs(@rows[outlet.row].part, outlet.leg) - (@branch_counts.get(outlet) else 0)
 }
 
+// The row at `at` is the one at `start`, or is downstream of it.
+pub spec fn Network.is_at_or_beyond(self, start: Int, at: Int) -> Bool {
+  decreases at
+
+  at == start or (@feeds.get(at) is some(some(feed)) and @is_at_or_beyond(start, feed.row))
+}
+
+// Says of each row whether it's the one at `start` or downstream of it.
+pub fn Network.at_or_beyond(self, start: Size) -> List<Bool> {
+  claim result.size == @rows.size
+  claim every at, found in result { found == @is_at_or_beyond(start, at) }
+
+  var is_reached = List<Bool>()
+  for at, feed in @feeds {
+    is_reached.push(at == start or (feed is some(outlet) and is_reached[outlet.row]))
+  }
+
+  is_reached
+}
+
 // Returns the outlet that would feed a new row, or none if it's an OLT.
 fn Network.feed_for(self, row: Row) -> Outlet? {
   feeder = row.fed_by else {

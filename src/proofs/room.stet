@@ -76,7 +76,7 @@ proof fn one_more_is_handed(
 
 proof fn all_reaches(network: Network, start: Int, at: Int) {
   decreases at
-  claim has_reached(network, start, 0, at) == is_at_or_beyond(network, start, at)
+  claim has_reached(network, start, 0, at) == network.is_at_or_beyond(start, at)
 
   if network.feeds.get(at) is some(some(feed)) { all_reaches(network, start, feed.row) }
 }
@@ -105,7 +105,7 @@ proof fn has_one_olt(network: Network, olt: Int, at: Int) {
   require 0 <= olt < network.rows.size, 0 <= at < network.rows.size
   decreases at
   claim if network.rows[olt].part is :olt {
-    is_at_or_beyond(network, olt, at) == (olt_of(network, at) == olt)
+    network.is_at_or_beyond(olt, at) == (olt_of(network, at) == olt)
   }
 
   if network.feeds[at] is some(feed) { has_one_olt(network, olt, feed.row) }
