@@ -235,8 +235,7 @@ fn App.offer_to_delete(edit self, includes_branches: Bool) {
 }
 
 fn App.set_network(edit self, take network: Network) {
-  plan = @document.plan
-  @document.change(Plan { network, budget: plan.budget, stock: plan.stock })
+  @document.change(Plan { ..@document.plan.value, network })
 }
 
 fn App.select(edit self, name: Str) {
@@ -268,7 +267,7 @@ pub fn App.show_advice(edit self, answer: Advice) {
   }
 
   plan = @document.plan
-  suggested = Plan { network, budget: plan.budget, stock: plan.stock }
+  suggested = Plan { ..plan.value, network }
   summary = suggested.survey().summary
   @dialog = :proposal(Proposal {
     plan: Frozen.of(suggested),

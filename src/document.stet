@@ -47,15 +47,16 @@ pub type Document {
 pub fn Document.new(take plan: Plan) -> Document {
   claim identical(result.plan.value, old plan)
 
+  (survey, expected, found) = work_out(plan)
+  Document { plan: Frozen.of(plan), survey, expected, findings: found }
+}
+
+// Returns the plan's survey, its expected light and its findings.
+fn work_out(plan: Plan) -> (Frozen<Survey>, Frozen<List<MicroDb>>, Frozen<List<Finding>>) {
   survey = plan.survey()
   expected = expectation.expected_light(plan.network, survey.levels)
   found = findings.gather(plan, expected)
-  Document {
-    plan: Frozen.of(plan),
-    survey: Frozen.of(survey),
-    expected: Frozen.of(expected),
-    findings: Frozen.of(found),
-  }
+  (Frozen.of(survey), Frozen.of(expected), Frozen.of(found))
 }
 
 // How the row's reading compares with its expected light, if it has one that says anything.
@@ -73,9 +74,7 @@ pub fn Document.judge(self, row: Size) -> Comparison? {
 
 // Returns the plan that this one replaces.
 fn Document.switch_to(edit self, take plan: Frozen<Plan>) -> Frozen<Plan> {
-  @survey = Frozen.of(plan.survey())
-  @expected = Frozen.of(expectation.expected_light(plan.network, @survey.levels))
-  @findings = Frozen.of(findings.gather(plan.value, @expected.value))
+  (@survey, @expected, @findings) = work_out(plan.value)
   @revision += 1
   replace(edit @plan, plan)
 }

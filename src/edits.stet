@@ -85,7 +85,7 @@ pub fn insert_joint(network: Network, at: Size, name: Name) -> Network {
   claim if succeeds { loses_no_row(network, result) }
 
   var rows = network.rows
-  joint = Row { name, fed_by: rows[at].fed_by, leg: rows[at].leg, part: :joint, baseline: none }
+  joint = Row { name, fed_by: rows[at].fed_by, leg: rows[at].leg, part: :joint }
   (rows[at].fed_by, rows[at].leg) = (name, :main)
   rows.insert(at, joint)
   Network.of(rows)
