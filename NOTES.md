@@ -86,8 +86,8 @@ None.
   limit of effort.
 - Once a suggestion is taken, another may follow it, since sizes and harm are judged against the
   table as it stands.
-- If there's nothing to suggest and every home passes only on paper, `s` says, as a problem, how
-  many fail on a reading or baseline.
+- If there's nothing to suggest, and every home passes on paper but some fail on a reading or
+  baseline, `s` says how many, as a problem.
 
 ### Baselines
 - Each reading that `b` keeps replaces its row's old baseline, and stops being a reading. Other rows

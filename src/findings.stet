@@ -98,6 +98,8 @@ pub fn gather(plan: Plan, expected: [MicroDb]) -> List<Finding> {
 
   // What's known of the shortfalls carries over to the readings.
   prove every suspect in suspects { is_sound(plan, expected, :suspect(suspect)) }
+
+  // A weak reading that isn't contradicted has no normal one beyond it, so a suspect explains it.
   prove every row in 0..shortfalls.size {
     if reads_weak(plan, expected, row) and contradictions[row] is none {
       any suspect in suspects { suspect.explains.has(row) }
